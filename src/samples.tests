@@ -1,7 +1,18 @@
 // Helpers that the tests share.
 import time { Date }
+import ./cases { Case, CaseId, Event, EventKind }
 import ./schedule { Period }
 
 pub fn date(text: Str) -> Date { Date.parse(text) else panic("a test's date is valid") }
 
 pub fn period(text: Str) -> Period { Period.read(text) else panic("a test's period is valid") }
+
+// Makes a case from events such as "closed 2020-01-31".
+pub fn case_with(events: [Str], id: Str = "A", series: [Str] = ["s"]) -> Case {
+  Case { id: CaseId(id), series: series.map(name => copy name), events: events.map(event) }
+}
+
+fn event(text: Str) -> Event {
+  [kind, day] = text.words().list() else panic("an event is a kind and a date")
+  Event { kind: EventKind.from_name(kind) else panic("a test's event is valid"), date: date(day) }
+}

@@ -1,0 +1,64 @@
+// A case, and what its events say about whether it is closed.
+import time { Date }
+
+// A case's id is also the name of its folder.
+pub type CaseId = Text
+  where is_folder_name(it),
+    "can't be blank, begin with a dot, or have a slash or a control character"
+
+fn is_folder_name(name: Str) -> Bool {
+  not name.is_empty()
+    and not name.starts_with(".")
+    and name.bytes.all(byte => byte >= ' ' and byte != '/' and byte != '\\')
+}
+
+pub type EventKind = closed | reopened
+
+pub data Event { kind: EventKind, date: Date }
+
+pub data Case {
+  id: CaseId,
+  title: Text = "",
+  series: List<Text>,
+  events: List<Event> = [],  // in any order
+}
+
+pub fn Case.latest(self, kind: EventKind) -> Date? {
+  claim (result is none) == (every event in @events { event.kind != kind })
+  claim if result is some(date) {
+    (any event in @events { event.kind == kind and event.date == date })
+      and (every event in @events {
+        if event.kind == kind { event.date <= date }
+      })
+  }
+
+  var latest: Date? = none
+  for event in @events {
+    if event.kind != kind { continue }
+    if latest is some(date) and event.date <= date { continue }
+    latest = event.date
+  }
+
+  latest
+}
+
+// Whether the case was closed on `date`, and nothing has closed it again or reopened it since.
+// Dates can't tell which of two events on one day came first, so a reopening on that day counts.
+pub spec fn Case.is_closed_since(self, date: Date) -> Bool {
+  (any event in @events { event.kind == :closed and event.date == date })
+    and (every event in @events {
+      if event.kind == :closed { event.date <= date }
+    })
+    and (every event in @events {
+      if event.kind == :reopened { event.date < date }
+    })
+}
+
+// Returns the date of the closure that stands, or none if the case is open.
+pub fn Case.closure(self) -> Date? {
+  claim every date: Date { (result == date) == @is_closed_since(date) }
+
+  closed = try @latest(:closed)
+  if @latest(:reopened) is some(reopened) and reopened >= closed { return none }
+  closed
+}

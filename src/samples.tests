@@ -1,7 +1,7 @@
 // Helpers that the tests share.
 import time { Date }
 import ./cases { Case, CaseId, Event, EventKind }
-import ./schedule { Period }
+import ./schedule { Action, Period, Rule, Trigger }
 
 pub fn date(text: Str) -> Date { Date.parse(text) else panic("a test's date is valid") }
 
@@ -15,4 +15,13 @@ pub fn case_with(events: [Str], id: Str = "A", series: [Str] = ["s"]) -> Case {
 fn event(text: Str) -> Event {
   [kind, day] = text.words().list() else panic("an event is a kind and a date")
   Event { kind: EventKind.from_name(kind) else panic("a test's event is valid"), date: date(day) }
+}
+
+pub fn rule_of(
+  trigger: Trigger,
+  length: Str,
+  action: Action = :destroy,
+  series: Str = "s",
+) -> Rule {
+  Rule { id: "R", series, trigger, period: period(length), action }
 }

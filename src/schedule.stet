@@ -34,7 +34,7 @@ pub Period is FromText {
 }
 
 // One line of the schedule. A series may have several.
-pub data Rule { id: Text, trigger: Trigger, period: Period, action: Action }
+pub data Rule { id: Text, series: Text, trigger: Trigger, period: Period, action: Action }
 
 spec fn month_number(date: Date) -> Int { date.year * 12 + date.month }
 

@@ -1,0 +1,78 @@
+// A term is one rule's period, as it runs for one case.
+import time { Date }
+import ./cases { Case }
+import ./schedule { Action, Rule, Trigger, end_of_year }
+
+// Where a term's first date came from.
+pub type Origin = closure | year_end
+
+// The event that a term is waiting for.
+pub type Missing = closure | appeal
+
+pub type Start = known(date: Date, origin: Origin) | missing(Missing)
+
+pub data Term { rule: Rule, start: Start }
+
+// What happens to a folder, and the last day on which it has to be kept.
+pub data Disposal { action: Action, keep_until: Date }
+
+pub fn start_of(trigger: Trigger, case: Case) -> Start {
+  claim if case.closure() is some(closed) {
+    match trigger {
+      :closure => result is :known(date, _) and date == closed
+      :year_end => result is :known(date, _)
+        and date.year == closed.year
+        and date.month == 12
+        and date.day == 31
+      :appeal_end => result is :missing(_)
+    }
+  } else {
+    result is :missing(_)
+  }
+
+  // No period runs from before a reopening.
+  claim if result is :known(date, _) {
+    every event in case.events {
+      if event.kind == :reopened { event.date < date }
+    }
+  }
+
+  closed = case.closure() else return :missing(:closure)
+  match trigger {
+    :closure => :known(closed, :closure)
+    :year_end => :known(end_of_year(closed), :year_end)
+    :appeal_end => :missing(:appeal)
+  }
+}
+
+// Returns none if the term hasn't started, or outlasts the calendar.
+pub fn Term.last_day(self) -> Date? {
+  match @start {
+    :known(date, _) => @rule.period.last_day(date)
+    :missing(_) => none
+  }
+}
+
+// Combines all of a case's terms. Returns none unless there are some, and each has a last day.
+pub fn disposal_after(terms: [Term]) -> Disposal? {
+  claim (result is none) == (terms.is_empty() or any term in terms { term.last_day() is none })
+
+  // The latest ending wins.
+  claim if result is some(disposal) {
+    (any term in terms { term.last_day() == disposal.keep_until })
+      and (every term in terms { term.last_day() is some(day) and day <= disposal.keep_until })
+  }
+
+  claim if result is some(disposal) {
+    (disposal.action == :destroy) == (every term in terms { term.rule.action == :destroy })
+  }
+
+  var keep_until = try (try terms.first()).last_day()
+  for term in terms {
+    day = try term.last_day()
+    if day > keep_until { keep_until = day }
+  }
+
+  is_permanent = terms.any(term => term.rule.action == :transfer)
+  Disposal { action: if is_permanent { :transfer } else { :destroy }, keep_until }
+}

@@ -12,7 +12,8 @@ fn is_folder_name(name: Str) -> Bool {
     and name.bytes.all(byte => byte >= ' ' and byte != '/' and byte != '\\')
 }
 
-pub type EventKind = closed | reopened
+// :no_appeal is the day on which the office found that its decision had not been appealed.
+pub type EventKind = closed | reopened | no_appeal
 
 pub data Event { kind: EventKind, date: Date }
 
@@ -20,7 +21,14 @@ pub data Case {
   id: CaseId,
   title: Text = "",
   series: List<Text>,
-  events: List<Event> = [],  // in any order
+  events: List<Event> = [],    // in any order
+  appeals: List<CaseId> = [],  // the cases in which this one was appealed
+}
+
+pub type Cases = Map<CaseId, Case>
+
+pub fn linked_case(cases: Cases, id: CaseId) -> read Case {
+  cases.get(id) else panic("a link to an unknown case is refused when it is read")
 }
 
 pub fn Case.latest(self, kind: EventKind) -> Date? {
@@ -58,7 +66,14 @@ pub spec fn Case.is_closed_since(self, date: Date) -> Bool {
 pub fn Case.closure(self) -> Date? {
   claim every date: Date { (result == date) == @is_closed_since(date) }
 
-  closed = try @latest(:closed)
-  if @latest(:reopened) is some(reopened) and reopened >= closed { return none }
-  closed
+  @since_reopening(:closed)
+}
+
+// Returns the day on which the case was found to have no appeal, unless it was reopened since.
+pub fn Case.found_unappealed(self) -> Date? { @since_reopening(:no_appeal) }
+
+fn Case.since_reopening(self, kind: EventKind) -> Date? {
+  date = try @latest(kind)
+  if @latest(:reopened) is some(reopened) and reopened >= date { return none }
+  date
 }

@@ -1,6 +1,6 @@
 // Helpers that the tests share.
 import time { Date }
-import ./cases { Case, CaseId, Event, EventKind }
+import ./cases { Case, CaseId, Cases, Event, EventKind }
 import ./schedule { Action, Period, Rule, Trigger }
 
 pub fn date(text: Str) -> Date { Date.parse(text) else panic("a test's date is valid") }
@@ -25,3 +25,5 @@ pub fn rule_of(
 ) -> Rule {
   Rule { id: "R", series, trigger, period: period(length), action }
 }
+
+pub fn by_id(cases: [Case]) -> Cases { Map.of(cases, case => (case.id, case)) }

@@ -1,13 +1,14 @@
 // A term is one rule's period, as it runs for one case.
 import time { Date }
-import ./cases { Case }
+import ./appeals { Outcome }
+import ./cases { Case, CaseId }
 import ./schedule { Action, Rule, Trigger, end_of_year }
 
-// Where a term's first date came from.
-pub type Origin = closure | year_end
+// Where a term's first date came from. :restart is the closure that followed a reopening.
+pub type Origin = closure | year_end | appeal(CaseId) | no_appeal | restart
 
 // The event that a term is waiting for.
-pub type Missing = closure | appeal
+pub type Missing = closure | appeal | end_of_appeal(CaseId)
 
 pub type Start = known(date: Date, origin: Origin) | missing(Missing)
 
@@ -16,7 +17,7 @@ pub data Term { rule: Rule, start: Start }
 // What happens to a folder, and the last day on which it has to be kept.
 pub data Disposal { action: Action, keep_until: Date }
 
-pub fn start_of(trigger: Trigger, case: Case) -> Start {
+pub fn start_of(trigger: Trigger, case: Case, appeal: Outcome) -> Start {
   claim if case.closure() is some(closed) {
     match trigger {
       :closure => result is :known(date, _) and date == closed
@@ -24,7 +25,12 @@ pub fn start_of(trigger: Trigger, case: Case) -> Start {
         and date.year == closed.year
         and date.month == 12
         and date.day == 31
-      :appeal_end => result is :missing(_)
+      :appeal_end => match appeal {
+        :pending(_) => result is :missing(_)
+        :finished(_, end) => result is :known(date, _) and date >= end
+        :not_appealed => result is :missing(_)
+          or result is :known(date, _) and case.latest(:no_appeal) is some(day) and date >= day
+      }
     }
   } else {
     result is :missing(_)
@@ -41,7 +47,31 @@ pub fn start_of(trigger: Trigger, case: Case) -> Start {
   match trigger {
     :closure => :known(closed, :closure)
     :year_end => :known(end_of_year(closed), :year_end)
-    :appeal_end => :missing(:appeal)
+    :appeal_end => {
+      start = end_of_appeals(case, appeal)
+      was_reopened = case.latest(:reopened) is not none
+      if was_reopened and start is :known(date, _) and date < closed {
+        :known(closed, :restart)
+      } else {
+        start
+      }
+    }
+  }
+}
+
+fn end_of_appeals(case: Case, appeal: Outcome) -> Start {
+  match appeal {
+    :pending(id) => :missing(:end_of_appeal(id))
+    :finished(id, end) => if case.found_unappealed() is some(day) and day > end {
+      :known(day, :no_appeal)
+    } else {
+      :known(end, :appeal(id))
+    }
+    :not_appealed => if case.found_unappealed() is some(day) {
+      :known(day, :no_appeal)
+    } else {
+      :missing(:appeal)
+    }
   }
 }
 

@@ -6,17 +6,48 @@ fn term_from(day: Str, length: Str, action: Action = :destroy) -> Term {
 
 test "a period starts at closure, or at the end of that year" {
   case = case_with(["closed 2015-03-04"])
-  expect start_of(:closure, case) == :known(date("2015-03-04"), :closure)
-  expect start_of(:year_end, case) == :known(date("2015-12-31"), :year_end)
+  expect start_of(:closure, case, :not_appealed) == :known(date("2015-03-04"), :closure)
+  expect start_of(:year_end, case, :not_appealed) == :known(date("2015-12-31"), :year_end)
 }
 
 test "reopening a case stops its periods, and closing it again restarts them" {
   reopened = case_with(["closed 2015-03-04", "reopened 2018-01-01"])
-  expect start_of(each(Trigger.all), reopened) == :missing(:closure)
+  expect start_of(each(Trigger.all), reopened, :not_appealed) == :missing(:closure)
 
   closed_again = case_with(["closed 2015-03-04", "reopened 2018-01-01", "closed 2019-06-01"])
-  expect start_of(:closure, closed_again) == :known(date("2019-06-01"), :closure)
-  expect start_of(:year_end, closed_again) == :known(date("2019-12-31"), :year_end)
+  expect start_of(:closure, closed_again, :not_appealed) == :known(date("2019-06-01"), :closure)
+  expect start_of(:year_end, closed_again, :not_appealed) == :known(date("2019-12-31"), :year_end)
+}
+
+test "an appeal's period starts when it finishes, even if that is before the case is closed" {
+  case = case_with(["closed 2015-03-04"])
+  end = date(each("2014-01-01", "2017-08-09"))
+  expect start_of(:appeal_end, case, :finished("B", end)) == :known(end, :appeal("B"))
+  expect start_of(:appeal_end, case, :pending("B")) == :missing(:end_of_appeal("B"))
+}
+
+test "reopening a case restarts an appeal's period too" {
+  case = case_with(["closed 2015-03-04", "reopened 2018-01-01", "closed 2019-06-01"])
+  expect start_of(:appeal_end, case, :finished("B", date("2016-01-01")))
+    == :known(date("2019-06-01"), :restart)
+}
+
+test "with no appeal, its period waits until the office records that there was none" {
+  expect start_of(:appeal_end, case_with(["closed 2015-03-04"]), :not_appealed) == :missing(:appeal)
+
+  case = case_with(["closed 2015-03-04", "no_appeal 2015-04-04"])
+  expect start_of(:appeal_end, case, :not_appealed) == :known(date("2015-04-04"), :no_appeal)
+  expect start_of(:appeal_end, case, :pending("late")) == :missing(:end_of_appeal("late"))
+}
+
+test "a reopened case can be appealed afresh" {
+  case = case_with([
+    "closed 2015-03-04",
+    "no_appeal 2015-04-04",
+    "reopened 2016-01-01",
+    "closed 2016-02-02",
+  ])
+  expect start_of(:appeal_end, case, :not_appealed) == :missing(:appeal)
 }
 
 test "the latest ending wins, and not the longest period" {

@@ -21,8 +21,19 @@ pub data Case {
   id: CaseId,
   title: Text = "",
   series: List<Text>,
-  events: List<Event> = [],    // in any order
-  appeals: List<CaseId> = [],  // the cases in which this one was appealed
+  events: List<Event> = [],       // in any order
+  appeals: List<CaseId> = [],     // the cases in which this one was appealed
+  contests: List<CaseId> = [],    // the cases of which this one is an appeal
+  references: List<CaseId> = [],  // the other cases that this one relies on
+}
+
+// A case and its appeal rely on each other, since neither can be judged alone.
+pub fn Case.relies_on(self) -> List<CaseId> {
+  claim every id in @references { result.has(id) }
+  claim every id in @appeals { result.has(id) }
+  claim every id in @contests { result.has(id) }
+
+  @references + @appeals + @contests
 }
 
 pub type Cases = Map<CaseId, Case>

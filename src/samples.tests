@@ -1,6 +1,7 @@
 // Helpers that the tests share.
 import time { Date }
 import ./cases { Case, CaseId, Cases, Event, EventKind }
+import ./holds { Hold }
 import ./schedule { Action, Period, Rule, Trigger }
 
 pub fn date(text: Str) -> Date { Date.parse(text) else panic("a test's date is valid") }
@@ -27,3 +28,7 @@ pub fn rule_of(
 }
 
 pub fn by_id(cases: [Case]) -> Cases { Map.of(cases, case => (case.id, case)) }
+
+pub fn hold_on(id: Str, released: Date? = none) -> Hold {
+  Hold { id: "H", case: CaseId(id), placed: date("2020-01-01"), released, reason: "Lawsuit" }
+}

@@ -17,10 +17,13 @@ pub type EventKind = closed | reopened | no_appeal
 
 pub data Event { kind: EventKind, date: Date }
 
+// The series of the schedule under which a case is filed.
+pub type Series = List<Text> where it.size > 0
+
 pub data Case {
   id: CaseId,
   title: Text = "",
-  series: List<Text>,
+  series: Series,
   events: List<Event> = [],       // in any order
   appeals: List<CaseId> = [],     // the cases in which this one was appealed
   contests: List<CaseId> = [],    // the cases of which this one is an appeal

@@ -2,6 +2,7 @@
 import time { Date }
 import ./cases { Case, CaseId, Cases, Event, EventKind }
 import ./holds { Hold }
+import ./review { Office, Review }
 import ./schedule { Action, Period, Rule, Trigger }
 
 pub fn date(text: Str) -> Date { Date.parse(text) else panic("a test's date is valid") }
@@ -31,4 +32,13 @@ pub fn by_id(cases: [Case]) -> Cases { Map.of(cases, case => (case.id, case)) }
 
 pub fn hold_on(id: Str, released: Date? = none) -> Hold {
   Hold { id: "H", case: CaseId(id), placed: date("2020-01-01"), released, reason: "Lawsuit" }
+}
+
+pub fn review_of(
+  rules: List<Rule>,
+  cases: [Case],
+  holds: List<Hold> = [],
+  today: Str = "2027-01-07",
+) -> Review {
+  Review(Office { schedule: rules, cases: by_id(cases), holds }, date(today))
 }

@@ -1,0 +1,120 @@
+// Decides, for one day, which folders are kept and which are due.
+import time { Date }
+import ./appeals
+import ./cases { Case, CaseId, Cases }
+import ./holds { Hold, Protected, Protection }
+import ./schedule { Rule }
+import ./terms { Disposal, Missing, Term, disposal_after, start_of }
+
+// All that the office supplies.
+pub data Office { schedule: List<Rule>, cases: Cases, holds: List<Hold> }
+
+pub type Reason =
+  | held(Protection)
+  | open
+  | unscheduled(series: Text)
+  | waiting(Missing)
+  | running(Disposal)
+  | endless
+
+pub type Verdict = keep(Reason) | due(Disposal)
+
+pub type Review {
+  pub readonly office: Office,
+  pub readonly today: Date,
+  pub readonly protected: Protected,
+}
+  claim holds.covers_holds(@protected, @office.holds, @today)
+  claim holds.covers_reliance(@protected, @office.cases)
+
+pub fn Review.new(take office: Office, today: Date) -> Review {
+  protected = holds.protected_cases(office.cases, office.holds, today)
+  Review { office, today, protected }
+}
+
+// Returns a term for each rule of each of the case's series.
+pub fn Office.terms(self, case: Case) -> List<Term> {
+  claim every rule in @schedule {
+    if case.series.has(rule.series) {
+      any term in result { term.rule == rule }
+    }
+  }
+
+  claim every term in result {
+    @schedule.has(term.rule)
+      and case.series.has(term.rule.series)
+      and term.start == start_of(term.rule.trigger, case, @appeal_of(case))
+  }
+
+  appeal = @appeal_of(case)
+  @schedule
+    .filter(rule => case.series.has(rule.series))
+    .map(rule => Term { rule, start: start_of(rule.trigger, case, appeal) })
+}
+
+fn Office.appeal_of(self, case: Case) -> appeals.Outcome {
+  claim if result is :not_appealed { case.appeals.is_empty() }
+  claim if result is :finished(_, end) {
+    every id in case.appeals {
+      appeals.closure_of(@cases, id) is some(closed) and closed <= end
+    }
+  }
+
+  appeals.outcome_of(@cases, appeals.all_appeals(@cases, case))
+}
+
+// Whether nothing is left that keeps the case's folder.
+spec fn Review.is_free(self, case: Case, terms: [Term]) -> Bool {
+  not @protected.has(case.id)
+    and (case.closure() is some(closed) and closed <= @today)
+    and (every series in case.series {
+      any term in terms { term.rule.series == series }
+    })
+    and (every term in terms { term.last_day() is some(day) and day < @today })
+}
+
+pub fn Review.verdict(self, case: Case) -> Verdict {
+  claim (result is :due(_)) == @is_free(case, @office.terms(case))
+  claim if result is :due(disposal) { disposal_after(@office.terms(case)) == disposal }
+
+  // Nothing that the schedule marks as permanent is destroyed.
+  claim if result is :due(disposal) and disposal.action == :destroy {
+    every rule in @office.schedule {
+      if case.series.has(rule.series) { rule.action != :transfer }
+    }
+  }
+
+  if @protected.get(case.id) is some(protection) { return :keep(:held(protection)) }
+  closed = case.closure() else return :keep(:open)
+  if closed > @today { return :keep(:open) }
+
+  terms = @office.terms(case)
+  for series in case.series {
+    if not terms.any(term => term.rule.series == series) { return :keep(:unscheduled(series)) }
+  }
+
+  for term in terms {
+    if term.start is :missing(event) { return :keep(:waiting(event)) }
+  }
+
+  disposal = disposal_after(terms) else return :keep(:endless)
+  if disposal.keep_until < @today { :due(disposal) } else { :keep(:running(disposal)) }
+}
+
+// Follow any chain of reliance from a held case, and the case at its end is kept.
+pub proof fn holds_reach_any_distance(review: Review, hold: Hold, chain: [CaseId], case: Case) {
+  require review.office.holds.has(hold) and hold.is_in_force(review.today)
+  require chain.first() == hold.case and chain.last() == case.id
+  require every i in 1..chain.size { holds.relies_on(review.office.cases, chain[i - 1], chain[i]) }
+  claim if review.verdict(case) returns verdict { verdict is :keep(_) }
+
+  protects_link(review, chain, chain.size - 1)
+}
+
+proof fn protects_link(review: Review, chain: [CaseId], at: Int) {
+  require 0 <= at < chain.size, review.protected.has(chain[0])
+  require every i in 1..chain.size { holds.relies_on(review.office.cases, chain[i - 1], chain[i]) }
+  claim review.protected.has(chain[at])
+
+  if at > 0 { protects_link(review, chain, at - 1) }
+}

@@ -1,0 +1,55 @@
+import ./samples { case_with, date, hold_on, review_of, rule_of }
+
+fn verdict_on(today: Str, rules: List<Rule>, case: Case, holds: List<Hold> = []) -> Verdict {
+  review_of(rules, [case], holds, today).verdict(case)
+}
+
+test "a folder is due on the day after its last period ends" {
+  rules: List<Rule> = [rule_of(:closure, "5 years"), rule_of(:year_end, "5 years")]
+  case = case_with(["closed 2015-03-04"])
+  disposal = Disposal { action: :destroy, keep_until: date("2020-12-31") }
+  expect verdict_on("2020-12-31", rules, case) == :keep(:running(disposal))
+  expect verdict_on("2021-01-01", rules, case) == :due(disposal)
+}
+
+test "the rules of all of a case's series apply, and no others" {
+  rules: List<Rule> = [
+    rule_of(:closure, "1 year", series: "a"),
+    rule_of(:closure, "2 years", series: "b"),
+    rule_of(:closure, "3 years", :transfer, "c"),
+  ]
+
+  expect verdict_on("2027-01-07", rules, case_with(["closed 2015-03-04"], series: ["a", "b"]))
+    == :due(Disposal { action: :destroy, keep_until: date("2017-03-04") })
+}
+
+test "a series that the schedule lacks keeps the folder" {
+  case = case_with(["closed 2015-03-04"], series: ["s", "typo"])
+  expect verdict_on("2027-01-07", [rule_of(:closure, "1 day")], case) == :keep(:unscheduled("typo"))
+}
+
+test "a missing trigger date keeps the folder, though its other periods have ended" {
+  rules: List<Rule> = [rule_of(:closure, "1 day"), rule_of(:appeal_end, "1 day")]
+  expect verdict_on("2027-01-07", rules, case_with(["closed 2015-03-04"]))
+    == :keep(:waiting(:appeal))
+}
+
+test "a case is open until the day of its closure, and a reopening counts at once" {
+  rules: List<Rule> = [rule_of(:appeal_end, "1 day")]
+  expect verdict_on("2027-01-07", rules, case_with(["no_appeal 2015-01-01", "closed 2027-01-08"]))
+    == :keep(:open)
+  expect verdict_on("2027-01-07", rules, case_with(["closed 2015-01-01", "reopened 2030-01-01"]))
+    == :keep(:open)
+}
+
+test "a hold keeps a folder that would be due" {
+  expect verdict_on("2027-01-07", [rule_of(:closure, "1 day")], case_with(["closed 2015-03-04"]), [
+    hold_on("A"),
+  ]) == :keep(:held(Protection { hold: hold_on("A"), through: none }))
+}
+
+test "a period that outlasts the calendar keeps the folder" {
+  expect verdict_on("9999-12-31", [rule_of(:closure, "9999 years")], case_with([
+    "closed 2015-03-04",
+  ])) == :keep(:endless)
+}

@@ -1,0 +1,90 @@
+import ./samples { date, rule_of }
+
+fn valid() -> Files {
+  Files {
+    schedule: "rule,series,starts,period,action\nR,s,year_end,10 years,transfer\n",
+    cases: "case,series,title\nA,s; t,\"Berg, Ann\"\nB,s,\n",
+    events: "case,event,date\nA,closed,2015-03-04\n",
+    links: "case,link,other\nA,appealed_in,B\nB,relies_on,A\n",
+    holds: "hold,case,placed,released,reason\nH,A,2020-01-01,,Lawsuit\n",
+  }
+}
+
+fn mistake_in(files: Files) -> Text {
+  _ = parse(files) catch mistake { return "{mistake}" }
+  "none"
+}
+
+test "the files are read into an office" {
+  office = parse(valid())
+  expect office.schedule == [rule_of(:year_end, "10 years", :transfer)]
+  expect office.holds == [samples.hold_on("A")]
+  expect office.cases.values() == [
+    Case {
+      id: "A",
+      title: "Berg, Ann",
+      series: ["s", "t"],
+      events: [Event { kind: :closed, date: date("2015-03-04") }],
+      appeals: ["B"],
+    },
+    Case { id: "B", series: ["s"], contests: ["A"], references: ["A"] },
+  ]
+}
+
+test "a spreadsheet's habits are accepted" {
+  holds =
+    "\u{feff}Case; Hold;Placed;Released;Reason;Clerk\r\n;;;;;\r\n A ;H;2020-01-01; ;Lawsuit;Bo\r\n"
+  expect parse(Files { ..valid(), holds }).holds == parse(valid()).holds
+}
+
+test "an empty file or a missing column is a mistake" {
+  expect mistake_in(Files { ..valid(), holds: "" })
+    == "holds.csv, line 1: there is no column named hold"
+  expect mistake_in(Files { ..valid(), links: "case,link\n" })
+    == "links.csv, line 1: there is no column named other"
+}
+
+fn mistake_in_added(
+  schedule: Str = "",
+  cases: Str = "",
+  events: Str = "",
+  links: Str = "",
+  holds: Str = "",
+) -> Text {
+  var files = valid()
+  files.schedule += schedule
+  files.cases += cases
+  files.events += events
+  files.links += links
+  files.holds += holds
+  mistake_in(files)
+}
+
+test "a row that names an unknown case is a mistake" {
+  expect mistake_in_added(events: "X,reopened,2020-01-01")
+    == "events.csv, line 3: case X isn't in cases.csv"
+  expect mistake_in_added(links: each("X,relies_on,A", "A,appealed_in,X"))
+    == "links.csv, line 4: case X isn't in cases.csv"
+  expect mistake_in_added(holds: "H,a,2020-01-01,,")
+    == "holds.csv, line 3: case a isn't in cases.csv"
+}
+
+test "rows that contradict themselves or each other are mistakes" {
+  expect mistake_in_added(cases: "a,s,") == "cases.csv, line 4: case a is listed twice"
+  expect mistake_in_added(links: "A,appealed_in,A")
+    == "links.csv, line 4: case A is linked to itself"
+  expect mistake_in_added(holds: "H2,A,2020-01-02,2020-01-01,")
+    == "holds.csv, line 3: hold H2 is released before it was placed"
+}
+
+test "a cell that doesn't fit its column is a mistake" {
+  expect mistake_in_added(schedule: "R,s,closure,ten,destroy")
+    == "schedule.csv, line 3: period: must be a number of years, months or days, such as 10 years"
+  expect mistake_in_added(events: "A,closed,2021-02-29")
+    == "events.csv, line 3: date: must be a date, such as 2026-01-02"
+  expect mistake_in_added(events: "A,shut,2021-02-28")
+    == "events.csv, line 3: event: must be one of the allowed values (closed, reopened, no_appeal)"
+  expect mistake_in_added(cases: "../x,s,").starts_with("cases.csv, line 4: case: can't be")
+  expect mistake_in_added(holds: "H2,A")
+    == "holds.csv, line 3: a row has a different number of cells than the header"
+}

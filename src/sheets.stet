@@ -1,0 +1,48 @@
+// Reads the CSV files that people keep in spreadsheets.
+import csv
+
+// A mistake in one of the files.
+pub data Mistake { file: Text, line: Int, message: Text }
+
+pub Mistake is Shown {
+  fn text(self) -> Text { "{@file}, line {@line}: {@message}" }
+}
+
+// How a handler of rows refuses one.
+pub data BadRow { message: Text }
+
+// Passes each row to `handle`, with its cells trimmed. Columns are found by name, and blank rows
+// are skipped.
+pub fn each_row<T: csv.Csv + Owned>(file: Str, text: Str, handle: fn(T) fails BadRow)
+    fails Mistake {
+  var reader = csv.named_reader(text, separator_of(text)) catch e { fail invalid_csv(file, e) }
+  reader.rename_columns(name => name.trim().lower_ascii()) catch e { fail invalid_csv(file, e) }
+
+  // An empty file is refused too, or a list of holds that was lost would protect nothing.
+  for column in csv.column_names<T>() {
+    if not reader.names.has(column) {
+      fail Mistake { file, line: 1, message: "there is no column named {column}" }
+    }
+  }
+
+  options = csv.RecordOptions { trim_cells: true, unescape_formulas: true }
+  while (reader.next() catch e { fail invalid_csv(file, e) }) {
+    if reader.row.all(cell => cell.is_blank()) { continue }
+    row = reader.decode<T>(options) catch e {
+      hint = if e.hint.is_empty() { "" } else { " ({e.hint})" }
+      fail Mistake { file, line: reader.line, message: "{e.column}: {e.message}{hint}" }
+    }
+
+    handle(row) catch e { fail Mistake { file, line: reader.line, message: e.message } }
+  }
+}
+
+// In much of Europe, spreadsheets separate cells with semicolons.
+fn separator_of(text: Str) -> csv.Separator {
+  (header, _) = text.cut('\n')
+  if header.has(';') and not header.has(',') { ';' } else { ',' }
+}
+
+fn invalid_csv(file: Str, error: csv.ParseError) -> Mistake {
+  Mistake { file, line: error.line, message: "{error.kind.message()}" }
+}

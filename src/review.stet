@@ -19,6 +19,17 @@ pub type Reason =
 
 pub type Verdict = keep(Reason) | due(Disposal)
 
+// A verdict in one word.
+pub type Decision = destroy | transfer | keep
+
+pub fn Verdict.decision(self) -> Decision {
+  :due(disposal) = self else return :keep
+  match disposal.action {
+    :destroy => :destroy
+    :transfer => :transfer
+  }
+}
+
 pub type Review {
   pub readonly office: Office,
   pub readonly today: Date,

@@ -1,0 +1,64 @@
+// Puts dates and verdicts into words.
+import ./cases { Case }
+import ./holds { Protection }
+import ./review { Reason, Review, Verdict }
+import ./terms { Disposal, Missing, Origin, Term }
+
+pub fn why(review: Review, case: Case, verdict: Verdict) -> Text {
+  match verdict {
+    :due(disposal) => basis(review, case, disposal)
+    :keep(:running(disposal)) => "{basis(review, case, disposal)}; then {disposal.action.name}"
+    :keep(:held(protection)) => held(protection)
+    :keep(:open) => "the case is open"
+    :keep(:unscheduled(series)) => "the schedule has no rule for the series \"{series}\""
+    :keep(:waiting(event)) => awaited(event)
+    :keep(:endless) => "a period ends after the year 9999"
+  }
+}
+
+// Names the rule that sets a disposal's date, and the one that sets its action if that is another.
+pub fn basis(review: Review, case: Case, disposal: Disposal) -> Text {
+  terms = review.office.terms(case)
+  latest = terms.first_where(term => term.last_day() == disposal.keep_until)
+    else panic("a disposal's date is the end of a term")
+  timing = "{latest.rule.id}: {period_of(latest)}"
+  if latest.rule.action == disposal.action { return timing }
+
+  decisive = terms.first_where(term => term.rule.action == disposal.action)
+    else panic("a disposal's action is that of a term")
+  "{timing}; {decisive.rule.id} requires {disposal.action.name}"
+}
+
+pub fn period_of(term: Term) -> Text {
+  match term.start {
+    :known(date, origin) => "{term.rule.period} from {date}, {origin_of(origin)}"
+    :missing(event) => "{term.rule.period}, not started because {awaited(event)}"
+  }
+}
+
+fn origin_of(origin: Origin) -> Text {
+  match origin {
+    :closure => "when it was closed"
+    :year_end => "the end of the year it was closed"
+    :appeal(id) => "when appeal {id} finished"
+    :no_appeal => "when it was found to have no appeal"
+    :restart => "when it was closed after a reopening"
+  }
+}
+
+fn awaited(event: Missing) -> Text {
+  match event {
+    :closure => "the case is open"
+    :appeal => "neither an appeal nor no_appeal is recorded"
+    :end_of_appeal(id) => "appeal {id} hasn't finished"
+  }
+}
+
+fn held(protection: Protection) -> Text {
+  hold = protection.hold
+  if protection.through is none {
+    "hold {hold.id}"
+  } else {
+    "hold {hold.id} on {hold.case}, which relies on it"
+  }
+}

@@ -4,13 +4,18 @@ import io
 import system
 import time { Date }
 import zone
+import ./cases { CaseId }
+import ./explanation
 import ./preview
 import ./review { Review }
 import ./storage { Storage }
 
 // Works out which case folders are due for destruction or permanent transfer.
 type Command =
-  | preview(office: cli.File, Forecast)  // list what to keep, transfer or destroy
+  | preview(office: cli.File, Forecast)                  // list what to keep, transfer or destroy
+  | explain(office: cli.File, cases: CaseIds, Forecast)  // show every date and hold of these cases
+
+type CaseIds = List<CaseId> where it.size > 0
 
 data Forecast {
   on: Date?,  // decide as on this day, and not today
@@ -22,18 +27,39 @@ Forecast is cli.Cli { on as "--on DATE" }
 // The date where the office is, since a period ends at its midnight.
 fn today() -> Date { zone.local(system.time_zone()).to_local(Clock.now()).date }
 
+fn read_review(office: Path, forecast: Forecast) -> Review {
+  Review(Storage.open_to_read(office).read_office(), forecast.on else today())
+}
+
+fn print_preview(office: Path, forecast: Forecast) -> u8 {
+  io.write_stdout(preview.table_of(read_review(office, forecast)))
+  0
+}
+
+fn explain(office: Path, ids: [CaseId], forecast: Forecast) -> u8 {
+  review = read_review(office, forecast)
+  var accounts = List<Text>()
+  for id in ids {
+    case = review.office.cases.get(id) else return complain(2, "case {id} isn't in cases.csv")
+    accounts.push(explanation.of_case(review, case))
+  }
+
+  io.write_stdout(accounts.join("\n"))
+  0
+}
+
 fn run(command: Command) -> u8 {
   match command {
-    :preview(office, forecast) => {
-      storage = Storage.open_to_read(office.path())
-      review = Review(storage.read_office(), forecast.on else today())
-      io.write_stdout(preview.table_of(review))
-      0
-    }
+    :preview(office, forecast) => print_preview(office.path(), forecast)
+    :explain(office, ids, forecast) => explain(office.path(), ids, forecast)
   }
+}
+
+fn complain(exit_code: u8, message: Str) -> u8 {
+  io.report(exit_code, "disposal: {system.unquoted_line(message)}")
 }
 
 fn main() -> u8 {
   command = cli.read<Command>("disposal") catch e { return cli.report(e) }
-  run(command) catch e { io.report(2, "disposal: {system.unquoted_line("{e}")}") }
+  run(command) catch e { complain(2, "{e}") }
 }

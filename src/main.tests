@@ -74,3 +74,53 @@ test "a mistake or a missing file stops the command" with scenarios {
     }
   })
 }
+
+test "an explanation shows every period, and which is the latest" with scenarios {
+  with_office(() => {
+    expect run_command("explain office C-301") == CommandResult {
+      stdout: """
+        C-301  Correction of a birth date
+          Decision on 2027-03-01
+            destroy: CORR-2: 3 years from 2022-10-03, when appeal A-401 finished
+          Events
+            2016-02-29 closed
+          Appeals
+            A-401 finished on 2022-10-03
+          Periods
+            CORR-1 (destroy): 6 years from 2016-02-29, when it was closed; ends 2022-02-28
+            CORR-2 (destroy): 3 years from 2022-10-03, when appeal A-401 finished; ends 2025-10-03, the latest
+
+        """,
+    }
+
+    expect run_command("explain office C-302").stdout
+      .contains("CORR-2 (destroy): 3 years, not started because appeal A-402 hasn't finished\n")
+  })
+}
+
+test "an explanation follows the links from a hold" with scenarios {
+  with_office(() => {
+    add_row("holds.csv", "H-3,C-302,2026-01-01,2027-06-30,Lawsuit")
+    expect run_command("explain office M-101").stdout.ends_with("""
+        Hold
+          H-3 on C-302, placed 2026-01-01, in force through 2027-06-30: Lawsuit
+          C-302 relies on A-402
+          A-402 relies on M-101
+
+      """)
+  })
+}
+
+test "an unknown case can't be explained" with scenarios {
+  with_office(() => {
+    expect run_command("explain office M-101 X")
+      == CommandResult { exit_code: 2, stderr: "disposal: case X isn't in cases.csv\n" }
+  })
+}
+
+test "a title can't send escape codes to the terminal" with scenarios {
+  with_office(() => {
+    add_row("cases.csv", "X,moves,a\u{1b}[2Jb")
+    expect run_command("explain office X").stdout.starts_with("X  a\u{fffd}[2Jb\n")
+  })
+}

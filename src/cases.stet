@@ -4,10 +4,11 @@ import time { Date }
 // A case's id is also the name of its folder.
 pub type CaseId = Text
   where is_folder_name(it),
-    "can't be blank, begin with a dot, or have a slash or a control character"
+    "can't be blank or padded, begin with a dot, or have a slash or a control character"
 
 fn is_folder_name(name: Str) -> Bool {
   not name.is_empty()
+    and name == name.trim()
     and not name.starts_with(".")
     and name.bytes.all(byte => byte >= ' ' and byte != '/' and byte != '\\')
 }
@@ -81,6 +82,10 @@ pub fn Case.closure(self) -> Date? {
   claim every date: Date { (result == date) == @is_closed_since(date) }
 
   @since_reopening(:closed)
+}
+
+pub fn Case.is_open(self, today: Date) -> Bool {
+  if @closure() is some(closed) { today < closed } else { true }
 }
 
 // Returns the day on which the case was found to have no appeal, unless it was reopened since.

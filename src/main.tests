@@ -22,7 +22,7 @@ test "the preview gives each case's decision and date, and says why" with scenar
     expect run_command("preview office") == CommandResult {
       stdout: """
         Case   Decision  Keep until  Why
-        M-101  destroy   2020-12-31  MOVE-1: 5 years from 2015-12-31, the end of the year it was closed
+        M-101  destroy   2020-12-31  MOVE-1: 5 years from 2015-12-31, the end of the year it was closed; WARNING: open case A-402 relies on it
         M-102  keep      2029-12-31  MOVE-1: 5 years from 2024-12-31, the end of the year it was closed; then destroy
         M-103  keep      -           hold H-2 on C-303, which relies on it
         N-201  transfer  2023-11-20  NAME-1: 10 years from 2013-11-20, when it was closed
@@ -55,7 +55,8 @@ test "today is the date in the office's time zone" with scenarios {
 test "the preview names the rule that makes a folder permanent" with scenarios {
   with_office(() => {
     add_row("schedule.csv", "MOVE-2,moves,closure,1 day,transfer")
-    expect run_command("preview office").stdout.contains("was closed; MOVE-2 requires transfer\n")
+    expect run_command("preview office").stdout
+      .contains("was closed; MOVE-2 requires transfer; WARNING")
   })
 }
 

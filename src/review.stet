@@ -34,13 +34,25 @@ pub type Review {
   pub readonly office: Office,
   pub readonly today: Date,
   pub readonly protected: Protected,
+  pub readonly needed_by: Map<CaseId, CaseId>,  // for each case, an open one that relies on it
 }
   claim holds.covers_holds(@protected, @office.holds, @today)
   claim holds.covers_reliance(@protected, @office.cases)
 
 pub fn Review.new(take office: Office, today: Date) -> Review {
   protected = holds.protected_cases(office.cases, office.holds, today)
-  Review { office, today, protected }
+  needed_by = open_dependents(office.cases, today)
+  Review { office, today, protected, needed_by }
+}
+
+fn open_dependents(cases: Cases, today: Date) -> Map<CaseId, CaseId> {
+  var dependents = Map<CaseId, CaseId>()
+  for id, case in cases {
+    if not case.is_open(today) { continue }
+    for other in case.relies_on() { dependents[other] = id }
+  }
+
+  dependents
 }
 
 // Returns a term for each rule of each of the case's series.
@@ -96,8 +108,7 @@ pub fn Review.verdict(self, case: Case) -> Verdict {
   }
 
   if @protected.get(case.id) is some(protection) { return :keep(:held(protection)) }
-  closed = case.closure() else return :keep(:open)
-  if closed > @today { return :keep(:open) }
+  if case.is_open(@today) { return :keep(:open) }
 
   terms = @office.terms(case)
   for series in case.series {

@@ -1,6 +1,9 @@
 // Reads the CSV files that people keep in spreadsheets.
 import csv
 
+// Without this at the start of a file, Excel garbles letters that aren't ASCII.
+pub const byte_order_mark: Str = "\u{feff}"
+
 // A mistake in one of the files.
 pub data Mistake { file: Text, line: Int, message: Text }
 
@@ -11,10 +14,13 @@ pub Mistake is Shown {
 // How a handler of rows refuses one.
 pub data BadRow { message: Text }
 
-// Passes each row to `handle`, with its cells trimmed. Columns are found by name, and blank rows
-// are skipped.
-pub fn each_row<T: csv.Csv + Owned>(file: Str, text: Str, handle: fn(T) fails BadRow)
-    fails Mistake {
+// Passes each row to `handle`. Columns are found by name, and blank rows are skipped.
+pub fn each_row<T: csv.Csv + Owned>(
+  file: Str,
+  text: Str,
+  trim_cells: Bool = true,
+  handle: fn(T) fails BadRow,
+) fails Mistake {
   var reader = csv.named_reader(text, separator_of(text)) catch e { fail invalid_csv(file, e) }
   reader.rename_columns(name => name.trim().lower_ascii()) catch e { fail invalid_csv(file, e) }
 
@@ -25,7 +31,7 @@ pub fn each_row<T: csv.Csv + Owned>(file: Str, text: Str, handle: fn(T) fails Ba
     }
   }
 
-  options = csv.RecordOptions { trim_cells: true, unescape_formulas: true }
+  options = csv.RecordOptions { trim_cells, unescape_formulas: true }
   while (reader.next() catch e { fail invalid_csv(file, e) }) {
     if reader.row.all(cell => cell.is_blank()) { continue }
     row = reader.decode<T>(options) catch e {

@@ -6,13 +6,22 @@ import ./terms { Disposal, Missing, Origin, Term }
 
 pub fn why(review: Review, case: Case, verdict: Verdict) -> Text {
   match verdict {
-    :due(disposal) => basis(review, case, disposal)
+    :due(disposal) => basis(review, case, disposal) + warning(review, case)
     :keep(:running(disposal)) => "{basis(review, case, disposal)}; then {disposal.action.name}"
     :keep(:held(protection)) => held(protection)
     :keep(:open) => "the case is open"
     :keep(:unscheduled(series)) => "the schedule has no rule for the series \"{series}\""
     :keep(:waiting(event)) => awaited(event)
     :keep(:endless) => "a period ends after the year 9999"
+  }
+}
+
+// Only a hold keeps a folder for another case's sake, so the approver may want to place one.
+fn warning(review: Review, case: Case) -> Text {
+  if review.needed_by.get(case.id) is some(id) {
+    "; WARNING: open case {id} relies on it"
+  } else {
+    ""
   }
 }
 

@@ -1,0 +1,77 @@
+// The disposal register: a CSV file that only ever grows, with at most one entry for each case.
+import csv { Csv }
+import time { Date }
+import ./cases { CaseId }
+import ./schedule { Action }
+import ./sheets { BadRow, Mistake, each_row }
+
+pub const file_name: Str = "register.csv"
+
+const header: Str = "entry,case,title,series,action,keep_until,disposed_on,approved_by,basis"
+
+pub data Entry {
+  number: Int,
+  case: CaseId,
+  title: Text,
+  series: Text,
+  action: Action,
+  keep_until: Date,
+  disposed_on: Date,
+  approved_by: Text,
+  basis: Text,
+}
+
+Entry is Csv {
+  number as "entry"
+  is_saved = true
+}
+
+// `text` is the file as it was read, and then a row for each entry that has been added.
+pub type Register { pub readonly entries: Map<CaseId, Entry>, pub readonly text: Text }
+
+pub fn Register.new() -> Register {
+  Register { entries: Map(), text: "{sheets.byte_order_mark}{header}\n" }
+}
+
+pub fn Register.parse(text: Str) -> Register {
+  // New rows are written in this order, so columns that were moved would garble them.
+  (first_line, _) = text.trim_prefix(sheets.byte_order_mark).cut('\n')
+  if first_line.trim_end() != header {
+    fail Mistake { file: file_name, line: 1, message: "the header must be {header}" }
+  }
+
+  var entries = Map<CaseId, Entry>()
+  each_row<Entry>(file_name, text, trim_cells: false, entry => {
+    if entry.number != entries.size + 1 {
+      fail BadRow { message: "expected entry {entries.size + 1}" }
+    }
+
+    if entries.has(entry.case) {
+      fail BadRow { message: "case {entry.case} is entered twice" }
+    }
+
+    entries[entry.case] = entry
+  })
+
+  Register { entries, text }
+}
+
+pub fn Register.next_number(self) -> Int { @entries.size + 1 }
+
+pub fn Register.add(edit self, entry: Entry) {
+  proved require not @entries.has(entry.case) and entry.number == @next_number()
+  claim @entries.get(entry.case) == entry
+  claim every other: CaseId {
+    other == entry.case or @entries.get(other) == (old @entries).get(other)
+  }
+
+  claim @text.starts_with(old @text)
+
+  var writer = csv.Writer.for_people(',', line_ending: :lf)
+  writer.use_header(csv.column_names<Entry>())
+  writer.write_record(entry) catch _ { panic("every field of an entry fits in a cell") }
+
+  if not @text.ends_with("\n") { @text.push('\n') }
+  @text.add(writer.take_text())
+  @entries[entry.case] = entry
+}

@@ -3,13 +3,16 @@ import printf
 import ./appeals
 import ./cases { Case, CaseId, linked_case }
 import ./holds { Protection }
+import ./register { Entry, Register }
 import ./review { Review }
 import ./terms { Term, disposal_after }
 import ./wording
 
-pub fn of_case(review: Review, case: Case) -> Text {
-  verdict = review.verdict(case)
+pub fn of_case(review: Review, register: Register, case: Case) -> Text {
   var text = line("{case.id}  {case.title}".trim_end())
+  if register.entries.get(case.id) is some(entry) { return text + disposed(entry) }
+
+  verdict = review.verdict(case)
   text += section("Decision on {review.today}", [
     "{verdict.decision().name}: {wording.why(review, case, verdict)}",
   ])
@@ -31,6 +34,13 @@ fn line(text: Str) -> Text { "{printf.replace_control_chars(text)}\n" }
 fn section(heading: Str, items: [Text]) -> Text {
   if items.is_empty() { return "" }
   line("  {heading}") + items.map(item => line("    {item}")).join("")
+}
+
+fn disposed(entry: Entry) -> Text {
+  section("Register entry {entry.number}", [
+    "{entry.action.past} on {entry.disposed_on}, approved by {entry.approved_by}",
+    "kept until {entry.keep_until} by {entry.basis}",
+  ])
 }
 
 fn appeal_lines(review: Review, case: Case) -> List<Text> {

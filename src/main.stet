@@ -4,16 +4,19 @@ import io
 import system
 import time { Date }
 import zone
+import ./approvals
 import ./cases { CaseId }
 import ./explanation
 import ./preview
+import ./register { Register }
 import ./review { Review }
 import ./storage { Storage }
 
 // Works out which case folders are due for destruction or permanent transfer.
 type Command =
-  | preview(office: cli.File, Forecast)                  // list what to keep, transfer or destroy
+  | preview(office: cli.File, Forecast)  // list what to keep, transfer or destroy
   | explain(office: cli.File, cases: CaseIds, Forecast)  // show every date and hold of these cases
+  | propose(office: cli.File)  // print a sheet of the folders that are due, for approval
 
 type CaseIds = List<CaseId> where it.size > 0
 
@@ -27,31 +30,40 @@ Forecast is cli.Cli { on as "--on DATE" }
 // The date where the office is, since a period ends at its midnight.
 fn today() -> Date { zone.local(system.time_zone()).to_local(Clock.now()).date }
 
-fn read_review(office: Path, forecast: Forecast) -> Review {
-  Review(Storage.open_to_read(office).read_office(), forecast.on else today())
+fn read_records(office: Path, day: Date) -> (Review, Register) {
+  storage = Storage.open_to_read(office)
+  (Review(storage.read_office(), day), storage.read_register())
 }
 
-fn print_preview(office: Path, forecast: Forecast) -> u8 {
-  io.write_stdout(preview.table_of(read_review(office, forecast)))
+fn print_preview(office: Path, day: Date) -> u8 {
+  (review, register) = read_records(office, day)
+  io.write_stdout(preview.table_of(review, register))
   0
 }
 
-fn explain(office: Path, ids: [CaseId], forecast: Forecast) -> u8 {
-  review = read_review(office, forecast)
+fn explain(office: Path, ids: [CaseId], day: Date) -> u8 {
+  (review, register) = read_records(office, day)
   var accounts = List<Text>()
   for id in ids {
     case = review.office.cases.get(id) else return complain(2, "case {id} isn't in cases.csv")
-    accounts.push(explanation.of_case(review, case))
+    accounts.push(explanation.of_case(review, register, case))
   }
 
   io.write_stdout(accounts.join("\n"))
   0
 }
 
+fn propose(office: Path) -> u8 {
+  (review, register) = read_records(office, today())
+  io.write_stdout(approvals.blank_sheet(review, register))
+  0
+}
+
 fn run(command: Command) -> u8 {
   match command {
-    :preview(office, forecast) => print_preview(office.path(), forecast)
-    :explain(office, ids, forecast) => explain(office.path(), ids, forecast)
+    :preview(office, forecast) => print_preview(office.path(), forecast.on else today())
+    :explain(office, ids, forecast) => explain(office.path(), ids, forecast.on else today())
+    :propose(office) => propose(office.path())
   }
 }
 

@@ -125,3 +125,34 @@ test "a title can't send escape codes to the terminal" with scenarios {
     expect run_command("explain office X").stdout.starts_with("X  a\u{fffd}[2Jb\n")
   })
 }
+
+test "a proposal lists the folders that are due" with scenarios {
+  with_office(() => {
+    expect run_command("propose office") == CommandResult {
+      stdout: """
+        \u{feff}case,title,action,keep_until,why,approved,approved_by
+        "M-101","Move to Harbour Street","destroy","'2020-12-31","MOVE-1: 5 years from 2015-12-31, the end of the year it was closed; WARNING: open case A-402 relies on it","",""
+        "N-201","Change of name and address","transfer","'2023-11-20","NAME-1: 10 years from 2013-11-20, when it was closed","",""
+        "C-301","Correction of a birth date","destroy","'2025-10-03","CORR-2: 3 years from 2022-10-03, when appeal A-401 finished","",""
+
+        """,
+    }
+  })
+}
+
+test "a case in the register is explained by its entry, and isn't offered again" with scenarios {
+  with_office(() => {
+    write_file(
+      "office/register.csv",
+      "{Register().text}1,N-201,Name,names,transfer,2023-11-20,2024-01-08,Bo,NAME-1\n",
+    )
+    expect not run_command("{each("preview", "propose")} office").stdout.contains("N-201")
+    expect run_command("explain office N-201").stdout == """
+      N-201  Change of name and address
+        Register entry 1
+          transferred on 2024-01-08, approved by Bo
+          kept until 2023-11-20 by NAME-1
+
+      """
+  })
+}

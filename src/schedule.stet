@@ -4,7 +4,10 @@ import time { Date }
 // The event from which a period runs.
 pub type Trigger = closure | year_end | appeal_end
 
-pub type Action = destroy | transfer
+pub table Action | past: Str {
+  destroy        | "destroyed"
+  transfer       | "transferred"
+}
 
 pub table Unit | singular: Str {
   days         | "day"

@@ -1,6 +1,7 @@
 // The office's directory on disk.
 import io
 import ./intake
+import ./register { Register }
 import ./review { Office }
 
 pub type Storage { root: io.Folder, lock: io.Lock }
@@ -20,4 +21,13 @@ pub fn Storage.read_office(self) -> Office {
     links: @root.read_text("links.csv"),
     holds: @root.read_text("holds.csv"),
   })
+}
+
+// There is no file until the first disposal.
+pub fn Storage.read_register(self) -> Register {
+  text = @root.read_text(register.file_name) catch io.Error { reason: :missing, .. } {
+    return Register()
+  }
+
+  Register.parse(text)
 }

@@ -1,0 +1,54 @@
+// The sheet on which an approver accepts or declines each disposal.
+import csv { Csv }
+import time { Date }
+import ./cases { CaseId }
+import ./register { Register }
+import ./review { Review }
+import ./schedule { Action }
+import ./sheets { BadRow, each_row }
+import ./terms { Disposal }
+import ./wording
+
+// An approval is for one action and one date, so it lapses if the case's records change them.
+pub data Approval { case: CaseId, disposal: Disposal, by: Text }
+
+data Row is Csv {
+  case: CaseId,
+  action: Action,
+  keep_until: Date,
+  approved: Bool?,
+  approved_by: Text,
+}
+
+// Returns a row for each folder that is due, with the last two cells left for the approver.
+pub fn blank_sheet(review: Review, register: Register) -> Text {
+  // The formats stop a spreadsheet from rewriting an id or a date.
+  var writer = csv.Writer.for_people(',', [:words, :general, :general, :codes], line_ending: :lf)
+  writer.write_row(["case", "title", "action", "keep_until", "why", "approved", "approved_by"])
+  for id, case in review.office.cases {
+    if register.entries.has(id) { continue }
+    verdict = review.verdict(case)
+    :due(disposal) = verdict else continue
+    why = wording.why(review, case, verdict)
+    writer.write_row([id, case.title, disposal.action.name, "{disposal.keep_until}", why, "", ""])
+  }
+
+  sheets.byte_order_mark + writer.take_text()
+}
+
+// Returns the rows that say yes.
+pub fn parse(file: Str, text: Str) -> List<Approval> {
+  var approvals = List<Approval>(), listed = Set<CaseId>()
+  each_row<Row>(file, text, row => {
+    if not listed.add(row.case) { fail BadRow { message: "case {row.case} is listed twice" } }
+    if row.approved != true { return }
+    if row.approved_by.is_blank() {
+      fail BadRow { message: "approved_by: must name the approver" }
+    }
+
+    disposal = Disposal { action: row.action, keep_until: row.keep_until }
+    approvals.push(Approval { case: row.case, disposal, by: row.approved_by })
+  })
+
+  approvals
+}

@@ -1,0 +1,27 @@
+import ./samples { case_with, date, review_of, rule_of }
+import ./sheets { Mistake }
+
+const columns: Str = "case,action,keep_until,approved,approved_by\n"
+
+test "a sheet approves nothing until it is filled in" (id: CaseId) {
+  review = review_of([rule_of(:closure, "1 year")], [case_with(["closed 2015-03-04"], id)])
+  sheet = blank_sheet(review, Register())
+  expect parse("sheet", sheet).is_empty()
+
+  filled = sheet.trim_end().trim_suffix(`,"",""`).trim_suffix(",,") + ",yes,Bo"
+  disposal = Disposal { action: :destroy, keep_until: date("2016-03-04") }
+  expect parse("sheet", filled) == [Approval { case: id, disposal, by: "Bo" }]
+}
+
+test "a name alone doesn't approve" {
+  expect parse("sheet", "{columns}A,destroy,2020-12-31,{each("", " ", "no", "No")},Bo").is_empty()
+}
+
+test "an answer that isn't clear refuses the sheet" {
+  expect parse("sheet", "{columns}A,destroy,2020-12-31,later,Bo") fails Mistake { line: 2, .. }
+  expect parse("sheet", "{columns}A,destroy,2020-12-31,yes, ") fails Mistake { line: 2, .. }
+  expect parse(
+    "sheet",
+    "{columns}A,destroy,2020-12-31,yes,Bo\nA,destroy,2020-12-31,no,Al",
+  ) fails Mistake { line: 3, .. }
+}

@@ -1,11 +1,13 @@
 // The command line. README.md describes the commands and the office's files.
 import cli
 import io
+import printf
 import system
 import time { Date }
 import zone
 import ./approvals
 import ./cases { CaseId }
+import ./disposal
 import ./explanation
 import ./preview
 import ./register { Register }
@@ -17,6 +19,7 @@ type Command =
   | preview(office: cli.File, Forecast)  // list what to keep, transfer or destroy
   | explain(office: cli.File, cases: CaseIds, Forecast)  // show every date and hold of these cases
   | propose(office: cli.File)  // print a sheet of the folders that are due, for approval
+  | dispose(office: cli.File, sheet: cli.File)  // process and register the approved folders
 
 type CaseIds = List<CaseId> where it.size > 0
 
@@ -59,11 +62,24 @@ fn propose(office: Path) -> u8 {
   0
 }
 
+fn dispose(office: Path, approved: [approvals.Approval]) -> u8 {
+  report = disposal.dispose(Storage.open_to_edit(office), approved, today())
+  print_report(report)
+}
+
+fn print_report(report: disposal.Report) -> u8 {
+  for problem in report.problems { _ = complain(1, problem) }
+  io.write_stdout(report.done.map(line => "{printf.replace_control_chars(line)}\n").join(""))
+  if report.problems.is_empty() { 0 } else { 1 }
+}
+
 fn run(command: Command) -> u8 {
   match command {
     :preview(office, forecast) => print_preview(office.path(), forecast.on else today())
     :explain(office, ids, forecast) => explain(office.path(), ids, forecast.on else today())
     :propose(office) => propose(office.path())
+    :dispose(office, sheet) =>
+      dispose(office.path(), approvals.parse(sheet.text(), io.read_text(sheet.path())))
   }
 }
 

@@ -4,16 +4,16 @@ import server/scenarios { CommandResult, remove_file, run_command, write_file, r
 const example: [(Str, [u8])] = embed "../example/"
 
 // Runs a scene with a copy of the example in the directory "office".
-fn with_office(scene: fn()) {
+pub fn with_office(scene: fn()) {
   scenarios.run(main, autostart: false, () => {
     for (name, contents) in example { write_file("office/{name}", contents) }
     scene()
   })
 }
 
-fn text_of(path: Str) -> Text { read_file(path) else panic("the file exists") }
+pub fn text_of(path: Str) -> Text { read_file(path) else panic("the file exists") }
 
-fn add_row(file: Str, row: Str) {
+pub fn add_row(file: Str, row: Str) {
   write_file("office/{file}", "{text_of("office/{file}")}{row}\n")
 }
 

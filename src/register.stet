@@ -4,6 +4,7 @@ import time { Date }
 import ./cases { CaseId }
 import ./schedule { Action }
 import ./sheets { BadRow, Mistake, each_row }
+import ./terms { Disposal }
 
 pub const file_name: Str = "register.csv"
 
@@ -20,6 +21,8 @@ pub data Entry {
   approved_by: Text,
   basis: Text,
 }
+
+pub fn Entry.disposal(self) -> Disposal { Disposal { action: @action, keep_until: @keep_until } }
 
 Entry is Csv {
   number as "entry"

@@ -123,6 +123,14 @@ pub fn Review.verdict(self, case: Case) -> Verdict {
   if disposal.keep_until < @today { :due(disposal) } else { :keep(:running(disposal)) }
 }
 
+// Whether a case is due for exactly this disposal.
+pub fn Review.is_due(self, id: CaseId, disposal: Disposal) -> Bool {
+  claim result == (@office.cases.get(id) is some(case) and @verdict(case) == :due(disposal))
+
+  case = @office.cases.get(id) else return false
+  @verdict(case) == :due(disposal)
+}
+
 // Follow any chain of reliance from a held case, and the case at its end is kept.
 pub proof fn holds_reach_any_distance(review: Review, hold: Hold, chain: [CaseId], case: Case) {
   require review.office.holds.has(hold) and hold.is_in_force(review.today)

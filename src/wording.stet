@@ -1,5 +1,5 @@
 // Puts dates and verdicts into words.
-import ./cases { Case }
+import ./cases { Case, CaseId }
 import ./holds { Protection }
 import ./review { Reason, Review, Verdict }
 import ./terms { Disposal, Missing, Origin, Term }
@@ -13,6 +13,18 @@ pub fn why(review: Review, case: Case, verdict: Verdict) -> Text {
     :keep(:unscheduled(series)) => "the schedule has no rule for the series \"{series}\""
     :keep(:waiting(event)) => awaited(event)
     :keep(:endless) => "a period ends after the year 9999"
+  }
+}
+
+// Says why a case isn't due for the disposal that was approved.
+pub fn why_not_due(review: Review, id: CaseId) -> Text {
+  case = review.office.cases.get(id) else return "it isn't in cases.csv"
+  verdict = review.verdict(case)
+  match verdict {
+    :due(now) =>
+      "the approval doesn't match its records, which say {now.action.name} after {now.keep_until}"
+    :keep(:running(now)) => "it must be kept until {now.keep_until}"
+    :keep(_) => "it must be kept ({why(review, case, verdict)})"
   }
 }
 

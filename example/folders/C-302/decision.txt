@@ -1,0 +1,1 @@
+The decision in case C-302.

@@ -1,0 +1,134 @@
+import server/scenarios { CommandResult, main_host, read_file, run_command, write_file }
+import ./main { add_row, text_of, with_office }
+
+const dispose_command: Str = "dispose office sheet.csv"
+
+fn write_sheet(rows: Str, path: Str = "sheet.csv") {
+  write_file(path, "case,action,keep_until,approved,approved_by\n{rows}\n")
+}
+
+const destroy_one: Str = "M-101,destroy,2020-12-31,yes,Ann"
+const transfer_one: Str = "N-201,transfer,2023-11-20,yes,Bo"
+
+// The areas in which the case's document is.
+fn places_of(id: Str) -> List<Area> {
+  Area.all.filter(area => read_file("office/{area.name}/{id}/decision.txt") is not none)
+}
+
+fn registered() -> List<CaseId> {
+  Register.parse(read_file("office/register.csv") else return []).entries.keys()
+}
+
+// Expects that the sheet's one case is refused for this reason, and that nothing has changed.
+fn expect_refusal(id: Str, reason: Str) {
+  before = places_of(id)
+  expect run_command(dispose_command)
+    == CommandResult { exit_code: 1, stderr: "disposal: {id} was left alone: {reason}\n" }
+  expect places_of(id) == before and registered().is_empty()
+}
+
+test "approved folders are processed and registered, and the others stay" with scenarios {
+  with_office(() => {
+    write_sheet("{destroy_one}\n{transfer_one}\nC-301,destroy,2025-10-03,no,Ann")
+    expect run_command(dispose_command)
+      == CommandResult { stdout: "M-101 destroyed, entry 1\nN-201 transferred, entry 2\n" }
+    expect places_of("M-101").is_empty()
+    expect places_of("N-201") == [:transferred] and places_of("C-301") == [:folders]
+    expect text_of("office/register.csv") == """
+      \u{feff}entry,case,title,series,action,keep_until,disposed_on,approved_by,basis
+      1,M-101,Move to Harbour Street,moves,destroy,2020-12-31,2027-03-01,Ann,"MOVE-1: 5 years from 2015-12-31, the end of the year it was closed"
+      "2","N-201","Change of name and address","names;moves","transfer","2023-11-20","2027-03-01","Bo","NAME-1: 10 years from 2013-11-20, when it was closed"
+
+      """
+  })
+}
+
+test "a second run adds no entry, and spares a folder that has the old one's name" with scenarios {
+  with_office(() => {
+    write_sheet(destroy_one)
+    _ = run_command(dispose_command)
+    write_file("office/folders/M-101/decision.txt", "restored")
+    expect run_command(dispose_command)
+      == CommandResult { stdout: "M-101 is already in the register, as entry 1\n" }
+    expect registered() == ["M-101"] and places_of("M-101") == [:folders]
+  })
+}
+
+test "a hold that arrives after the approval stops it" with scenarios {
+  with_office(() => {
+    write_sheet(destroy_one)
+    add_row("holds.csv", "H-3,C-302,2027-02-28,,Lawsuit")
+    expect_refusal("M-101", "it must be kept (hold H-3 on C-302, which relies on it)")
+  })
+}
+
+test "an approval lapses when its case is reopened, even once the case is due again"
+    with scenarios {
+  with_office(() => {
+    write_sheet(destroy_one)
+    add_row("events.csv", "M-101,reopened,2016-01-01")
+    expect_refusal("M-101", "it must be kept (the case is open)")
+    add_row("events.csv", "M-101,closed,2016-02-01")
+    expect_refusal(
+      "M-101",
+      "the approval doesn't match its records, which say destroy after 2021-12-31",
+    )
+  })
+}
+
+test "a sheet can't overrule the schedule" with scenarios {
+  with_office(() => {
+    write_sheet("N-201,destroy,2023-11-20,yes,Ann")
+    expect_refusal(
+      "N-201",
+      "the approval doesn't match its records, which say transfer after 2023-11-20",
+    )
+    write_sheet("M-102,destroy,2029-12-31,yes,Ann")
+    expect_refusal("M-102", "it must be kept until 2029-12-31")
+    write_sheet("X,destroy,2020-12-31,yes,Ann")
+    expect_refusal("X", "it isn't in cases.csv")
+  })
+}
+
+test "a folder that isn't there gets no entry" with scenarios {
+  with_office(() => {
+    add_row("cases.csv", "X,moves,")
+    add_row("events.csv", "X,closed,2015-01-01")
+    write_sheet("X,destroy,2020-12-31,yes,Ann")
+    expect_refusal("X", "folders/X isn't a directory")
+  })
+}
+
+test "a transfer never replaces what is already there" with scenarios {
+  with_office(() => {
+    write_file("office/transferred/N-201/decision.txt", "another")
+    write_sheet(transfer_one)
+    expect_refusal("N-201", "transferred/N-201 already exists")
+  })
+}
+
+test "a transfer to another disk is refused before it is registered" with scenarios {
+  with_office(() => {
+    write_file("office/transferred/.mounted", "")
+    main_host().edit_disk(disk => disk.mount("office/transferred"))
+    write_sheet(transfer_one)
+    expect_refusal("N-201", "transferred is on another disk")
+  })
+}
+
+test "one refusal doesn't stop the other folders" with scenarios {
+  with_office(() => {
+    write_sheet("M-103,destroy,2017-12-31,yes,Ann\n{destroy_one}")
+    expect run_command(dispose_command).exit_code == 1
+    expect registered() == ["M-101"] and places_of("M-103") == [:folders]
+  })
+}
+
+test "a damaged register stops the command, and is left as it is" with scenarios {
+  with_office(() => {
+    write_file("office/register.csv", "")
+    write_sheet(destroy_one)
+    expect run_command(dispose_command).exit_code == 2
+    expect text_of("office/register.csv") == "" and places_of("M-101") == [:folders]
+  })
+}

@@ -4,6 +4,9 @@
 // 1. Move each folder to staging/, which can be undone.
 // 2. Save the register with the new entries. This is the point of no return.
 // 3. Destroy or transfer each folder in staging/ that has an entry.
+//
+// So whatever an interrupted run leaves in staging/, the register says what to do with it: finish
+// it if it has an entry, and put it back if it has none.
 import time { Date }
 import ./approvals { Approval }
 import ./cases { CaseId, linked_case }
@@ -17,15 +20,48 @@ pub data Report { done: List<Text> = [], problems: List<Text> = [] }
 
 pub fn dispose(storage: Storage, approvals: [Approval], today: Date) -> Report {
   review = Review(storage.read_office(), today)
-  var register = storage.read_register(), report = Report {}
+  register = storage.read_register()
   storage.make_areas()
 
-  entries_before = register.entries.size
-  for approval in approvals { enter(storage, review, approval, edit register, edit report) }
-  if register.entries.size > entries_before { storage.save_register(register) }
+  var report = Report {}
+  {
+    put_back(storage, register, edit report)
+    enter_all(storage, review, approvals, register, edit report) catch e {
+      report.problems.push("{e}")
 
-  finish(storage, today, edit report)
+      // A save that failed may still have happened, so only the file can say what was entered.
+      put_back(storage, storage.read_register(), edit report)
+    }
+
+    finish(storage, today, edit report)
+  } catch e {
+    report.problems.push("{e}")
+    report.problems.push("folders may be left in staging, so mend that and run dispose again")
+  }
+
   report
+}
+
+// Returns the staged folders that have no entry to where they came from.
+fn put_back(storage: Storage, register: Register, edit report: Report) {
+  for id in storage.list(:staging) {
+    if register.entries.has(id) { continue }
+    storage.move(id, :staging, :folders)
+    report.done.push("{id} put back from staging, since it wasn't registered")
+  }
+}
+
+// A folder that is refused doesn't stop the others, but a failing disk stops them all.
+fn enter_all(
+  storage: Storage,
+  review: Review,
+  approvals: [Approval],
+  before: Register,
+  edit report: Report,
+) {
+  var register = copy before
+  for approval in approvals { enter(storage, review, approval, edit register, edit report) }
+  if register.entries.size > before.entries.size { storage.save_register(register) }
 }
 
 // Stages one approved folder and adds its entry, or reports why not.
@@ -45,8 +81,11 @@ fn enter(
     return report.problems.push("{id} was left alone: {wording.why_not_due(review, id)}")
   }
 
-  stage(storage, approval) catch e { return report.problems.push("{id} was left alone: {e}") }
+  if obstacle(storage, id, approval.disposal.action) is some(problem) {
+    return report.problems.push("{id} was left alone: {problem}")
+  }
 
+  storage.move(id, :folders, :staging)
   case = linked_case(review.office.cases, id)
   register.add(Entry {
     number: register.next_number(),
@@ -61,30 +100,16 @@ fn enter(
   })
 }
 
-data Obstacle { message: Text }
-
-Obstacle is Shown {
-  fn text(self) -> Text { @message }
-}
-
-// What would stop the last step is looked for now, since an entry can't be taken back.
-fn stage(storage: Storage, approval: Approval) {
-  id = approval.case
-  if not storage.has_folder(:folders, id) {
-    fail Obstacle { message: "{Area.folders.path(id)} isn't a directory" }
+// What would stop the last step is looked for first, since an entry can't be taken back.
+fn obstacle(storage: Storage, id: CaseId, action: Action) -> Text? {
+  if not storage.has_folder(:folders, id) { return "{Area.folders.path(id)} isn't a directory" }
+  if action == :destroy { return none }
+  if storage.look(:transferred, id) is not none {
+    return "{Area.transferred.path(id)} already exists"
   }
 
-  if approval.disposal.action == :transfer {
-    if storage.look(:transferred, id) is not none {
-      fail Obstacle { message: "{Area.transferred.path(id)} already exists" }
-    }
-
-    if not storage.are_on_one_disk(:staging, :transferred) {
-      fail Obstacle { message: "transferred is on another disk" }
-    }
-  }
-
-  storage.move(id, :folders, :staging)
+  if not storage.are_on_one_disk(:staging, :transferred) { return "transferred is on another disk" }
+  none
 }
 
 // Destroys or transfers the staged folders that have entries. It reads everything afresh, so it
@@ -93,6 +118,8 @@ fn finish(storage: Storage, today: Date, edit report: Report) {
   staged = storage.list(:staging)
   if staged.is_empty() { return }
 
+  // A run that was killed while saving can leave entries that a power cut would still undo.
+  storage.sync_register()
   register = storage.read_register()
   review = Review(storage.read_office(), today)
   for id in staged {

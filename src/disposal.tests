@@ -1,4 +1,8 @@
-import server/scenarios { CommandResult, main_host, read_file, run_command, write_file }
+import sim
+import server/scenarios {
+  CommandResult, check_all_or_nothing, check_concurrent, power_loss, main_host, read_file,
+  run_command, write_file,
+}
 import ./main { add_row, text_of, with_office }
 
 const dispose_command: Str = "dispose office sheet.csv"
@@ -130,5 +134,103 @@ test "a damaged register stops the command, and is left as it is" with scenarios
     write_sheet(destroy_one)
     expect run_command(dispose_command).exit_code == 2
     expect text_of("office/register.csv") == "" and places_of("M-101") == [:folders]
+  })
+}
+
+test "a staged folder with no entry is put back" with scenarios {
+  with_office(() => {
+    write_file("office/staging/X/decision.txt", "staged")
+    write_sheet("")
+    expect run_command(dispose_command)
+      == CommandResult { stdout: "X put back from staging, since it wasn't registered\n" }
+    expect places_of("X") == [:folders] and registered().is_empty()
+  })
+}
+
+test "a folder goes back at once if its entry can't be saved" with scenarios {
+  with_office(() => {
+    write_sheet(destroy_one)
+    main_host().edit_disk(disk => disk.max_file_size = 10)
+    expect run_command(dispose_command).exit_code == 1
+    expect places_of("M-101") == [:folders] and registered().is_empty()
+  })
+}
+
+test "a hold that arrives while a folder is being staged is seen before it is destroyed"
+    with scenarios {
+  with_office(() => {
+    write_sheet(destroy_one)
+    operation = each(1..=120)
+    (_, pause) = sim.pause_at_file_operation(
+      operation,
+      1m,
+      () => run_command(dispose_command),
+      _ => {
+        add_row("holds.csv", "H-3,M-101,2027-03-01,,Lawsuit")
+        registered().is_empty()
+      },
+    )
+
+    if operation == 120 { expect pause is none }  // So no operation was left out.
+    if pause == true { expect not places_of("M-101").is_empty() }
+  })
+}
+
+test "a hold protects a folder that has its entry but wasn't destroyed yet" with scenarios {
+  with_office(() => {
+    write_sheet(destroy_one)
+    _ = run_command(dispose_command)
+    write_file("office/staging/M-101/decision.txt", "left by a crash")
+    holds = text_of("office/holds.csv")
+    add_row("holds.csv", "H-3,M-101,2027-03-01,,Lawsuit")
+
+    write_sheet("")
+    expect run_command(dispose_command) == CommandResult {
+      exit_code: 1,
+      stderr: "disposal: M-101 has entry 1, but stays in staging/M-101: it must be kept (hold H-3)\n",
+    }
+
+    expect places_of("M-101") == [:staging]
+
+    write_file("office/holds.csv", holds)
+    expect run_command(dispose_command) == CommandResult { stdout: "M-101 destroyed, entry 1\n" }
+    expect places_of("M-101").is_empty() and registered() == ["M-101"]
+  })
+}
+
+test "whatever fails, a batch is registered whole or not at all, and a second run finishes it"
+    with scenarios {
+  set_time_limit(120s)
+  with_office(() => {
+    write_sheet("{destroy_one}\n{transfer_one}")
+    check_all_or_nothing(dispose_command, reads: ["preview office"])
+  })
+}
+
+test "whatever fails, no folder is gone without its entry, or ends up with two" with scenarios {
+  set_time_limit(120s)
+  with_office(() => {
+    write_sheet("{destroy_one}\n{transfer_one}")
+    simulate(() => {
+      for _ in 0..2 { _ = run_command(dispose_command) }
+    })
+
+    power_loss()
+    for id in ["M-101", "N-201"] {
+      if not registered().has(id) { expect places_of(id) is [:folders] | [:staging] }
+    }
+
+    expect run_command(dispose_command).exit_code == 0
+    expect registered().sorted() == ["M-101", "N-201"]
+    expect places_of("M-101").is_empty() and places_of("N-201") == [:transferred]
+  })
+}
+
+test "two commands at once act as if one ran after the other" with scenarios {
+  set_time_limit(120s)
+  with_office(() => {
+    write_sheet("{destroy_one}\n{transfer_one}")
+    write_sheet("C-301,destroy,2025-10-03,yes,Cy\n{destroy_one}", "other.csv")
+    check_concurrent(dispose_command, each("dispose office other.csv", "preview office"))
   })
 }

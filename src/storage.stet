@@ -49,6 +49,11 @@ pub fn Storage.read_register(self) -> Register {
 // Replaces the file in one step, so a crash leaves all of a batch's entries or none.
 pub fn Storage.save_register(self, now: Register) { @root.save(register.file_name, now.text) }
 
+pub fn Storage.sync_register(self) {
+  @root.sync(register.file_name)
+  @root.sync()
+}
+
 pub fn Storage.make_areas(self) {
   for area in [Area.staging, Area.transferred] { @root.make_folders(area.name) }
 }

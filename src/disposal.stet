@@ -59,9 +59,31 @@ fn enter_all(
   before: Register,
   edit report: Report,
 ) {
+  // Only what was approved and is due leaves its place.
+  claim before Storage.move(_, id, _, _) {
+    any approval in approvals { approval.case == id and review.is_due(id, approval.disposal) }
+  }
+
+  // The register only grows, and each new entry is as it was approved.
+  claim before Storage.save_register(_, now) { only_adds(before, now, approvals) }
+
   var register = copy before
-  for approval in approvals { enter(storage, review, approval, edit register, edit report) }
+  for approval in approvals {
+    invariant only_adds(before, register, approvals)
+
+    enter(storage, review, approval, edit register, edit report)
+  }
+
   if register.entries.size > before.entries.size { storage.save_register(register) }
+}
+
+spec fn only_adds(was: Register, now: Register, approvals: [Approval]) -> Bool {
+  now.text.starts_with(was.text)
+    and (every id, entry in was.entries { now.entries.get(id) == entry })
+    and (every id, entry in now.entries {
+      was.entries.has(id)
+        or approvals.has(Approval { case: id, disposal: entry.disposal(), by: entry.approved_by })
+    })
 }
 
 // Stages one approved folder and adds its entry, or reports why not.
@@ -115,6 +137,17 @@ fn obstacle(storage: Storage, id: CaseId, action: Action) -> Text? {
 // Destroys or transfers the staged folders that have entries. It reads everything afresh, so it
 // goes by the register that is on disk, and sees a hold that has arrived since they were staged.
 fn finish(storage: Storage, today: Date, edit report: Report) {
+  // Nothing is destroyed or transferred unless the saved register has its entry, and it is still
+  // due.
+  claim before carry_out(_, id, action) {
+    last Storage.read_register returned saved
+      and saved.entries.get(id) is some(entry)
+      and entry.action == action
+      and any Review.new(_, day) returned fresh {
+        day == today and fresh.is_due(id, entry.disposal())
+      }
+  }
+
   staged = storage.list(:staging)
   if staged.is_empty() { return }
 
@@ -140,6 +173,8 @@ fn finish(storage: Storage, today: Date, edit report: Report) {
 }
 
 fn carry_out(storage: Storage, id: CaseId, action: Action) {
+  claim before Storage.destroy(_, target) { target == id and action == :destroy }
+
   match action {
     :destroy => storage.destroy(id)
     :transfer => storage.move(id, :staging, :transferred)

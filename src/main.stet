@@ -14,6 +14,22 @@ import ./register { Register }
 import ./review { Review }
 import ./storage { Storage }
 
+// The claims in disposal.stet cover the only ways to destroy a folder or to write the register.
+claim never uses files except [
+  files.read,
+  Storage.open_to_read,
+  Storage.open_to_edit,
+  Storage.make_areas,
+  Storage.move,
+  Storage.destroy,
+  Storage.save_register,
+  Storage.sync_register,
+]
+
+claim never uses Storage.destroy except [disposal.carry_out]
+claim never uses disposal.carry_out except [disposal.finish]
+claim never uses Storage.save_register except [disposal.enter_all]
+
 // Works out which case folders are due for destruction or permanent transfer.
 type Command =
   | preview(office: cli.File, Forecast)  // list what to keep, transfer or destroy

@@ -6,6 +6,7 @@ import system
 import time { Date }
 import zone
 import ./approvals
+import ./audit
 import ./cases { CaseId }
 import ./disposal
 import ./explanation
@@ -36,6 +37,7 @@ type Command =
   | explain(office: cli.File, cases: CaseIds, Forecast)  // show every date and hold of these cases
   | propose(office: cli.File)  // print a sheet of the folders that are due, for approval
   | dispose(office: cli.File, sheet: cli.File)  // process and register the approved folders
+  | audit(office: cli.File)  // compare the register with the folders
 
 type CaseIds = List<CaseId> where it.size > 0
 
@@ -80,13 +82,27 @@ fn propose(office: Path) -> u8 {
 
 fn dispose(office: Path, approved: [approvals.Approval]) -> u8 {
   report = disposal.dispose(Storage.open_to_edit(office), approved, today())
-  print_report(report)
+  for problem in report.problems { _ = complain(1, problem) }
+  print_lines(report.done)
+  if report.problems.is_empty() { 0 } else { 1 }
 }
 
-fn print_report(report: disposal.Report) -> u8 {
-  for problem in report.problems { _ = complain(1, problem) }
-  io.write_stdout(report.done.map(line => "{printf.replace_control_chars(line)}\n").join(""))
-  if report.problems.is_empty() { 0 } else { 1 }
+fn run_audit(office: Path) -> u8 {
+  storage = Storage.open_to_read(office)
+  register = storage.read_register()
+  findings = audit.findings(storage, storage.read_office().cases, register)
+  if not findings.is_empty() {
+    print_lines(findings)
+    return 1
+  }
+
+  entries = register.entries.size.with_noun("entry", "entries")
+  print_lines(["The folders agree with the register, which has {entries}."])
+  0
+}
+
+fn print_lines(lines: [Text]) {
+  io.write_stdout(lines.map(line => "{printf.replace_control_chars(line)}\n").join(""))
 }
 
 fn run(command: Command) -> u8 {
@@ -96,6 +112,7 @@ fn run(command: Command) -> u8 {
     :propose(office) => propose(office.path())
     :dispose(office, sheet) =>
       dispose(office.path(), approvals.parse(sheet.text(), io.read_text(sheet.path())))
+    :audit(office) => run_audit(office.path())
   }
 }
 

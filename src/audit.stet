@@ -1,0 +1,39 @@
+// Compares the register with the folders, to find what was removed or restored by hand.
+import ./cases { Cases }
+import ./register { Register }
+import ./storage { Area, Storage }
+
+// An archive takes transferred folders away, so one that is no longer there isn't a finding.
+pub fn findings(storage: Storage, cases: Cases, register: Register) -> List<Text> {
+  in_use = Set.of(storage.list(:folders))
+  staged = Set.of(storage.list(:staging))
+
+  var found = List<Text>()
+  for id, _ in cases {
+    if not (in_use.has(id) or staged.has(id) or register.entries.has(id)) {
+      found.push("{id} has neither a folder nor a register entry")
+    }
+  }
+
+  for id in in_use {
+    if register.entries.get(id) is some(entry) {
+      found.push(
+        "{Area.folders.path(id)} exists, but entry {entry.number} says it was {entry.action.past}"
+      )
+    } else if not cases.has(id) {
+      found.push("{Area.folders.path(id)} belongs to no case")
+    }
+  }
+
+  for id in staged {
+    found.push("{Area.staging.path(id)} is left from an unfinished disposal, so run dispose again")
+  }
+
+  for id in storage.list(:transferred) {
+    if register.entries.get(id)?.action != :transfer {
+      found.push("{Area.transferred.path(id)} has no entry for a transfer")
+    }
+  }
+
+  found
+}

@@ -1,0 +1,48 @@
+import server/scenarios { CommandResult, run_command, write_file }
+import ./main { add_row, with_office }
+
+fn dispose_of_two() {
+  write_file(
+    "sheet.csv",
+    """
+      case,action,keep_until,approved,approved_by
+      M-101,destroy,2020-12-31,yes,Ann
+      N-201,transfer,2023-11-20,yes,Ann
+      """,
+  )
+  expect run_command("dispose office sheet.csv").exit_code == 0
+}
+
+test "an office passes its audit before and after a disposal" with scenarios {
+  with_office(() => {
+    expect run_command("audit office")
+      == CommandResult { stdout: "The folders agree with the register, which has 0 entries.\n" }
+    dispose_of_two()
+    expect run_command("audit office")
+      == CommandResult { stdout: "The folders agree with the register, which has 2 entries.\n" }
+  })
+}
+
+test "an audit reports each disagreement" with scenarios {
+  with_office(() => {
+    dispose_of_two()
+    add_row("cases.csv", "lost,moves,")
+    for path in ["folders/M-101", "folders/stray", "staging/N-201", "transferred/C-301"] {
+      write_file("office/{path}/file", "")
+    }
+
+    write_file("office/folders/.DS_Store", "")
+
+    expect run_command("audit office") == CommandResult {
+      exit_code: 1,
+      stdout: """
+        lost has neither a folder nor a register entry
+        folders/M-101 exists, but entry 1 says it was destroyed
+        folders/stray belongs to no case
+        staging/N-201 is left from an unfinished disposal, so run dispose again
+        transferred/C-301 has no entry for a transfer
+
+        """,
+    }
+  })
+}

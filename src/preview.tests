@@ -1,0 +1,159 @@
+// Compares the path from the office's files to the preview with a plain model of the rules. The
+// model works in whole years on dates written as numbers, and calls nothing of the program's.
+import ./intake
+import ./samples { date }
+
+type Id = a | b | c | d
+type Filing = first | second | both
+type Kind = closed | reopened | no_appeal
+type Starts = closure | year_end | appeal_end
+type Years = Int where 0 <= it <= 3
+
+// Few days, so that events often share one, and periods often end on the day of the preview.
+type Day = Int where 0 <= it <= 11
+
+data ModelRule { is_first: Bool, starts: Starts, years: Years, is_transfer: Bool }
+data ModelCase { filing: Filing, closed: Day? }
+data ModelEvent { case: Id, kind: Kind, day: Day }
+data ModelLink { from: Id, to: Id, is_appeal: Bool }
+data ModelHold { case: Id, released: Day? }
+
+type Few<T> = List<T> where it.size <= 3
+
+data World {
+  rules: (ModelRule, ModelRule, ModelRule),
+  cases: [ModelCase; 4],
+  events: Few<ModelEvent>,
+  links: Few<ModelLink>,
+  hold: ModelHold?,
+}
+
+// Such as 20200630.
+fn stamp(day: Day) -> Int { (2020 + day / 3) * 10_000 + [101, 630, 1231][day % 3] }
+
+fn written(stamp: Int) -> Text {
+  "{stamp / 10_000}-{(stamp / 100 % 100).zero_pad(2)}-{(stamp % 100).zero_pad(2)}"
+}
+
+fn World.all_rules(self) -> List<ModelRule> { [@rules.0, @rules.1, @rules.2] }
+
+fn World.all_links(self) -> List<ModelLink> { @links.filter(link => link.from != link.to) }
+
+fn World.all_events(self) -> List<ModelEvent> {
+  @events + Id.all.filter_map(id => @cases[Int(id)].closed.map(day => ModelEvent {
+    case: id,
+    kind: :closed,
+    day,
+  }))
+}
+
+fn World.files(self) -> intake.Files {
+  var files = intake.Files {
+    schedule: "rule,series,starts,period,action\n",
+    cases: "case,series,title\n",
+    events: "case,event,date\n",
+    links: "case,link,other\n",
+    holds: "hold,case,placed,released,reason\n",
+  }
+
+  for rule in @all_rules() {
+    series = if rule.is_first { "first" } else { "second" }
+    action = if rule.is_transfer { "transfer" } else { "destroy" }
+    files.schedule += "R,{series},{rule.starts.name},{rule.years} years,{action}\n"
+  }
+
+  for id in Id.all {
+    files.cases += "{id.name},{@cases[Int(id)].filing.name.replace("both", "first;second")},\n"
+  }
+
+  for event in @all_events() {
+    files.events += "{event.case.name},{event.kind.name},{written(stamp(event.day))}\n"
+  }
+
+  for link in @all_links() {
+    files.links += "{link.from.name},{if link.is_appeal { "appealed_in" } else { "relies_on" }},{link.to.name}\n"
+  }
+
+  if @hold is some(hold) {
+    files.holds += "H,{hold.case.name},2000-01-01,{hold.released.map(day => written(stamp(day))) else ""},\n"
+  }
+
+  files
+}
+
+// The last such event, or 0 if there is none.
+fn World.last(self, id: Id, kind: Kind) -> Int {
+  @all_events()
+      .filter(event => event.case == id and event.kind == kind)
+      .map(event => stamp(event.day))
+      .max()
+    else 0
+}
+
+fn World.is_closed(self, id: Id) -> Bool { @last(id, :closed) > @last(id, :reopened) }
+
+fn World.is_held(self, id: Id, today: Int) -> Bool {
+  hold = @hold else return false
+  if hold.released is some(day) and stamp(day) < today { return false }
+
+  var held = Set.of([hold.case])
+  for _ in Id.all {
+    for link in @all_links() {
+      if held.has(link.from) { _ = held.add(link.to) }
+      if held.has(link.to) and link.is_appeal { _ = held.add(link.from) }
+    }
+  }
+
+  held.has(id)
+}
+
+fn World.end_of_appeals(self, id: Id) -> Int? {
+  var appeals = Set<Id>()
+  for _ in Id.all {
+    for link in @all_links() {
+      if link.is_appeal and (link.from == id or appeals.has(link.from)) { _ = appeals.add(link.to) }
+    }
+  }
+
+  if not appeals.all(appeal => @is_closed(appeal)) { return none }
+  var ends = appeals.map(appeal => @last(appeal, :closed))
+  if @last(id, :no_appeal) > @last(id, :reopened) { ends.push(@last(id, :no_appeal)) }
+  end = try ends.max()
+  if @last(id, :reopened) > 0 { max(end, @last(id, :closed)) } else { end }
+}
+
+// The preview's second and third cells, or none if they are "keep" and no date.
+fn World.expected(self, id: Id, today: Int) -> Text? {
+  closed = @last(id, :closed)
+  if @is_held(id, today) or not @is_closed(id) or closed > today { return none }
+
+  var end = 0, action = "destroy"
+  for is_first in [true, false] {
+    if @cases[Int(id)].filing == (if is_first { Filing.second } else { Filing.first }) { continue }
+    rules = @all_rules().filter(rule => rule.is_first == is_first)
+    if rules.is_empty() { return none }
+    for rule in rules {
+      start = match rule.starts {
+        :closure => closed
+        :year_end => closed / 10_000 * 10_000 + 1231
+        :appeal_end => try @end_of_appeals(id)
+      }
+
+      end = max(end, start + rule.years * 10_000)
+      if rule.is_transfer { action = "transfer" }
+    }
+  }
+
+  "{if end < today { action } else { "keep" }} {written(end)}"
+}
+
+test "the preview agrees with a plain model" (world: World) {
+  office = intake.parse(world.files())
+  for today in [20200630, 20210101, 20221231, 20230630, 20240101, 20300101] {
+    lines = table_of(Review(office, date(written(today))), Register())
+    for id in Id.all {
+      cells = lines.lines()[Int(id) + 1].words().list()
+      expect cells[..3].join(" ") == "{id.name} {world.expected(id, today) else "keep -"}"
+    }
+  }
+}

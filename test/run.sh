@@ -1,0 +1,36 @@
+#!/bin/sh
+# Takes a small office through a whole disposal with the built program, on a real disk with links.
+set -eu
+
+mkdir -p office/folders/old/scans office/folders/kept office/folders/permanent outside
+echo precious > outside/file
+echo scan > office/folders/old/scans/page
+echo deed > office/folders/permanent/deed
+ln -s ../../../outside office/folders/old/link
+ln -s ../../outside office/folders/linked
+
+cd office
+printf '%s\n' rule,series,starts,period,action 'D,d,year_end,1 year,destroy' \
+  'T,t,closure,1 year,transfer' > schedule.csv
+printf '%s\n' case,series,title old,d,Väinö kept,d, permanent,t, linked,d, > cases.csv
+printf '%s\n' case,event,date old,closed,2001-01-01 kept,closed,2001-01-01 \
+  permanent,closed,2001-01-01 linked,closed,2001-01-01 > events.csv
+echo case,link,other > links.csv
+printf '%s\n' hold,case,placed,released,reason H,kept,2001-01-01,,Lawsuit > holds.csv
+cd ..
+
+"$PROGRAM" preview office | grep -q '2 to destroy, 1 to transfer, 1 to keep'
+"$PROGRAM" propose office | sed -E '2,$ s/("")?,("")?$/yes,Ann/' > sheet.csv
+
+code=0
+"$PROGRAM" dispose office sheet.csv > out 2> err || code=$?
+test "$code" = 1
+printf '%s\n' 'old destroyed, entry 1' 'permanent transferred, entry 2' | diff - out
+echo "disposal: linked was left alone: folders/linked isn't a directory" | diff - err
+
+# No link was followed.
+test "$(cat outside/file)" = precious
+test "$(ls office/folders | tr '\n' ' ')" = 'kept linked '
+test "$(cat office/transferred/permanent/deed)" = deed
+grep -q '^1,old,Väinö,d,destroy,2002-12-31,' office/register.csv
+"$PROGRAM" audit office | grep -q 'has 2 entries'

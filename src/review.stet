@@ -78,7 +78,7 @@ pub fn Office.terms(self, case: Case) -> List<Term> {
 fn Office.appeal_of(self, case: Case) -> appeals.Outcome {
   claim if result is :not_appealed { case.appeals.is_empty() }
   claim if result is :finished(_, end) {
-    every id in case.appeals {
+    every id in appeals.all_appeals(@cases, case) {
       appeals.closure_of(@cases, id) is some(closed) and closed <= end
     }
   }

@@ -77,6 +77,10 @@ fn end_of_appeals(case: Case, appeal: Outcome) -> Start {
 
 // Returns none if the term hasn't started, or outlasts the calendar.
 pub fn Term.last_day(self) -> Date? {
+  claim if result is some(day) {
+    @start is :known(date, _) and @rule.period.last_day(date) == day
+  }
+
   match @start {
     :known(date, _) => @rule.period.last_day(date)
     :missing(_) => none

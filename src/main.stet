@@ -58,7 +58,7 @@ fn read_records(office: Path, day: Date) -> (Review, Register) {
 
 fn print_preview(office: Path, day: Date) -> u8 {
   (review, register) = read_records(office, day)
-  io.write_stdout(preview.table_of(review, register))
+  print(preview.table_of(review, register))
   0
 }
 
@@ -70,13 +70,13 @@ fn explain(office: Path, ids: [CaseId], day: Date) -> u8 {
     accounts.push(explanation.of_case(review, register, case))
   }
 
-  io.write_stdout(accounts.join("\n"))
+  print(accounts.join("\n"))
   0
 }
 
 fn propose(office: Path) -> u8 {
   (review, register) = read_records(office, today())
-  io.write_stdout(approvals.blank_sheet(review, register))
+  print(approvals.blank_sheet(review, register))
   0
 }
 
@@ -101,8 +101,11 @@ fn run_audit(office: Path) -> u8 {
   0
 }
 
+// A reader that stops early, as `head` does, ends the program without a message.
+fn print(text: Str) { io.with_stdout(add => add(text)) }
+
 fn print_lines(lines: [Text]) {
-  io.write_stdout(lines.map(line => "{printf.replace_control_chars(line)}\n").join(""))
+  print(lines.map(line => "{printf.replace_control_chars(line)}\n").join(""))
 }
 
 fn run(command: Command) -> u8 {

@@ -1,5 +1,7 @@
 // These tests run the real main on a simulated machine, where the date is 2027-03-01.
-import server/scenarios { CommandResult, remove_file, run_command, write_file, read_file }
+import server/scenarios {
+  CommandResult, remove_file, run_command, start_command, write_file, read_file,
+}
 
 const example: [(Str, [u8])] = embed "../example/"
 
@@ -154,5 +156,13 @@ test "a case in the register is explained by its entry, and isn't offered again"
           kept until 2023-11-20 by NAME-1
 
       """
+  })
+}
+
+test "a reader that goes away ends the program with 141" with scenarios {
+  with_office(() => {
+    process = start_command("preview office")
+    process.close_output()
+    expect process.wait_for_exit(1m) == 141
   })
 }

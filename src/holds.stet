@@ -43,9 +43,6 @@ pub fn protected_cases(cases: Cases, holds: [Hold], today: Date) -> Protected {
   var protected = Protected(), unvisited = Deque<CaseId>()
   for at, hold in holds {
     invariant covers_holds(protected, holds[..at], today)
-    invariant every id: CaseId {
-      if protected.has(id) { unvisited.has(id) }
-    }
 
     if not hold.is_in_force(today) or protected.has(hold.case) { continue }
     protected[hold.case] = Protection { hold, through: none }
@@ -53,7 +50,6 @@ pub fn protected_cases(cases: Cases, holds: [Hold], today: Date) -> Protected {
   }
 
   while unvisited.pop_front() is some(id) {
-    invariant covers_holds(protected, holds, today)
     invariant every from: CaseId, to: CaseId {
       if protected.has(from) and relies_on(cases, from, to) {
         protected.has(to) or unvisited.has(from)

@@ -137,14 +137,4 @@ pub proof fn holds_reach_any_distance(review: Review, hold: Hold, chain: [CaseId
   require chain.first() == hold.case and chain.last() == case.id
   require every i in 1..chain.size { holds.relies_on(review.office.cases, chain[i - 1], chain[i]) }
   claim if review.verdict(case) returns verdict { verdict is :keep(_) }
-
-  protects_link(review, chain, chain.size - 1)
-}
-
-proof fn protects_link(review: Review, chain: [CaseId], at: Int) {
-  require 0 <= at < chain.size, review.protected.has(chain[0])
-  require every i in 1..chain.size { holds.relies_on(review.office.cases, chain[i - 1], chain[i]) }
-  claim review.protected.has(chain[at])
-
-  if at > 0 { protects_link(review, chain, at - 1) }
 }

@@ -24,3 +24,34 @@ Where SPEC.md is silent, the program takes the reading that keeps a folder.
 5. Nothing is disposed of unless somebody approved it, and it is still due as they approved it.
 6. Every folder disposed of has exactly one register entry, even after a crash, and no entry is ever
    changed or lost.
+
+## Other rules
+- A folder is kept through the last day of its period, and is due on the next. Today is the date in
+  the machine's time zone.
+- A period of months or years ends on the same day of the month, or on the last day of a shorter
+  month. One that ends after the year 9999 keeps the folder.
+- Every recorded event counts, whatever its date, so `--on` is a forecast and can't rebuild the past.
+- If a case is closed twice, the later closure counts. If it is closed and reopened on the same day,
+  it is open until a closure on a later day.
+- A case's appeals have finished when all of them, and their own appeals, are closed. The period
+  starts at the last of those closures, or at a `no_appeal` event if that is later.
+- After a reopening, an appeal's period starts no sooner than the new closure, and an earlier
+  `no_appeal` no longer counts.
+- A hold protects as soon as it is recorded, and through the day of its release. It reaches through
+  cases that have already been disposed of.
+- A case in a series that the schedule lacks is kept.
+- A missing file, an invalid row, or a row that names an unknown case stops every command. Extra
+  columns and blank rows are ignored, and cells may be separated by commas or semicolons.
+- A case's id is its folder's name, so it can't begin with a dot or contain a slash, and two ids
+  can't differ only in capitals.
+- An approval lapses if its case's action or date has changed. One refused folder doesn't stop the
+  others, but a disk error before the register is saved stops the whole batch.
+- A folder that is missing, or is a symbolic link, is refused and gets no entry. No link inside the
+  office's directory is followed.
+- A transfer never replaces anything, and transferred/ has to be on the same disk as folders/.
+- A case in the register is never disposed of again, even if its folder is restored.
+- `dispose` reads the records once more after it has saved the entries. If a hold or another change
+  has arrived by then, the folder stays in staging/ and is reported by each run, until it is due
+  again as its entry says, or somebody moves it. A hold that is recorded after that reading is too
+  late for the batch.
+- Destroying a folder removes its files. It doesn't overwrite the disk or reach backups.

@@ -19,6 +19,11 @@ import ./wording
 pub data Report { done: List<Text> = [], problems: List<Text> = [] }
 
 pub fn dispose(storage: Storage, approvals: [Approval], today: Date) -> Report {
+  // New entries are added to the register that is on disk.
+  claim before enter_all(_, _, _, base, _) {
+    last Storage.read_register returned saved and identical(saved, base)
+  }
+
   review = Review(storage.read_office(), today)
   register = storage.read_register()
   storage.make_areas()
@@ -44,6 +49,8 @@ pub fn dispose(storage: Storage, approvals: [Approval], today: Date) -> Report {
 
 // Returns the staged folders that have no entry to where they came from.
 fn put_back(storage: Storage, register: Register, edit report: Report) {
+  claim before Storage.move(_, _, _, to) { to == :folders }
+
   for id in storage.list(:staging) {
     if register.entries.has(id) { continue }
     storage.move(id, :staging, :folders)
@@ -60,8 +67,9 @@ fn enter_all(
   edit report: Report,
 ) {
   // Only what was approved and is due leaves its place.
-  claim before Storage.move(_, id, _, _) {
-    any approval in approvals { approval.case == id and review.is_due(id, approval.disposal) }
+  claim before Storage.move(_, id, _, to) {
+    to == :staging
+      and any approval in approvals { approval.case == id and review.is_due(id, approval.disposal) }
   }
 
   // The register only grows, and each new entry is as it was approved.
@@ -174,6 +182,7 @@ fn finish(storage: Storage, today: Date, edit report: Report) {
 
 fn carry_out(storage: Storage, id: CaseId, action: Action) {
   claim before Storage.destroy(_, target) { target == id and action == :destroy }
+  claim before Storage.move(_, target, _, _) { target == id and action == :transfer }
 
   match action {
     :destroy => storage.destroy(id)

@@ -15,7 +15,8 @@ import ./register { Register }
 import ./review { Review }
 import ./storage { Storage }
 
-// The claims in disposal.stet cover the only ways to destroy a folder or to write the register.
+// The claims in disposal.stet cover the only ways to move or destroy a folder, or to write the
+// register.
 claim never uses files except [
   files.read,
   Storage.open_to_read,
@@ -27,6 +28,7 @@ claim never uses files except [
   Storage.sync_register,
 ]
 
+claim never uses Storage.move except [disposal.put_back, disposal.enter_all, disposal.carry_out]
 claim never uses Storage.destroy except [disposal.carry_out]
 claim never uses disposal.carry_out except [disposal.finish]
 claim never uses Storage.save_register except [disposal.enter_all]

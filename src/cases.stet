@@ -88,8 +88,30 @@ pub fn Case.is_open(self, today: Date) -> Bool {
   if @closure() is some(closed) { today < closed } else { true }
 }
 
+pub spec fn Case.was_reopened(self) -> Bool {
+  any event in @events { event.kind == :reopened }
+}
+
+// Whether the event finds that there was no appeal, and the case hasn't been reopened since.
+pub spec fn Case.is_standing_no_appeal(self, finding: Event) -> Bool {
+  finding.kind == :no_appeal
+    and (every event in @events {
+      if event.kind == :reopened { event.date < finding.date }
+    })
+}
+
 // Returns the day on which the case was found to have no appeal, unless it was reopened since.
-pub fn Case.found_unappealed(self) -> Date? { @since_reopening(:no_appeal) }
+pub fn Case.found_unappealed(self) -> Date? {
+  claim if result is some(day) {
+    any event in @events { @is_standing_no_appeal(event) and event.date == day }
+  }
+
+  claim every event in @events {
+    if @is_standing_no_appeal(event) { result is some(day) and event.date <= day }
+  }
+
+  @since_reopening(:no_appeal)
+}
 
 fn Case.since_reopening(self, kind: EventKind) -> Date? {
   date = try @latest(kind)

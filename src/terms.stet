@@ -17,6 +17,22 @@ pub data Term { rule: Rule, start: Start }
 // What happens to a folder, and the last day on which it has to be kept.
 pub data Disposal { action: Action, keep_until: Date }
 
+// Whether every appeal has finished, or the office has found that there was none.
+spec fn are_appeals_over(case: Case, appeal: Outcome) -> Bool {
+  match appeal {
+    :pending(_) => false
+    :finished(_, _) => true
+    :not_appealed => any event in case.events { case.is_standing_no_appeal(event) }
+  }
+}
+
+// Whether an appeal's period has to wait for `day`. It starts on the last such day.
+spec fn waits_for(case: Case, appeal: Outcome, day: Date) -> Bool {
+  (appeal is :finished(_, end) and end == day)
+    or (any event in case.events { case.is_standing_no_appeal(event) and event.date == day })
+    or (case.was_reopened() and case.is_closed_since(day))
+}
+
 pub fn start_of(trigger: Trigger, case: Case, appeal: Outcome) -> Start {
   claim if case.closure() is some(closed) {
     match trigger {
@@ -25,21 +41,23 @@ pub fn start_of(trigger: Trigger, case: Case, appeal: Outcome) -> Start {
         and date.year == closed.year
         and date.month == 12
         and date.day == 31
-      :appeal_end => match appeal {
-        :pending(_) => result is :missing(_)
-        :finished(_, end) => result is :known(date, _) and date >= end
-        :not_appealed => result is :missing(_)
-          or result is :known(date, _) and case.latest(:no_appeal) is some(day) and date >= day
-      }
+      :appeal_end => (result is :known(_, _)) == are_appeals_over(case, appeal)
     }
   } else {
     result is :missing(_)
   }
 
-  // No period runs from before a reopening.
+  claim if trigger == :appeal_end and result is :known(date, _) {
+    waits_for(case, appeal, date) and every day: Date {
+      if waits_for(case, appeal, day) { day <= date }
+    }
+  }
+
+  // No period runs from before a reopening, or from before any closure of a reopened case.
   claim if result is :known(date, _) {
     every event in case.events {
-      if event.kind == :reopened { event.date < date }
+      (if event.kind == :reopened { event.date < date })
+        and (if event.kind == :closed and case.was_reopened() { event.date <= date })
     }
   }
 
@@ -77,8 +95,10 @@ fn end_of_appeals(case: Case, appeal: Outcome) -> Start {
 
 // Returns none if the term hasn't started, or outlasts the calendar.
 pub fn Term.last_day(self) -> Date? {
-  claim if result is some(day) {
-    @start is :known(date, _) and @rule.period.last_day(date) == day
+  claim if @start is :known(date, _) {
+    result == @rule.period.last_day(date)
+  } else {
+    result is none
   }
 
   match @start {

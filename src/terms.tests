@@ -50,6 +50,19 @@ test "a reopened case can be appealed afresh" {
   expect start_of(:appeal_end, case, :not_appealed) == :missing(:appeal)
 }
 
+test "an appeal's period waits for the new closure, even if its trigger follows the reopening" {
+  events = ["closed 2015-03-04", "reopened 2018-01-01", "closed 2019-06-01"]
+  restart = Start.known(date("2019-06-01"), :restart)
+  expect start_of(:appeal_end, case_with(events), :finished("B", date("2018-06-01"))) == restart
+  expect start_of(:appeal_end, case_with(events + ["no_appeal 2018-06-01"]), :not_appealed)
+    == restart
+}
+
+test "a finding of no appeal on the day of a reopening doesn't count" {
+  case = case_with(["reopened 2016-01-01", "no_appeal 2016-01-01", "closed 2016-02-02"])
+  expect start_of(:appeal_end, case, :not_appealed) == :missing(:appeal)
+}
+
 test "the latest ending wins, and not the longest period" {
   expect disposal_after([term_from("2010-01-01", "10 years"), term_from("2019-01-01", "2 years")])
     == Disposal { action: :destroy, keep_until: date("2021-01-01") }

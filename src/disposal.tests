@@ -66,6 +66,17 @@ test "a hold that arrives after the approval stops it" with scenarios {
   })
 }
 
+test "a hold on a further appeal stops the disposal of the case that was appealed" with scenarios {
+  with_office(() => {
+    write_sheet("C-301,destroy,2025-10-03,yes,Ann")
+    add_row("cases.csv", "A-403,appeals,Further appeal")
+    add_row("events.csv", "A-403,closed,2022-10-03")
+    add_row("links.csv", "A-401,appealed_in,A-403")
+    add_row("holds.csv", "H-3,A-403,2027-02-28,,Lawsuit")
+    expect_refusal("C-301", "it must be kept (hold H-3 on A-403, which relies on it)")
+  })
+}
+
 test "an approval lapses when its case is reopened, even once the case is due again"
     with scenarios {
   with_office(() => {

@@ -1,10 +1,10 @@
 // Turns the office's five files into an Office. Any mistake refuses them all, since a row that was
 // skipped could be the hold or the reopening that keeps a folder.
-import csv { Csv }
+import csv { Csv, Reader }
 import time { Date }
 import unicode
-import ./cases { Case, CaseId, Cases, Event, EventKind }
-import ./holds { Hold }
+import ./cases { Case, CaseId, Cases, Event, EventKind, Series }
+import ./holds { Hold, relies_on }
 import ./review { Office }
 import ./schedule { Action, Period, Rule, Trigger }
 import ./sheets { BadRow, each_row }
@@ -21,7 +21,83 @@ data EventRow is Csv { case: CaseId, event: EventKind, date: Date }
 data LinkRow is Csv { case: CaseId, link: LinkKind, other: CaseId }
 data HoldRow is Csv { hold: Name, case: CaseId, placed: Date, released: Date?, reason: Text }
 
+// The claims below name each row as the CSV library decoded it. `each_row` claims that those are
+// all the rows of its text.
+spec fn has_every_rule(schedule: [Rule]) -> Bool {
+  every Reader.decode<RuleRow>(_, _) returned row {
+    any rule in schedule {
+      rule.series == row.series
+        and rule.trigger == row.starts
+        and rule.period == row.period
+        and rule.action == row.action
+    }
+  }
+}
+
+spec fn has_every_case(cases: Cases) -> Bool {
+  every Reader.decode<CaseRow>(_, _) returned row {
+    cases.get(row.case) is some(case) and case.series == series_in(row.series)
+  }
+}
+
+spec fn has_every_event(cases: Cases) -> Bool {
+  every Reader.decode<EventRow>(_, _) returned row {
+    cases.get(row.case) is some(case) and case.events.has(Event { kind: row.event, date: row.date })
+  }
+}
+
+// A closure that nobody recorded would make a folder due.
+spec fn has_no_other_event(cases: Cases) -> Bool {
+  every id, case in cases {
+    every event in case.events {
+      any Reader.decode<EventRow>(_, _) returned row {
+        row.case == id and row.event == event.kind and row.date == event.date
+      }
+    }
+  }
+}
+
+// A hold follows every link, and it follows an appeal's in both directions.
+spec fn has_link(cases: Cases, row: LinkRow) -> Bool {
+  relies_on(cases, row.case, row.other)
+    and if row.link == :appealed_in {
+      relies_on(cases, row.other, row.case)
+        and cases.get(row.case) is some(case)
+        and case.appeals.has(row.other)
+    }
+}
+
+spec fn has_every_link(cases: Cases) -> Bool {
+  every Reader.decode<LinkRow>(_, _) returned row { has_link(cases, row) }
+}
+
+spec fn has_every_hold(holds: [Hold]) -> Bool {
+  every Reader.decode<HoldRow>(_, _) returned row {
+    any hold in holds { hold.case == row.case and hold.released == row.released }
+  }
+}
+
 pub fn parse(files: Files) -> Office {
+  // Each file is read to its end.
+  claim if succeeds {
+    each_row<RuleRow>(text: files.schedule) returned _
+      and each_row<CaseRow>(text: files.cases) returned _
+      and each_row<EventRow>(text: files.events) returned _
+      and each_row<LinkRow>(text: files.links) returned _
+      and each_row<HoldRow>(text: files.holds) returned _
+  }
+
+  // Every row reaches the office.
+  claim if succeeds { has_every_rule(result.schedule) }
+  claim if succeeds { has_every_case(result.cases) }
+  claim if succeeds { has_every_event(result.cases) }
+  claim if succeeds { has_no_other_event(result.cases) }
+  claim if succeeds { has_every_link(result.cases) }
+  claim if succeeds { has_every_hold(result.holds) }
+  claim if succeeds {
+    every id, case in result.cases { case.id == id }
+  }
+
   schedule = parse_schedule(files.schedule)
   var cases = parse_cases(files.cases)
   add_events(edit cases, files.events)
@@ -31,6 +107,8 @@ pub fn parse(files: Files) -> Office {
 }
 
 fn parse_schedule(text: Str) -> List<Rule> {
+  claim if succeeds { has_every_rule(result) }
+
   var rules = List<Rule>()
   each_row<RuleRow>("schedule.csv", text, row => {
     rules.push(Rule {
@@ -45,16 +123,29 @@ fn parse_schedule(text: Str) -> List<Rule> {
   rules
 }
 
+fn series_in(cell: Str) -> Series {
+  claim every name in cell.split(';').list() { result.has(name.trim()) }
+
+  cell.split(';').map(name => copy name.trim())
+}
+
 fn parse_cases(text: Str) -> Cases {
+  claim if succeeds { has_every_case(result) }
+  claim if succeeds {
+    every id, case in result { case.id == id and case.events.is_empty() }
+  }
+
   var cases = Cases(), folder_names = Set<Text>()
   each_row<CaseRow>("cases.csv", text, row => {
+    invariant every id, _ in cases { folder_names.has(unicode.name_key(id)) }
+
     // Some disks would give "a-1" and "A-1" the same folder.
     if not folder_names.add(unicode.name_key(row.case)) {
       fail BadRow { message: "case {row.case} is listed twice" }
     }
 
-    series = row.series.split(';').map(name => copy name.trim())
-    cases[row.case] = Case { id: row.case, title: row.title, series }
+    prove not cases.has(row.case)
+    cases[row.case] = Case { id: row.case, title: row.title, series: series_in(row.series) }
   })
 
   cases
@@ -62,7 +153,19 @@ fn parse_cases(text: Str) -> Cases {
 
 fn unknown_case(id: CaseId) -> BadRow { BadRow { message: "case {id} isn't in cases.csv" } }
 
+// Whether both have the same cases, filed in the same series.
+spec fn is_same_filing(was: Cases, now: Cases) -> Bool {
+  every id: CaseId {
+    now.get(id)?.id == was.get(id)?.id and now.get(id)?.series == was.get(id)?.series
+  }
+}
+
 fn add_events(edit cases: Cases, text: Str) {
+  proved require every _, case in cases { case.events.is_empty() }
+  claim if succeeds { has_every_event(cases) }
+  claim if succeeds { has_no_other_event(cases) }
+  claim is_same_filing(old cases, cases)
+
   each_row<EventRow>("events.csv", text, row => {
     edit case = cases.get(row.case) else fail unknown_case(row.case)
     case.events.push(Event { kind: row.event, date: row.date })
@@ -70,24 +173,37 @@ fn add_events(edit cases: Cases, text: Str) {
 }
 
 fn add_links(edit cases: Cases, text: Str) {
-  each_row<LinkRow>("links.csv", text, row => {
-    if not cases.has(row.case) { fail unknown_case(row.case) }
-    if not cases.has(row.other) { fail unknown_case(row.other) }
-    if row.case == row.other {
-      fail BadRow { message: "case {row.case} is linked to itself" }
-    }
+  claim if succeeds { has_every_link(cases) }
+  claim is_same_filing(old cases, cases)
+  claim every id: CaseId { cases.get(id)?.events == (old cases).get(id)?.events }
 
-    match row.link {
-      :relies_on => cases[row.case].references.push(row.other)
-      :appealed_in => {
-        cases[row.case].appeals.push(row.other)
-        cases[row.other].contests.push(row.case)
-      }
+  each_row<LinkRow>("links.csv", text, row => add_link(edit cases, row))
+}
+
+fn add_link(edit cases: Cases, row: LinkRow) {
+  claim if succeeds { has_link(cases, row) }
+  claim every other: LinkRow {
+    if has_link(old cases, other) { has_link(cases, other) }
+  }
+
+  if not cases.has(row.case) { fail unknown_case(row.case) }
+  if not cases.has(row.other) { fail unknown_case(row.other) }
+  if row.case == row.other {
+    fail BadRow { message: "case {row.case} is linked to itself" }
+  }
+
+  match row.link {
+    :relies_on => cases[row.case].references.push(row.other)
+    :appealed_in => {
+      cases[row.case].appeals.push(row.other)
+      cases[row.other].contests.push(row.case)
     }
-  })
+  }
 }
 
 fn parse_holds(cases: Cases, text: Str) -> List<Hold> {
+  claim if succeeds { has_every_hold(result) }
+
   var holds = List<Hold>()
   each_row<HoldRow>("holds.csv", text, row => {
     if not cases.has(row.case) { fail unknown_case(row.case) }

@@ -21,6 +21,15 @@ pub fn each_row<T: csv.Csv + Owned>(
   trim_cells: Bool = true,
   handle: fn(T) fails BadRow,
 ) fails Mistake {
+  // It reads this text to its end, and decodes every row that isn't blank.
+  claim before csv.named_reader(source, _, _) { source == text }
+  claim if succeeds { last csv.Reader.next returned false }
+  claim before csv.Reader.next(current) {
+    csv.Reader.next never called
+      or (every cell in current.row { cell.is_blank() })
+      or (last csv.Reader.decode(decoded, _) returned _ and decoded.row == current.row)
+  }
+
   var reader = csv.named_reader(text, separator_of(text)) catch e { fail invalid_csv(file, e) }
   reader.rename_columns(name => name.trim().lower_ascii()) catch e { fail invalid_csv(file, e) }
 

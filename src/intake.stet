@@ -94,16 +94,13 @@ pub fn parse(files: Files) -> Office {
   claim if succeeds { has_no_other_event(result.cases) }
   claim if succeeds { has_every_link(result.cases) }
   claim if succeeds { has_every_hold(result.holds) }
-  claim if succeeds {
-    every id, case in result.cases { case.id == id }
-  }
 
   schedule = parse_schedule(files.schedule)
   var cases = parse_cases(files.cases)
   add_events(edit cases, files.events)
   add_links(edit cases, files.links)
   holds = parse_holds(cases, files.holds)
-  Office { schedule, cases, holds }
+  Office(schedule, cases, holds)
 }
 
 fn parse_schedule(text: Str) -> List<Rule> {

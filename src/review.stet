@@ -7,7 +7,19 @@ import ./schedule { Rule }
 import ./terms { Disposal, Missing, Term, disposal_after, start_of }
 
 // All that the office supplies.
-pub data Office { schedule: List<Rule>, cases: Cases, holds: List<Hold> }
+pub type Office {
+  pub readonly schedule: List<Rule>,
+  pub readonly cases: Cases,
+  pub readonly holds: List<Hold>,
+}
+  // A hold reaches a case by its key, and a verdict looks for it by the case's id.
+  claim every id, case in @cases { case.id == id }
+
+pub fn Office.new(take schedule: List<Rule>, take cases: Cases, take holds: List<Hold>) -> Office {
+  proved require every id, case in cases { case.id == id }
+
+  Office { schedule, cases, holds }
+}
 
 pub type Reason =
   | held(Protection)
@@ -40,6 +52,8 @@ pub type Review {
   claim holds.covers_reliance(@protected, @office.cases)
 
 pub fn Review.new(take office: Office, today: Date) -> Review {
+  claim identical(result.office, old office) and result.today == today
+
   protected = holds.protected_cases(office.cases, office.holds, today)
   needed_by = open_dependents(office.cases, today)
   Review { office, today, protected, needed_by }
@@ -76,7 +90,7 @@ pub fn Office.terms(self, case: Case) -> List<Term> {
 }
 
 fn Office.appeal_of(self, case: Case) -> appeals.Outcome {
-  claim if result is :not_appealed { case.appeals.is_empty() }
+  claim (result is :not_appealed) == case.appeals.is_empty()
   claim if result is :finished(_, end) {
     every id in appeals.all_appeals(@cases, case) {
       appeals.closure_of(@cases, id) is some(closed) and closed <= end
@@ -126,6 +140,7 @@ pub fn Review.verdict(self, case: Case) -> Verdict {
 // Whether a case is due for exactly this disposal.
 pub fn Review.is_due(self, id: CaseId, disposal: Disposal) -> Bool {
   claim result == (@office.cases.get(id) is some(case) and @verdict(case) == :due(disposal))
+  claim if result { not @protected.has(id) }
 
   case = @office.cases.get(id) else return false
   @verdict(case) == :due(disposal)
@@ -137,4 +152,9 @@ pub proof fn holds_reach_any_distance(review: Review, hold: Hold, chain: [CaseId
   require chain.first() == hold.case and chain.last() == case.id
   require every i in 1..chain.size { holds.relies_on(review.office.cases, chain[i - 1], chain[i]) }
   claim if review.verdict(case) returns verdict { verdict is :keep(_) }
+
+  // No approval can get it disposed of.
+  claim every disposal: Disposal {
+    if review.is_due(case.id, disposal) returns is_due { not is_due }
+  }
 }

@@ -40,5 +40,5 @@ pub fn review_of(
   holds: List<Hold> = [],
   today: Str = "2027-01-07",
 ) -> Review {
-  Review(Office { schedule: rules, cases: by_id(cases), holds }, date(today))
+  Review(Office(rules, by_id(cases), holds), date(today))
 }

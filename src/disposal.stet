@@ -14,11 +14,46 @@ import ./register { Entry, Register }
 import ./review { Review }
 import ./schedule { Action }
 import ./storage { Area, Storage }
+import ./terms { Disposal }
 import ./wording
 
 pub data Report { done: List<Text> = [], problems: List<Text> = [] }
 
+// Whether the records, as they were last read, make the case due today for this disposal.
+spec fn is_due_as_last_read(id: CaseId, disposal: Disposal, today: Date) -> Bool {
+  last Storage.read_office returned office
+    and last Review.new returned review
+    and identical(review.office, office)
+    and review.today == today
+    and review.is_due(id, disposal)
+}
+
+// Whether the register, as it was last read, has this entry, and the case is still due as it says.
+spec fn may_go(id: CaseId, action: Action, today: Date) -> Bool {
+  last Storage.read_register returned saved
+    and saved.entries.get(id) is some(entry)
+    and entry.action == action
+    and is_due_as_last_read(id, Disposal { action, keep_until: entry.keep_until }, today)
+}
+
+// Whether the register and the records were both read after any attempt to save the register.
+spec fn is_read_since_saving() -> Bool {
+  (after Storage.save_register returned _ {
+    Storage.read_register returned _ and Storage.read_office returned _
+  })
+    and (after Storage.save_register failed {
+      Storage.read_register returned _ and Storage.read_office returned _
+    })
+}
+
 pub fn dispose(storage: Storage, approvals: [Approval], today: Date) -> Report {
+  // Nothing is destroyed or transferred unless the saved register has its entry, and the records
+  // that were read after that was saved still make it due.
+  claim before Storage.destroy(_, id) { may_go(id, :destroy, today) and is_read_since_saving() }
+  claim before Storage.move(_, id, _, to) {
+    if to == :transferred { may_go(id, :transfer, today) and is_read_since_saving() }
+  }
+
   // New entries are added to the register that is on disk.
   claim before enter_all(_, _, _, base, _) {
     last Storage.read_register returned saved and identical(saved, base)
@@ -145,16 +180,11 @@ fn obstacle(storage: Storage, id: CaseId, action: Action) -> Text? {
 // Destroys or transfers the staged folders that have entries. It reads everything afresh, so it
 // goes by the register that is on disk, and sees a hold that has arrived since they were staged.
 fn finish(storage: Storage, today: Date, edit report: Report) {
-  // Nothing is destroyed or transferred unless the saved register has its entry, and it is still
-  // due.
-  claim before carry_out(_, id, action) {
-    last Storage.read_register returned saved
-      and saved.entries.get(id) is some(entry)
-      and entry.action == action
-      and any Review.new(_, day) returned fresh {
-        day == today and fresh.is_due(id, entry.disposal())
-      }
-  }
+  claim before carry_out(_, id, action) { may_go(id, action, today) }
+
+  // The register is durable before it is read, and the records are read after that.
+  claim before Storage.read_register { Storage.sync_register returned _ }
+  claim before Storage.read_office { Storage.read_register returned _ }
 
   staged = storage.list(:staging)
   if staged.is_empty() { return }
@@ -182,7 +212,11 @@ fn finish(storage: Storage, today: Date, edit report: Report) {
 
 fn carry_out(storage: Storage, id: CaseId, action: Action) {
   claim before Storage.destroy(_, target) { target == id and action == :destroy }
-  claim before Storage.move(_, target, _, _) { target == id and action == :transfer }
+  claim before Storage.move(_, target, from, to) {
+    target == id and action == :transfer and from == :staging and to == :transferred
+  }
+
+  claim if succeeds { Storage.destroy returned _ or Storage.move returned _ }
 
   match action {
     :destroy => storage.destroy(id)

@@ -54,9 +54,26 @@ pub fn dispose(storage: Storage, approvals: [Approval], today: Date) -> Report {
     if to == :transferred { may_go(id, :transfer, today) and is_read_since_saving() }
   }
 
-  // New entries are added to the register that is on disk.
-  claim before enter_all(_, _, _, base, _) {
-    last Storage.read_register returned saved and identical(saved, base)
+  // New entries are added to the register that is on disk, by today's records and these approvals.
+  claim before enter_all(_, decided, approved, base, _) {
+    last Storage.read_register returned saved
+      and identical(saved, base)
+      and last Storage.read_office returned office
+      and identical(decided.office, office)
+      and decided.today == today
+      and approved == approvals
+  }
+
+  claim enter_all.calls.size <= 1
+
+  // No folder goes back if the register on disk has its entry, even after a save that failed.
+  claim before Storage.move(_, id, _, to) {
+    if to == :folders {
+      last Storage.read_register returned saved
+        and not saved.entries.has(id)
+        and (after Storage.save_register returned _ { Storage.read_register returned _ })
+        and (after Storage.save_register failed { Storage.read_register returned _ })
+    }
   }
 
   review = Review(storage.read_office(), today)
@@ -84,7 +101,9 @@ pub fn dispose(storage: Storage, approvals: [Approval], today: Date) -> Report {
 
 // Returns the staged folders that have no entry to where they came from.
 fn put_back(storage: Storage, register: Register, edit report: Report) {
-  claim before Storage.move(_, _, _, to) { to == :folders }
+  claim before Storage.move(_, id, from, to) {
+    from == :staging and to == :folders and not register.entries.has(id)
+  }
 
   for id in storage.list(:staging) {
     if register.entries.has(id) { continue }
@@ -102,17 +121,32 @@ fn enter_all(
   edit report: Report,
 ) {
   // Only what was approved and is due leaves its place.
-  claim before Storage.move(_, id, _, to) {
-    to == :staging
+  claim before Storage.move(_, id, from, to) {
+    from == :folders
+      and to == :staging
+      and not before.entries.has(id)
       and any approval in approvals { approval.case == id and review.is_due(id, approval.disposal) }
   }
 
   // The register only grows, and each new entry is as it was approved.
   claim before Storage.save_register(_, now) { only_adds(before, now, approvals) }
 
+  // Each new entry is dated today, for a folder that is due and was staged. Each staged folder gets
+  // its entry.
+  claim before Storage.save_register(_, now) { adds_only_staged(before, now, review) }
+  claim before Storage.save_register(_, now) { has_every_staged(now) }
+  claim before Storage.move { Storage.save_register never called }
+  claim if succeeds {
+    Storage.move never called or Storage.save_register returned _
+  }
+
   var register = copy before
   for approval in approvals {
     invariant only_adds(before, register, approvals)
+    invariant adds_only_staged(before, register, review)
+    invariant has_every_staged(register)
+    invariant register.entries.size >= before.entries.size
+    invariant Storage.move never called or register.entries.size > before.entries.size
 
     enter(storage, review, approval, edit register, edit report)
   }
@@ -129,6 +163,21 @@ spec fn only_adds(was: Register, now: Register, approvals: [Approval]) -> Bool {
     })
 }
 
+spec fn adds_only_staged(was: Register, now: Register, review: Review) -> Bool {
+  every id, entry in now.entries {
+    if not was.entries.has(id) {
+      entry.case == id
+        and entry.disposed_on == review.today
+        and review.is_due(id, entry.disposal())
+        and Storage.move(id: id) returned _
+    }
+  }
+}
+
+spec fn has_every_staged(register: Register) -> Bool {
+  every Storage.move(_, id, _, _) returned _ { register.entries.has(id) }
+}
+
 // Stages one approved folder and adds its entry, or reports why not.
 fn enter(
   storage: Storage,
@@ -137,6 +186,11 @@ fn enter(
   edit register: Register,
   edit report: Report,
 ) {
+  // An approval that is due gets its entry, unless something on the disk is in the way.
+  claim if succeeds and review.is_due(approval.case, approval.disposal) {
+    register.entries.has(approval.case) or obstacle returned some(_)
+  }
+
   id = approval.case
   if register.entries.get(id) is some(entry) {
     return report.done.push("{id} is already in the register, as entry {entry.number}")

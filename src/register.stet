@@ -64,6 +64,7 @@ pub fn Register.next_number(self) -> Int { @entries.size + 1 }
 pub fn Register.add(edit self, entry: Entry) {
   proved require not @entries.has(entry.case) and entry.number == @next_number()
   claim @entries.get(entry.case) == entry
+  claim @entries.size == old @entries.size + 1
   claim every other: CaseId {
     other == entry.case or @entries.get(other) == (old @entries).get(other)
   }

@@ -36,27 +36,55 @@ pub fn Register.new() -> Register {
   Register { entries: Map(), text: "{sheets.byte_order_mark}{header}\n" }
 }
 
+// Two different rows for one case can't both be its entry.
+spec fn has_row(entries: Map<CaseId, Entry>, row: Entry) -> Bool { entries.get(row.case) == row }
+
+spec fn has_every_row(entries: Map<CaseId, Entry>) -> Bool {
+  every csv.Reader.decode<Entry>(_, _) returned row { has_row(entries, row) }
+}
+
+spec fn has_only_rows(entries: Map<CaseId, Entry>) -> Bool {
+  every id, entry in entries {
+    entry.case == id and any csv.Reader.decode<Entry>(_, _) returned row { row == entry }
+  }
+}
+
 pub fn Register.parse(text: Str) -> Register {
+  claim if succeeds {
+    result.text == text and each_row<Entry>(text: text) returned _
+  }
+
+  claim if succeeds { has_every_row(result.entries) }
+  claim if succeeds { has_only_rows(result.entries) }
+
   // New rows are written in this order, so columns that were moved would garble them.
   (first_line, _) = text.trim_prefix(sheets.byte_order_mark).cut('\n')
   if first_line.trim_end() != header {
     fail Mistake { file: file_name, line: 1, message: "the header must be {header}" }
   }
 
+  Register { entries: parse_entries(text), text }
+}
+
+fn parse_entries(text: Str) -> Map<CaseId, Entry> {
+  claim if succeeds { has_every_row(result) }
+  claim if succeeds { has_only_rows(result) }
+
   var entries = Map<CaseId, Entry>()
-  each_row<Entry>(file_name, text, trim_cells: false, entry => {
-    if entry.number != entries.size + 1 {
-      fail BadRow { message: "expected entry {entries.size + 1}" }
-    }
+  each_row<Entry>(file_name, text, trim_cells: false, row => add_row(edit entries, row))
+  entries
+}
 
-    if entries.has(entry.case) {
-      fail BadRow { message: "case {entry.case} is entered twice" }
-    }
+fn add_row(edit entries: Map<CaseId, Entry>, row: Entry) {
+  claim if succeeds { has_row(entries, row) }
+  claim every other: Entry {
+    if has_row(old entries, other) { has_row(entries, other) }
+  }
 
-    entries[entry.case] = entry
-  })
+  if row.number != entries.size + 1 { fail BadRow { message: "expected entry {entries.size + 1}" } }
 
-  Register { entries, text }
+  if entries.has(row.case) { fail BadRow { message: "case {row.case} is entered twice" } }
+  entries[row.case] = row
 }
 
 pub fn Register.next_number(self) -> Int { @entries.size + 1 }

@@ -9,12 +9,22 @@ import ./review { Office }
 // The directories in which a case's folder can be.
 pub type Area = folders | staging | transferred
 
-pub fn Area.path(self, id: CaseId) -> Text { "{@name}/{id}" }
+pub fn Area.path(self, id: CaseId) -> Text {
+  claim result == match self {
+    :folders => "folders/{id}"
+    :staging => "staging/{id}"
+    :transferred => "transferred/{id}"
+  }
+
+  "{@name}/{id}"
+}
 
 pub type Storage { root: io.Folder, lock: io.Lock }
 
 // Other runs may read at the same time.
 pub fn Storage.open_to_read(path: Path) -> Storage {
+  claim never uses files except [io.Folder.open_to_read, io.Folder.lock]
+
   root = io.Folder.open_to_read(path)
   lock = root.lock(shared: true)
   Storage { root, lock }
@@ -22,12 +32,31 @@ pub fn Storage.open_to_read(path: Path) -> Storage {
 
 // Waits until no other run is using the office.
 pub fn Storage.open_to_edit(path: Path) -> Storage {
+  claim never uses files except [io.Folder.open_to_edit, io.Folder.lock]
+  claim if succeeds { io.Folder.lock(shared: false) returned _ }
+
   root = io.Folder.open_to_edit(path)
   lock = root.lock()
   Storage { root, lock }
 }
 
+spec fn was_read(name: Str, text: Str) -> Bool {
+  any io.Folder.read_text(_, path, _) returned contents { path == name and contents == text }
+}
+
 pub fn Storage.read_office(self) -> Office {
+  claim before intake.parse(files) {
+    was_read("schedule.csv", files.schedule)
+      and was_read("cases.csv", files.cases)
+      and was_read("events.csv", files.events)
+      and was_read("links.csv", files.links)
+      and was_read("holds.csv", files.holds)
+  }
+
+  claim if succeeds {
+    last intake.parse returned office and identical(office, result)
+  }
+
   intake.parse(intake.Files {
     schedule: @root.read_text("schedule.csv"),
     cases: @root.read_text("cases.csv"),
@@ -39,6 +68,15 @@ pub fn Storage.read_office(self) -> Office {
 
 // There is no file until the first disposal.
 pub fn Storage.read_register(self) -> Register {
+  // A register that can't be read isn't taken for an empty one, which the next save would make it.
+  claim if succeeds {
+    (was_read(register.file_name, result.text)
+        and last Register.parse returned parsed
+        and identical(parsed, result))
+      or (result.entries.is_empty()
+        and io.Folder.read_text(path: register.file_name) failed io.Error { reason: :missing, .. })
+  }
+
   text = @root.read_text(register.file_name) catch io.Error { reason: :missing, .. } {
     return Register()
   }
@@ -47,14 +85,30 @@ pub fn Storage.read_register(self) -> Register {
 }
 
 // Replaces the file in one step, so a crash leaves all of a batch's entries or none.
-pub fn Storage.save_register(self, now: Register) { @root.save(register.file_name, now.text) }
+pub fn Storage.save_register(self, now: Register) {
+  claim never uses files except [io.Folder.save]
+  claim before io.Folder.save(_, path, data, _, durable) {
+    path == register.file_name and data == now.text.bytes and durable
+  }
+
+  claim if succeeds { io.Folder.save returned _ }
+
+  @root.save(register.file_name, now.text)
+}
 
 pub fn Storage.sync_register(self) {
+  claim never uses files except [io.Folder.sync]
+  claim if succeeds {
+    io.Folder.sync(path: register.file_name) returned _ and io.Folder.sync(path: "") returned _
+  }
+
   @root.sync(register.file_name)
   @root.sync()
 }
 
 pub fn Storage.make_areas(self) {
+  claim never uses files except [io.Folder.make_folders]
+
   for area in [Area.staging, Area.transferred] { @root.make_folders(area.name) }
 }
 
@@ -75,7 +129,20 @@ pub fn Storage.list(self, area: Area) -> List<CaseId> {
 
 // Never replaces anything.
 pub fn Storage.move(self, id: CaseId, from: Area, to: Area) {
+  claim never uses files except [io.Folder.rename_new]
+  claim before io.Folder.rename_new(_, source, target, durable, into) {
+    source == from.path(id) and target == to.path(id) and durable and into is none
+  }
+
+  claim if succeeds { io.Folder.rename_new returned _ }
+
   @root.rename_new(from.path(id), to.path(id))
 }
 
-pub fn Storage.destroy(self, id: CaseId) { @root.remove_tree(Area.staging.path(id)) }
+pub fn Storage.destroy(self, id: CaseId) {
+  claim never uses files except [io.Folder.remove_tree]
+  claim before io.Folder.remove_tree(_, path, _) { path == "staging/{id}" }
+  claim if succeeds { io.Folder.remove_tree returned _ }
+
+  @root.remove_tree(Area.staging.path(id))
+}

@@ -36,8 +36,32 @@ pub fn blank_sheet(review: Review, register: Register) -> Text {
   sheets.byte_order_mark + writer.take_text()
 }
 
+spec fn approves(row: Row, approval: Approval) -> Bool {
+  row.approved == true
+    and row.case == approval.case
+    and row.action == approval.disposal.action
+    and row.keep_until == approval.disposal.keep_until
+    and row.approved_by == approval.by
+}
+
 // Returns the rows that say yes.
 pub fn parse(file: Str, text: Str) -> List<Approval> {
+  claim if succeeds { each_row<Row>(text: text) returned _ }
+  claim if succeeds {
+    every approval in result {
+      not approval.by.is_blank()
+        and any csv.Reader.decode<Row>(_, _) returned row { approves(row, approval) }
+    }
+  }
+
+  claim if succeeds {
+    every csv.Reader.decode<Row>(_, _) returned row {
+      if row.approved == true {
+        any approval in result { approves(row, approval) }
+      }
+    }
+  }
+
   var approvals = List<Approval>(), listed = Set<CaseId>()
   each_row<Row>(file, text, row => {
     if not listed.add(row.case) { fail BadRow { message: "case {row.case} is listed twice" } }

@@ -32,6 +32,18 @@ claim never uses Storage.move except [disposal.put_back, disposal.enter_all, dis
 claim never uses Storage.destroy except [disposal.carry_out]
 claim never uses disposal.carry_out except [disposal.finish]
 claim never uses Storage.save_register except [disposal.enter_all]
+claim never uses disposal.put_back except [disposal.dispose]
+claim never uses disposal.enter_all except [disposal.dispose]
+claim never uses disposal.finish except [disposal.dispose]
+
+// A disposal goes by a sheet of approvals and by the clock, and never by a forecast's date.
+claim before disposal.dispose(_, approved, day) {
+  Storage.open_to_edit returned _
+    and last today returned now
+    and day == now
+    and last approvals.parse returned parsed
+    and approved == parsed
+}
 
 // Works out which case folders are due for destruction or permanent transfer.
 type Command =
@@ -111,6 +123,10 @@ fn print_lines(lines: [Text]) {
 }
 
 fn run(command: Command) -> u8 {
+  // No other command changes an office.
+  claim before disposal.dispose { command is :dispose(_, _) }
+  claim before approvals.parse(_, text) { last io.read_text returned sheet and text == sheet }
+
   match command {
     :preview(office, forecast) => print_preview(office.path(), forecast.on else today())
     :explain(office, ids, forecast) => explain(office.path(), ids, forecast.on else today())

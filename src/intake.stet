@@ -13,9 +13,20 @@ import ./sheets { BadRow, each_row }
 pub data Files { schedule: Text, cases: Text, events: Text, links: Text, holds: Text }
 
 type Name = Text where not it.is_empty(), "can't be blank"
+
+// A case's cell is split at each semicolon, so a rule whose series had one would apply to no case.
+type OneSeries = Text where not it.is_empty() and not it.has(';'), "must name exactly one series"
+
 type LinkKind = relies_on | appealed_in
 
-data RuleRow is Csv { rule: Name, series: Name, starts: Trigger, period: Period, action: Action }
+data RuleRow is Csv {
+  rule: Name,
+  series: OneSeries,
+  starts: Trigger,
+  period: Period,
+  action: Action,
+}
+
 data CaseRow is Csv { case: CaseId, series: Name, title: Text }
 data EventRow is Csv { case: CaseId, event: EventKind, date: Date }
 data LinkRow is Csv { case: CaseId, link: LinkKind, other: CaseId }

@@ -77,6 +77,11 @@ test "rows that contradict themselves or each other are mistakes" {
     == "holds.csv, line 3: hold H2 is released before it was placed"
 }
 
+test "a rule for several series is a mistake, and isn't left to apply to none" {
+  expect mistake_in_added(schedule: "R,{each("s;t", "s;", "")},closure,50 years,transfer")
+    == "schedule.csv, line 3: series: must name exactly one series"
+}
+
 test "a cell that doesn't fit its column is a mistake" {
   expect mistake_in_added(schedule: "R,s,closure,ten,destroy")
     == "schedule.csv, line 3: period: must be a number of years, months or days, such as 10 years"

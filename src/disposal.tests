@@ -245,3 +245,118 @@ test "two commands at once act as if one ran after the other" with scenarios {
     check_concurrent(dispose_command, each("dispose office other.csv", "preview office"))
   })
 }
+
+// The example's three due folders. A hold on the `holder` reaches the case through a link.
+table Due  | id: Str | sheet_row: Str                     | holder: Str {
+  moved    | "M-101" | "M-101,destroy,2020-12-31,yes,Ann" | "C-302"
+  renamed  | "N-201" | "N-201,transfer,2023-11-20,yes,Bo" | "N-201"
+  appealed | "C-301" | "C-301,destroy,2025-10-03,yes,Cy"  | "A-401"
+}
+
+// More than a run makes, so that some runs finish.
+const max_operations = 160
+
+type Operation = Int where 1 <= it <= max_operations
+type Ending = finishes | killed(Operation) | loses_power(Operation)
+
+// What is held, and what is approved, for one run.
+data Run { held: Due?, approved: [Bool; 3], ending: Ending }
+
+type History = List<Run> where it.size <= 5
+
+fn run_dispose_until(ending: Ending) {
+  :killed(operation) | :loses_power(operation) = ending else {
+    _ = run_command(dispose_command)
+    return
+  }
+
+  (result, pause) = sim.pause_at_file_operation(
+    operation,
+    1m,
+    () => run_command(dispose_command),
+    caller => sim.kill(caller),
+  )
+
+  if pause is not none { expect result.exit_code == 137 }
+  if operation == max_operations { expect pause is none }
+  if ending is :loses_power(_) { power_loss() }
+}
+
+// These read the register's text, so that they don't rely on the program's own reader.
+fn register_text() -> Text { read_file("office/register.csv") else "" }
+
+fn rows_for(id: Str) -> Int { register_text().lines().count(line => line.contains(id)) }
+
+fn is_gone(id: Str) -> Bool { places_of(id).all(area => area == :transferred) }
+
+fn expect_rules_through(history: [Run]) {
+  holds = text_of("office/holds.csv")
+  var ever_approved = Set<Due>(), settled = ""
+  for run in history {
+    write_file("office/holds.csv", holds)
+    if run.held is some(due) { add_row("holds.csv", "H-3,{due.holder},2027-03-01,,Lawsuit") }
+    approved = Due.all.filter(due => run.approved[Int(due)])
+    ever_approved.extend(approved)
+    write_sheet(approved.map(due => due.sheet_row).join("\n"))
+
+    gone_before = Due.all.filter(due => is_gone(due.id))
+    run_dispose_until(run.ending)
+
+    expect register_text().starts_with(settled)
+    if run.ending is :finishes | :loses_power(_) { settled = register_text() }
+    for due in Due.all {
+      expect rows_for(due.id) <= Int(ever_approved.has(due))
+      if is_gone(due.id) { expect rows_for(due.id) == 1 }
+      if run.held == due {
+        // It may come back, if a power cut undoes a removal that a killed run never synced.
+        if is_gone(due.id) { expect gone_before.has(due) }
+      } else if run.ending == :finishes and approved.has(due) {
+        expect is_gone(due.id)
+      }
+    }
+
+    expect places_of("N-201").size == 1
+  }
+
+  // With the hold lifted, a run finishes what has an entry and puts back the rest.
+  write_file("office/holds.csv", holds)
+  write_sheet("")
+  expect run_command(dispose_command).exit_code == 0
+  expect run_command("audit office").exit_code == 0
+  for due in Due.all {
+    expect (places_of(due.id) == [:folders]) == (rows_for(due.id) == 0)
+  }
+}
+
+test "the rules hold through any history of approvals, holds and crashes" (history: History)
+    with scenarios {
+  set_time_limit(120s)
+  with_office(() => expect_rules_through(history))
+}
+
+test "a crash at any point of a later batch loses no earlier entry, and then a hold still protects"
+    with scenarios {
+  set_time_limit(120s)
+  with_office(() => {
+    operation = Operation(each(1..=max_operations))
+    expect_rules_through([
+      Run { held: none, approved: [true, false, false], ending: :finishes },
+      Run {
+        held: none,
+        approved: [true; 3],
+        ending: each(Ending.killed(operation), :loses_power(operation)),
+      },
+      Run { held: :appealed, approved: [false; 3], ending: :finishes },
+    ])
+  })
+}
+
+test "a held folder that a power cut brings back is destroyed once the hold is lifted"
+    with scenarios {
+  with_office(() => {
+    expect_rules_through([
+      Run { held: none, approved: [true, false, false], ending: :killed(63) },
+      Run { held: :moved, approved: [false; 3], ending: :loses_power(1) },
+    ])
+  })
+}

@@ -1,7 +1,7 @@
 import sim
 import server/scenarios {
   CommandResult, check_all_or_nothing, check_concurrent, power_loss, main_host, read_file,
-  run_command, write_file,
+  read_file_bytes, run_command, write_file,
 }
 import ./main { add_row, text_of, with_office }
 
@@ -145,6 +145,28 @@ test "a damaged register stops the command, and is left as it is" with scenarios
     write_sheet(destroy_one)
     expect run_command(dispose_command).exit_code == 2
     expect text_of("office/register.csv") == "" and places_of("M-101") == [:folders]
+  })
+}
+
+test "a register that can't be read isn't taken for an empty one" with scenarios {
+  with_office(() => {
+    damaged = concat([Register().text, [0xff]])
+    write_file("office/register.csv", damaged)
+    write_sheet(destroy_one)
+    expect run_command(dispose_command).exit_code == 2
+    expect read_file_bytes("office/register.csv") == damaged and places_of("M-101") == [:folders]
+  })
+}
+
+test "a hold reaches through a case that has been disposed of" with scenarios {
+  with_office(() => {
+    add_row("links.csv", "M-101,relies_on,N-201")
+    write_sheet(destroy_one)
+    _ = run_command(dispose_command)
+    add_row("holds.csv", "H-3,C-302,2027-03-01,,Lawsuit")
+    write_sheet(transfer_one)
+    expect run_command(dispose_command).exit_code == 1
+    expect registered() == ["M-101"] and places_of("N-201") == [:folders]
   })
 }
 

@@ -44,6 +44,12 @@ test "an empty file or a missing column is a mistake" {
     == "links.csv, line 1: there is no column named other"
 }
 
+test "a column that appears twice is a mistake, so that neither is ignored" {
+  holds = "hold,case,placed,released,reason,{each("case", " Case")}\nH,A,2020-01-01,,Lawsuit,B\n"
+  expect mistake_in(Files { ..valid(), holds })
+    == "holds.csv, line 1: two columns have the same name"
+}
+
 fn mistake_in_added(
   schedule: Str = "",
   cases: Str = "",
@@ -92,4 +98,9 @@ test "a cell that doesn't fit its column is a mistake" {
   expect mistake_in_added(cases: "../x,s,").starts_with("cases.csv, line 4: case: can't be")
   expect mistake_in_added(holds: "H2,A")
     == "holds.csv, line 3: a row has a different number of cells than the header"
+}
+
+test "a quote that is left open is a mistake, and doesn't swallow the holds after it" {
+  expect mistake_in_added(holds: "H2,A,2020-01-01,,\"Audit\nH3,B,2020-01-01,,Lawsuit\n")
+    == "holds.csv, line 3: a quote isn't closed"
 }

@@ -25,7 +25,7 @@ data World {
   cases: [ModelCase; 4],
   events: Few<ModelEvent>,
   links: Few<ModelLink>,
-  hold: ModelHold?,
+  holds: Few<ModelHold>,
 }
 
 // Such as 20200630.
@@ -74,7 +74,7 @@ fn World.files(self) -> intake.Files {
     files.links += "{link.from.name},{if link.is_appeal { "appealed_in" } else { "relies_on" }},{link.to.name}\n"
   }
 
-  if @hold is some(hold) {
+  for hold in @holds {
     files.holds += "H,{hold.case.name},2000-01-01,{hold.released.map(day => written(stamp(day))) else ""},\n"
   }
 
@@ -93,10 +93,12 @@ fn World.last(self, id: Id, kind: Kind) -> Int {
 fn World.is_closed(self, id: Id) -> Bool { @last(id, :closed) > @last(id, :reopened) }
 
 fn World.is_held(self, id: Id, today: Int) -> Bool {
-  hold = @hold else return false
-  if hold.released is some(day) and stamp(day) < today { return false }
+  var held = Set<Id>()
+  for hold in @holds {
+    if hold.released is some(day) and stamp(day) < today { continue }
+    _ = held.add(hold.case)
+  }
 
-  var held = Set.of([hold.case])
   for _ in Id.all {
     for link in @all_links() {
       if held.has(link.from) { _ = held.add(link.to) }
@@ -147,7 +149,7 @@ fn World.expected(self, id: Id, today: Int) -> Text? {
   "{if end < today { action } else { "keep" }} {written(end)}"
 }
 
-test "the preview agrees with a plain model" (world: World) {
+fn expect_agreement(world: World) {
   office = intake.parse(world.files())
   for today in [20200630, 20210101, 20221231, 20230630, 20240101, 20300101] {
     lines = table_of(Review(office, date(written(today))), Register())
@@ -157,3 +159,5 @@ test "the preview agrees with a plain model" (world: World) {
     }
   }
 }
+
+test "the preview agrees with a plain model" (world: World) { expect_agreement(world) }

@@ -34,3 +34,15 @@ test "$(ls office/folders | tr '\n' ' ')" = 'kept linked '
 test "$(cat office/transferred/permanent/deed)" = deed
 grep -q '^1,old,Väinö,d,destroy,2002-12-31,' office/register.csv
 "$PROGRAM" audit office | grep -q 'has 2 entries'
+
+# Nor is a link in place of one of the program's own directories or files.
+for name in staging transferred register.csv; do
+  mv "office/$name" "outside/$name"
+  ln -s "../outside/$name" "office/$name"
+  code=0
+  "$PROGRAM" dispose office sheet.csv 2> err || code=$?
+  test "$code" = 2
+  echo "disposal: \"office/$name\": it's a symbolic link, which isn't followed" | diff - err
+  rm "office/$name"
+  mv "outside/$name" "office/$name"
+done

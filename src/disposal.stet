@@ -165,13 +165,12 @@ spec fn only_adds(was: Register, now: Register, approvals: [Approval]) -> Bool {
 
 spec fn adds_only_staged(was: Register, now: Register, review: Review) -> Bool {
   every id, entry in now.entries {
-    if not was.entries.has(id) {
-      entry.case == id
-        and entry.disposed_on == review.today
-        and review.is_due(id, entry.disposal())
-        and Storage.move(id: id) returned _
-    }
+    was.entries.has(id) or (is_justified(review, id, entry) and Storage.move(id: id) returned _)
   }
+}
+
+spec fn is_justified(review: Review, id: CaseId, entry: Entry) -> Bool {
+  entry.case == id and entry.disposed_on == review.today and review.is_due(id, entry.disposal())
 }
 
 spec fn has_every_staged(register: Register) -> Bool {
@@ -186,6 +185,10 @@ fn enter(
   edit register: Register,
   edit report: Report,
 ) {
+  claim every other, entry in register.entries {
+    (old register).entries.get(other) == entry or is_justified(review, other, entry)
+  }
+
   // An approval that is due gets its entry, unless something on the disk is in the way.
   claim if succeeds and review.is_due(approval.case, approval.disposal) {
     register.entries.has(approval.case) or obstacle returned some(_)

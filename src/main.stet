@@ -35,6 +35,7 @@ claim never uses Storage.save_register except [disposal.enter_all]
 claim never uses disposal.put_back except [disposal.dispose]
 claim never uses disposal.enter_all except [disposal.dispose]
 claim never uses disposal.finish except [disposal.dispose]
+claim never uses disposal.dispose except [run]
 
 // A disposal goes by a sheet of approvals and by the clock, and never by a forecast's date.
 claim before disposal.dispose(_, approved, day) {
@@ -123,7 +124,7 @@ fn print_lines(lines: [Text]) {
 }
 
 fn run(command: Command) -> u8 {
-  // No other command changes an office.
+  // No other command starts a disposal.
   claim before disposal.dispose { command is :dispose(_, _) }
   claim before approvals.parse(_, text) { last io.read_text returned sheet and text == sheet }
 

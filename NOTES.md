@@ -1,7 +1,7 @@
 # Notes
 
 ## Open questions about the spec
-Where SPEC.md is silent, the program takes the reading that keeps a folder.
+Where SPEC.md is silent, the program mostly takes the reading that keeps a folder.
 
 1. **When periods disagree on the action, which action wins?** The latest ending sets the date. But
    the folder is transferred if any of its rules says so, even one that ends earlier, since a
@@ -15,6 +15,12 @@ Where SPEC.md is silent, the program takes the reading that keeps a folder.
    folder that is due, the approver is warned.
 5. **What is a folder?** One directory for each case. An empty directory can stand for a paper
    folder.
+6. **Should a rule whose series has no cases be refused?** It is accepted, since a schedule may list
+   series that the office doesn't use. So a rule whose series is misspelled, even only in capitals,
+   applies to nothing, and the series' other rules decide alone.
+7. **Should a missing register.csv stop `dispose`?** It doesn't, since there is none before the first
+   disposal. If somebody deletes it, a new one starts at entry 1, and only `audit` reports the cases
+   that have neither a folder nor an entry.
 
 ## Rules that must always hold
 1. A hold protects its case and everything that case relies on, however long the chain.
@@ -54,4 +60,6 @@ Where SPEC.md is silent, the program takes the reading that keeps a folder.
   has arrived by then, the folder stays in staging/ and is reported by each run, until it is due
   again as its entry says, or somebody moves it. A hold that is recorded after that reading is too
   late for the batch.
+- An entry's `disposed_on` is the day on which it was entered, even if a crash or a hold delays the
+  folder in staging/.
 - Destroying a folder removes its files. It doesn't overwrite the disk or reach backups.

@@ -105,6 +105,19 @@ test "a sheet can't overrule the schedule" with scenarios {
   })
 }
 
+test "a rule isn't passed over because its series has a capital" with scenarios {
+  with_office(() => {
+    add_row("schedule.csv", "MOVE-2,Moves,closure,100 years,transfer")
+    write_sheet(destroy_one)
+    outcome = run_command(dispose_command)
+    expect places_of("M-101") == [:folders]
+    expect outcome == CommandResult {
+      exit_code: 2,
+      stderr: "disposal: schedule.csv, line 7: series: must be spelled exactly as in rule MOVE-1\n",
+    }
+  })
+}
+
 test "a folder that isn't there gets no entry" with scenarios {
   with_office(() => {
     add_row("cases.csv", "X,moves,")

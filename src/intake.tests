@@ -1,3 +1,4 @@
+import ./review { Review }
 import ./samples { date, rule_of }
 
 fn valid() -> Files {
@@ -86,6 +87,46 @@ test "rows that contradict themselves or each other are mistakes" {
 test "a rule for several series is a mistake, and isn't left to apply to none" {
   expect mistake_in_added(schedule: "R,{each("s;t", "s;", "")},closure,50 years,transfer")
     == "schedule.csv, line 3: series: must name exactly one series"
+}
+
+// Ways to type a name that a reader would take for the same name.
+type Respelling = capitals | split_accents | hard_spaces | double_spaces | padded | hidden_mark
+
+fn respelled(name: Str, how: Respelling) -> Text {
+  match how {
+    :capitals => unicode.upper(name)
+    :split_accents => unicode.nfd(name)
+    :hard_spaces => name.replace(" ", "\u{a0}")
+    :double_spaces => name.replace(" ", "  ")
+    :padded => "{name}\u{a0}"
+    :hidden_mark => "\u{200b}{name}\u{ad}"
+  }
+}
+
+type Respellings = List<Respelling> where it.size <= 4
+
+test "however a series is typed, a rule to transfer it stops its destruction" (ways: Respellings) {
+  name: Text = each("väestön muutot", "Straße 2", "moves")
+  var typed = copy name
+  for how in ways { typed = respelled(typed, how) }
+  var rules = ["D,{name},closure,1 day,destroy\n", "T,{typed},closure,1 day,transfer\n"]
+  if each(false, true) { rules.reverse() }
+
+  var files = valid()
+  files.schedule += rules.join("")
+  files.cases += "C,{each(name, typed)},\n"
+  files.events += "C,closed,2015-03-04\n"
+  office = parse(files) catch mistake {
+    expect typed != name and mistake.file == "schedule.csv" and mistake.line == 4
+    return
+  }
+
+  expect Review(office, date("2027-01-07")).verdict(office.cases["C"]).decision() == :transfer
+}
+
+test "series that differ by an accent or a word are different series" {
+  rules = ["saa", "sää", "saa 2", "saa2"].map(name => "R,{name},closure,1 day,destroy\n")
+  expect mistake_in_added(schedule: rules.join("")) == "none"
 }
 
 test "a cell that doesn't fit its column is a mistake" {

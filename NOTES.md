@@ -16,8 +16,9 @@ Where SPEC.md is silent, the program mostly takes the reading that keeps a folde
 5. **What is a folder?** One directory for each case. An empty directory can stand for a paper
    folder.
 6. **Should a rule whose series has no cases be refused?** It is accepted, since a schedule may list
-   series that the office doesn't use. So a rule whose series is misspelled, even only in capitals,
-   applies to nothing, and the series' other rules decide alone.
+   series that the office doesn't use. So a rule for `move`, or for `names, moves`, applies to
+   nothing, and the other rules for `moves` decide alone, even to destroy. The alternative is to
+   refuse such a rule, or to warn of it.
 7. **Should a missing register.csv stop `dispose`?** It doesn't, since there is none before the first
    disposal. If somebody deletes it, a new one starts at entry 1, and only `audit` reports the cases
    that have neither a folder nor an entry.
@@ -46,6 +47,8 @@ Where SPEC.md is silent, the program mostly takes the reading that keeps a folde
 - A hold protects as soon as it is recorded, and through the day of its release. It reaches through
   cases that have already been disposed of.
 - A case in a series that the schedule lacks is kept.
+- The schedule is refused if two of its series differ only in capitals, in spacing or in characters
+  that can't be seen.
 - A missing file, an invalid row, or a row that names an unknown case stops every command. Extra
   columns and blank rows are ignored, and cells may be separated by commas or semicolons.
 - A case's id is its folder's name, so it can't begin with a dot or contain a slash, and two ids

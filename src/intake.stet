@@ -114,11 +114,31 @@ pub fn parse(files: Files) -> Office {
   Office(schedule, cases, holds)
 }
 
+// Names have the same key if they differ only in capitals, in spacing or in what can't be seen.
+fn spelling_key(name: Str) -> Text {
+  var visible = ""
+  for char in name.chars {
+    if not unicode.is_default_ignorable(char) { visible.push_char(char) }
+  }
+
+  unicode.name_key(unicode.words(visible).join(" "))
+}
+
+// With two spellings, a case would be disposed of by the rules that have its own, and miss the
+// rest.
+fn check_spelling(edit first_rows: Map<Text, RuleRow>, row: RuleRow) {
+  first = first_rows.get_or_insert(spelling_key(row.series), row)
+  if first.series != row.series {
+    fail BadRow { message: "series: must be spelled exactly as in rule {first.rule}" }
+  }
+}
+
 fn parse_schedule(text: Str) -> List<Rule> {
   claim if succeeds { has_every_rule(result) }
 
-  var rules = List<Rule>()
+  var rules = List<Rule>(), first_rows = Map<Text, RuleRow>()
   each_row<RuleRow>("schedule.csv", text, row => {
+    check_spelling(edit first_rows, row)
     rules.push(Rule {
       id: row.rule,
       series: row.series,

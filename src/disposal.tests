@@ -291,6 +291,24 @@ table Due  | id: Str | sheet_row: Str                     | holder: Str {
 // More than a run makes, so that some runs finish.
 const max_operations = 160
 
+test "a hold that arrives when one folder of a batch has gone protects the last" with scenarios {
+  set_time_limit(120s)
+  with_office(() => {
+    write_sheet(Due.all.map(due => due.sheet_row).join("\n"))
+    (_, pause) = sim.pause_at_file_operation(
+      each(1..=max_operations),
+      1m,
+      () => run_command(dispose_command),
+      _ => {
+        add_row("holds.csv", "H-3,N-201,2027-03-01,,Lawsuit")
+        is_gone("C-301") and not is_gone("M-101")
+      },
+    )
+
+    if pause == true { expect places_of("N-201") == [:staging] }
+  })
+}
+
 type Operation = Int where 1 <= it <= max_operations
 type Ending = finishes | killed(Operation) | loses_power(Operation)
 

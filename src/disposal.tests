@@ -282,10 +282,10 @@ test "two commands at once act as if one ran after the other" with scenarios {
 }
 
 // The example's three due folders. A hold on the `holder` reaches the case through a link.
-table Due  | id: Str | sheet_row: Str                     | holder: Str {
-  moved    | "M-101" | "M-101,destroy,2020-12-31,yes,Ann" | "C-302"
-  renamed  | "N-201" | "N-201,transfer,2023-11-20,yes,Bo" | "N-201"
-  appealed | "C-301" | "C-301,destroy,2025-10-03,yes,Cy"  | "A-401"
+table Due  | id: Str | sheet_row: Str                     | holder: Str | series: Str {
+  moved    | "M-101" | "M-101,destroy,2020-12-31,yes,Ann" | "C-302"     | "moves"
+  renamed  | "N-201" | "N-201,transfer,2023-11-20,yes,Bo" | "N-201"     | "names"
+  appealed | "C-301" | "C-301,destroy,2025-10-03,yes,Cy"  | "A-401"     | "corrections"
 }
 
 // More than a run makes, so that some runs finish.
@@ -306,6 +306,43 @@ test "a hold that arrives when one folder of a batch has gone protects the last"
     )
 
     if pause == true { expect places_of("N-201") == [:staging] }
+  })
+}
+
+// For each of the office's files, an edit that keeps all three of the due folders.
+type LateChange = hold | link | reopening | rule | refiling
+
+fn keep_all_by(change: LateChange) {
+  for due in Due.all {
+    match change {
+      :hold => add_row("holds.csv", "H-3,{due.holder},2027-03-01,,Lawsuit")
+      :link => add_row("links.csv", "C-303,relies_on,{due.id}")
+      :reopening => add_row("events.csv", "{due.id},reopened,2027-03-01")
+      :rule => add_row("schedule.csv", "R,{due.series},closure,99 years,destroy")
+      :refiling => write_file(
+        "office/cases.csv",
+        text_of("office/cases.csv").replace("{due.id},", "{due.id},unscheduled;"),
+      )
+    }
+  }
+}
+
+test "once any record keeps the folders, at most the one in progress goes" with scenarios {
+  set_time_limit(120s)
+  with_office(() => {
+    write_sheet(Due.all.map(due => due.sheet_row).join("\n"))
+    change = each(LateChange.all)
+    (_, pause) = sim.pause_at_file_operation(
+      each(1..=max_operations),
+      1m,
+      () => run_command(dispose_command),
+      _ => {
+        keep_all_by(change)
+        Due.all.count(due => is_gone(due.id))
+      },
+    )
+
+    if pause is some(gone) { expect Due.all.count(due => is_gone(due.id)) <= gone + 1 }
   })
 }
 

@@ -61,8 +61,9 @@ Where SPEC.md is silent, the program mostly takes the reading that keeps a folde
 - A case in the register is never disposed of again, even if its folder is restored.
 - `dispose` reads the records once more after it has saved the entries. If a hold or another change
   has arrived by then, the folder stays in staging/ and is reported by each run, until it is due
-  again as its entry says, or somebody moves it. A hold that is recorded after that reading is too
-  late for the batch.
+  again as its entry says, or somebody moves it.
+- If one of the five files changes after that reading, `dispose` finishes the folder in progress and
+  stops. The rest wait in staging/ for the next run.
 - An entry's `disposed_on` is the day on which it was entered, even if a crash or a hold delays the
   folder in staging/.
 - Destroying a folder removes its files. It doesn't overwrite the disk or reach backups.

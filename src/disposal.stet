@@ -234,6 +234,12 @@ fn obstacle(storage: Storage, id: CaseId, action: Action) -> Text? {
   none
 }
 
+spec fn is_stamped_afresh() -> Bool {
+  (after Storage.read_office returned _ { Storage.stamp_office returned _ })
+    and (after carry_out returned _ { Storage.stamp_office returned _ })
+    and (after carry_out failed { Storage.stamp_office returned _ })
+}
+
 // Destroys or transfers the staged folders that have entries. It reads everything afresh, so it
 // goes by the register that is on disk, and sees a hold that has arrived since they were staged.
 fn finish(storage: Storage, today: Date, edit report: Report) {
@@ -243,12 +249,21 @@ fn finish(storage: Storage, today: Date, edit report: Report) {
   claim before Storage.read_register { Storage.sync_register returned _ }
   claim before Storage.read_office { Storage.read_register returned _ }
 
+  // The files are stamped before they are read and again for each folder, and no stamp differs.
+  claim before Storage.read_office { Storage.stamp_office returned _ }
+  claim before carry_out { is_stamped_afresh() }
+  claim before carry_out {
+    last Storage.stamp_office returned now
+      and every Storage.stamp_office(_) returned earlier { earlier == now }
+  }
+
   staged = storage.list(:staging)
   if staged.is_empty() { return }
 
   // A run that was killed while saving can leave entries that a power cut would still undo.
   storage.sync_register()
   register = storage.read_register()
+  stamp = storage.stamp_office()
   review = Review(storage.read_office(), today)
   for id in staged {
     entry = register.entries.get(id) else continue
@@ -256,6 +271,13 @@ fn finish(storage: Storage, today: Date, edit report: Report) {
     if not review.is_due(id, entry.disposal()) {
       report.problems.push("{unfinished}: {wording.why_not_due(review, id)}")
       continue
+    }
+
+    // It stops, rather than read a file that somebody may be in the middle of writing.
+    if storage.stamp_office() != stamp {
+      return report.problems.push(
+        "the records changed during the run, so folders are left in staging: run dispose again"
+      )
     }
 
     carry_out(storage, id, entry.action) catch e {

@@ -206,7 +206,7 @@ test "a hold that arrives while a folder is being staged is seen before it is de
     with scenarios {
   with_office(() => {
     write_sheet(destroy_one)
-    operation = each(1..=120)
+    operation = each(1..=max_operations)
     (_, pause) = sim.pause_at_file_operation(
       operation,
       1m,
@@ -217,7 +217,7 @@ test "a hold that arrives while a folder is being staged is seen before it is de
       },
     )
 
-    if operation == 120 { expect pause is none }  // So no operation was left out.
+    if operation == max_operations { expect pause is none }  // So no operation was left out.
     if pause == true { expect not places_of("M-101").is_empty() }
   })
 }
@@ -289,7 +289,7 @@ table Due  | id: Str | sheet_row: Str                     | holder: Str | series
 }
 
 // More than a run makes, so that some runs finish.
-const max_operations = 160
+const max_operations = 200
 
 test "a hold that arrives when one folder of a batch has gone protects the last" with scenarios {
   set_time_limit(120s)
@@ -343,6 +343,27 @@ test "once any record keeps the folders, at most the one in progress goes" with 
     )
 
     if pause is some(gone) { expect Due.all.count(due => is_gone(due.id)) <= gone + 1 }
+  })
+}
+
+test "a run that a harmless edit stops says so, and the next one finishes it" with scenarios {
+  set_time_limit(120s)
+  with_office(() => {
+    write_sheet("{destroy_one}\n{transfer_one}")
+    (first, _) = sim.pause_at_file_operation(
+      each(1..=max_operations),
+      1m,
+      () => run_command(dispose_command),
+      _ => add_row("cases.csv", "M-104,moves,A new case"),
+    )
+
+    expect first.exit_code == if is_gone("N-201") { 0 } else { 1 }
+    if first.exit_code == 1 {
+      expect first.stderr.starts_with("disposal: the records changed")
+    }
+
+    expect run_command(dispose_command).exit_code == 0
+    expect is_gone("M-101") and is_gone("N-201") and registered() == ["M-101", "N-201"]
   })
 }
 
@@ -443,9 +464,11 @@ test "a crash at any point of a later batch loses no earlier entry, and then a h
 
 test "a held folder that a power cut brings back is destroyed once the hold is lifted"
     with scenarios {
+  set_time_limit(120s)
   with_office(() => {
+    operation = Operation(each(1..=max_operations))
     expect_rules_through([
-      Run { held: none, approved: [true, false, false], ending: :killed(63) },
+      Run { held: none, approved: [true, false, false], ending: :killed(operation) },
       Run { held: :moved, approved: [false; 3], ending: :loses_power(1) },
     ])
   })

@@ -66,6 +66,13 @@ pub fn Storage.read_office(self) -> Office {
   })
 }
 
+// The size, time and identity of each file that `read_office` reads. It is much quicker than that.
+pub fn Storage.stamp_office(self) -> List<system.Stat?> {
+  ["schedule.csv", "cases.csv", "events.csv", "links.csv", "holds.csv"].map(
+    name => @root.stat(name)
+  )
+}
+
 // There is no file until the first disposal.
 pub fn Storage.read_register(self) -> Register {
   // A register that can't be read isn't taken for an empty one, which the next save would make it.

@@ -473,3 +473,14 @@ test "a held folder that a power cut brings back is destroyed once the hold is l
     ])
   })
 }
+
+test "once a second run has succeeded, a power cut doesn't bring the folder back" with scenarios {
+  set_time_limit(120s)
+  with_office(() => {
+    write_sheet(destroy_one)
+    run_dispose_until(:killed(Operation(each(1..=max_operations))))
+    expect run_command(dispose_command).exit_code == 0
+    power_loss()
+    expect places_of("M-101").is_empty()
+  })
+}

@@ -484,3 +484,19 @@ test "once a second run has succeeded, a power cut doesn't bring the folder back
     expect places_of("M-101").is_empty()
   })
 }
+
+test "after any kill, a power cut undoes nothing once the next run has succeeded" with scenarios {
+  set_time_limit(120s)
+  with_office(() => {
+    write_file("office/staging/X/decision.txt", "to be put back")
+    write_sheet(each("", destroy_one, transfer_one))
+    run_dispose_until(:killed(Operation(each(1..=max_operations))))
+    write_sheet("")
+    expect run_command(dispose_command).exit_code == 0
+
+    ids = ["X", "M-101", "N-201"]
+    settled = (register_text(), ids.map(places_of))
+    power_loss()
+    expect (register_text(), ids.map(places_of)) == settled
+  })
+}

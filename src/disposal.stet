@@ -79,6 +79,7 @@ pub fn dispose(storage: Storage, approvals: [Approval], today: Date) -> Report {
   review = Review(storage.read_office(), today)
   register = storage.read_register()
   storage.make_areas()
+  storage.sync_areas()
 
   var report = Report {}
   {

@@ -22,6 +22,7 @@ claim never uses files except [
   Storage.open_to_read,
   Storage.open_to_edit,
   Storage.make_areas,
+  Storage.sync_areas,
   Storage.move,
   Storage.destroy,
   Storage.save_register,

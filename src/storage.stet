@@ -119,6 +119,13 @@ pub fn Storage.make_areas(self) {
   for area in [Area.staging, Area.transferred] { @root.make_folders(area.name) }
 }
 
+// A run that was killed can leave a move or a removal that a power cut would still undo.
+pub fn Storage.sync_areas(self) {
+  claim never uses files except [io.Folder.sync]
+
+  for area in Area.all { @root.sync(area.name) }
+}
+
 pub fn Storage.are_on_one_disk(self, a: Area, b: Area) -> Bool {
   @root.stat(a.name)?.device == @root.stat(b.name)?.device
 }

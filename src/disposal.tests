@@ -1,7 +1,7 @@
 import sim
 import server/scenarios {
   CommandResult, check_all_or_nothing, check_concurrent, power_loss, main_host, read_file,
-  read_file_bytes, run_command, write_file,
+  read_file_bytes, remove_file, run_command, write_file,
 }
 import ./main { add_row, text_of, with_office }
 
@@ -168,6 +168,24 @@ test "a register that can't be read isn't taken for an empty one" with scenarios
     write_sheet(destroy_one)
     expect run_command(dispose_command).exit_code == 2
     expect read_file_bytes("office/register.csv") == damaged and places_of("M-101") == [:folders]
+  })
+}
+
+test "a register that was deleted isn't started again" with scenarios {
+  with_office(() => {
+    write_sheet(destroy_one)
+    _ = run_command(dispose_command)
+    write_file("office/staging/M-101/decision.txt", "half destroyed")
+    remove_file("office/register.csv")
+
+    write_sheet(transfer_one)
+    expect run_command(dispose_command) == CommandResult {
+      exit_code: 2,
+      stderr: "disposal: register.csv has lost 1 entry: restore it, or remove register.count to accept that\n",
+    }
+
+    expect places_of("M-101") == [:staging] and places_of("N-201") == [:folders]
+    expect read_file("office/register.csv") is none
   })
 }
 

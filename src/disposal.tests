@@ -518,3 +518,31 @@ test "after any kill, a power cut undoes nothing once the next run has succeeded
     expect (register_text(), ids.map(places_of)) == settled
   })
 }
+
+test "nothing is disposed of while the register lacks the entry of a folder that has gone"
+    with scenarios {
+  set_time_limit(120s)
+  with_office(() => {
+    write_sheet(destroy_one)
+    _ = run_command(dispose_command)
+    write_sheet(transfer_one)
+    run_dispose_until(:killed(Operation(each(1..=max_operations))))
+
+    // The file is deleted, or replaced by an older copy.
+    whole = register_text()
+    lines = each(0..=2)
+    write_file("office/register.csv", whole.lines()[..lines].join("\n"))
+    if lines == 0 { remove_file("office/register.csv") }
+
+    write_sheet(Due.appealed.sheet_row)
+    if Due.all.any(due => is_gone(due.id) and rows_for(due.id) == 0) {
+      before = (register_text(), Due.all.map(due => places_of(due.id)))
+      expect run_command(dispose_command).exit_code == 2
+      expect (register_text(), Due.all.map(due => places_of(due.id))) == before
+    }
+
+    write_file("office/register.csv", whole)
+    expect run_command(dispose_command).exit_code == 0
+    expect is_gone("C-301") and run_command("audit office").exit_code == 0
+  })
+}

@@ -19,9 +19,6 @@ Where SPEC.md is silent, the program mostly takes the reading that keeps a folde
    series that the office doesn't use. So a rule for `move`, or for `names, moves`, applies to
    nothing, and the other rules for `moves` decide alone, even to destroy. The alternative is to
    refuse such a rule, or to warn of it.
-7. **Should a missing register.csv stop `dispose`?** It doesn't, since there is none before the first
-   disposal. If somebody deletes it, a new one starts at entry 1, and only `audit` reports the cases
-   that have neither a folder nor an entry.
 
 ## Rules that must always hold
 1. A hold protects its case and everything that case relies on, however long the chain.
@@ -58,6 +55,8 @@ Where SPEC.md is silent, the program mostly takes the reading that keeps a folde
 - A folder that is missing, or is a symbolic link, is refused and gets no entry. No link inside the
   office's directory is followed.
 - A transfer never replaces anything, and transferred/ has to be on the same disk as folders/.
+- A register with fewer entries than register.count says stops every command but `audit`, which
+  reports it. If the count is missing, the register is taken as it is, until a disposal counts it.
 - A case in the register is never disposed of again, even if its folder is restored.
 - `dispose` reads the records once more after it has saved the entries. If a hold or another change
   has arrived by then, the folder stays in staging/ and is reported by each run, until it is due

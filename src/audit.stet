@@ -9,6 +9,7 @@ pub fn findings(storage: Storage, cases: Cases, register: Register) -> List<Text
   staged = Set.of(storage.list(:staging))
 
   var found = List<Text>()
+  if storage.loss_from(register) is some(loss) { found.push("{loss}") }
   for id, _ in cases {
     if not (in_use.has(id) or staged.has(id) or register.entries.has(id)) {
       found.push("{id} has neither a folder nor a register entry")

@@ -46,3 +46,30 @@ test "an audit reports each disagreement" with scenarios {
     }
   })
 }
+
+test "an audit names the folders whose entries were lost" with scenarios {
+  with_office(() => {
+    dispose_of_two()
+    write_file("office/register.csv", Register().text)
+    expect run_command("audit office") == CommandResult {
+      exit_code: 1,
+      stdout: """
+        register.csv has lost 2 entries: restore it, or remove register.count to accept that
+        M-101 has neither a folder nor a register entry
+        N-201 has neither a folder nor a register entry
+        transferred/N-201 has no entry for a transfer
+
+        """,
+    }
+  })
+}
+
+test "a damaged count isn't taken for none" with scenarios {
+  with_office(() => {
+    write_file("office/register.count", each("", "-1", "two"))
+    expect run_command("{each("audit", "preview")} office") == CommandResult {
+      exit_code: 2,
+      stderr: "disposal: register.count, line 1: must be the number of register entries\n",
+    }
+  })
+}

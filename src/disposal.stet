@@ -245,6 +245,7 @@ spec fn is_stamped_afresh() -> Bool {
 // goes by the register that is on disk, and sees a hold that has arrived since they were staged.
 fn finish(storage: Storage, today: Date, edit report: Report) {
   claim before carry_out(_, id, action) { may_go(id, action, today) }
+  claim before carry_out { Storage.save_count returned _ }
 
   // The register is durable before it is read, and the records are read after that.
   claim before Storage.read_register { Storage.sync_register returned _ }
@@ -264,6 +265,7 @@ fn finish(storage: Storage, today: Date, edit report: Report) {
   // A run that was killed while saving can leave entries that a power cut would still undo.
   storage.sync_register()
   register = storage.read_register()
+  storage.save_count(register)
   stamp = storage.stamp_office()
   review = Review(storage.read_office(), today)
   for id in staged {

@@ -27,6 +27,7 @@ claim never uses files except [
   Storage.destroy,
   Storage.save_register,
   Storage.sync_register,
+  Storage.save_count,
 ]
 
 claim never uses Storage.move except [disposal.put_back, disposal.enter_all, disposal.carry_out]
@@ -105,7 +106,7 @@ fn dispose(office: Path, approved: [approvals.Approval]) -> u8 {
 
 fn run_audit(office: Path) -> u8 {
   storage = Storage.open_to_read(office)
-  register = storage.read_register()
+  register = storage.read_register_as_found()
   findings = audit.findings(storage, storage.read_office().cases, register)
   if not findings.is_empty() {
     print_lines(findings)

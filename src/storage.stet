@@ -5,6 +5,19 @@ import ./cases { CaseId }
 import ./intake
 import ./register { Register }
 import ./review { Office }
+import ./sheets { Mistake }
+
+// How many entries the register has had. Its own text can't show that its last rows are gone.
+const count_file: Str = "register.count"
+
+pub data LostEntries { count: Int }
+
+pub LostEntries is Shown {
+  fn text(self) -> Text {
+    lost = @count.with_noun("entry", "entries")
+    "{register.file_name} has lost {lost}: restore it, or remove {count_file} to accept that"
+  }
+}
 
 // The directories in which a case's folder can be.
 pub type Area = folders | staging | transferred
@@ -73,8 +86,40 @@ pub fn Storage.stamp_office(self) -> List<system.Stat?> {
   )
 }
 
-// There is no file until the first disposal.
+// Refuses a register that has been deleted, or replaced by an older copy.
 pub fn Storage.read_register(self) -> Register {
+  claim if succeeds {
+    last Storage.read_register_as_found returned found
+      and identical(found, result)
+      and last Storage.read_count returned count
+      and result.entries.size >= count
+  }
+
+  found = @read_register_as_found()
+  if @loss_from(found) is some(loss) { fail loss }
+  found
+}
+
+pub fn Storage.loss_from(self, found: Register) -> LostEntries? {
+  count = @read_count() - found.entries.size
+  if count > 0 { LostEntries { count } } else { none }
+}
+
+fn Storage.read_count(self) -> Size {
+  text = @root.read_text(count_file) catch io.Error { reason: :missing, .. } { return 0 }
+  if text.trim().to_int() is some(number) and Size.of(number) is some(count) { return count }
+  fail Mistake { file: count_file, line: 1, message: "must be the number of register entries" }
+}
+
+pub fn Storage.save_count(self, saved: Register) {
+  claim never uses files except [files.read, io.Folder.save]
+  claim before io.Folder.save(_, path, _, _, durable) { path == count_file and durable }
+
+  if saved.entries.size > @read_count() { @root.save(count_file, "{saved.entries.size}\n") }
+}
+
+// There is no file until the first disposal.
+pub fn Storage.read_register_as_found(self) -> Register {
   // A register that can't be read isn't taken for an empty one, which the next save would make it.
   claim if succeeds {
     (was_read(register.file_name, result.text)

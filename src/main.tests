@@ -114,6 +114,20 @@ test "an explanation follows the links from a hold" with scenarios {
   })
 }
 
+test "an explanation shows every hold, and not just the nearest" with scenarios {
+  with_office(() => {
+    add_row("holds.csv", "H-3,M-103,2026-01-01,2027-06-30,Audit")
+    expect run_command("explain office M-103").stdout.ends_with("""
+        Hold
+          H-2 on C-303, placed 2022-11-14: Ombudsman's inquiry
+          C-303 relies on M-103
+        Hold
+          H-3 on M-103, placed 2026-01-01, in force through 2027-06-30: Audit
+
+      """)
+  })
+}
+
 test "an unknown case can't be explained" with scenarios {
   with_office(() => {
     expect run_command("explain office M-101 X")

@@ -1,5 +1,7 @@
 // Compares the path from the office's files to the preview with a plain model of the rules. The
 // model works in whole years on dates written as numbers, and calls nothing of the program's.
+import ./cases { CaseId }
+import ./explanation
 import ./intake
 import ./samples { date }
 
@@ -74,8 +76,8 @@ fn World.files(self) -> intake.Files {
     files.links += "{link.from.name},{if link.is_appeal { "appealed_in" } else { "relies_on" }},{link.to.name}\n"
   }
 
-  for hold in @holds {
-    files.holds += "H,{hold.case.name},2000-01-01,{hold.released.map(day => written(stamp(day))) else ""},\n"
+  for number, hold in @holds {
+    files.holds += "H{number},{hold.case.name},2000-01-01,{hold.released.map(day => written(stamp(day))) else ""},\n"
   }
 
   files
@@ -161,3 +163,41 @@ fn expect_agreement(world: World) {
 }
 
 test "the preview agrees with a plain model" (world: World) { expect_agreement(world) }
+
+fn World.has_link(self, from: Str, to: Str) -> Bool {
+  @all_links().any(link => {
+    ends = (link.from.name, link.to.name)
+    ends == (from, to) or (link.is_appeal and ends == (to, from))
+  })
+}
+
+test "an explanation has each hold that protects its case, and links that lead from it" (
+  world: World,
+) {
+  today = 20210101
+  review = Review(intake.parse(world.files()), date(written(today)))
+  for id in Id.all {
+    var expected = List<Text>(), shown = List<Text>()
+    for number, hold in world.holds {
+      alone = World { ..world, holds: [hold] }
+      if alone.is_held(id, today) { expected.push("H{number} on {hold.case.name}") }
+    }
+
+    text = explanation.of_case(review, Register(), review.office.cases[CaseId(id.name)])
+    for section in text.split_text("  Hold\n").list()[1..] {
+      heading = section.cut(',').0.trim()
+      shown.push(heading)
+
+      var reached = heading.last_bytes(1)
+      for line in section.lines()[1..] {
+        next = line.last_bytes(1)
+        expect line.trim() == "{reached} relies on {next}" and world.has_link(reached, next)
+        reached = next
+      }
+
+      expect reached == id.name
+    }
+
+    expect shown == expected
+  }
+}

@@ -43,6 +43,7 @@ Where SPEC.md is silent, the program mostly takes the reading that keeps a folde
   `no_appeal` no longer counts.
 - A hold protects as soon as it is recorded, and through the day of its release. It reaches through
   cases that have already been disposed of.
+- `explain` shows each hold that protects the case on that day, and the preview names the nearest.
 - A case in a series that the schedule lacks is kept.
 - The schedule is refused if two of its series differ only in capitals, in spacing or in characters
   that can't be seen.

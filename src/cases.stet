@@ -29,6 +29,7 @@ pub data Case {
   appeals: List<CaseId> = [],     // the cases in which this one was appealed
   contests: List<CaseId> = [],    // the cases of which this one is an appeal
   references: List<CaseId> = [],  // the other cases that this one relies on
+  referrers: List<CaseId> = [],   // the cases that have this one among their references
 }
 
 // A case and its appeal rely on each other, since neither can be judged alone.
@@ -39,6 +40,8 @@ pub fn Case.relies_on(self) -> List<CaseId> {
 
   @references + @appeals + @contests
 }
+
+pub fn Case.relied_on_by(self) -> List<CaseId> { @referrers + @appeals + @contests }
 
 pub type Cases = Map<CaseId, Case>
 

@@ -1,8 +1,8 @@
 // The full account of one case: its events, every period, and the way to any hold.
 import printf
 import ./appeals
-import ./cases { Case, CaseId, linked_case }
-import ./holds { Protection }
+import ./cases { Case, CaseId, Cases, linked_case }
+import ./holds { Hold }
 import ./register { Entry, Register }
 import ./review { Review }
 import ./terms { Term, disposal_after }
@@ -22,8 +22,13 @@ pub fn of_case(review: Review, register: Register, case: Case) -> Text {
   )
   text += section("Appeals", appeal_lines(review, case))
   text += section("Periods", period_lines(review.office.terms(case)))
-  if review.protected.get(case.id) is some(protection) {
-    text += section("Hold", hold_lines(review, case.id, protection))
+  if not review.protected.has(case.id) { return text }
+
+  ways = ways_to(review.office.cases, case.id)
+  for hold in review.office.holds {
+    if hold.is_in_force(review.today) and ways.has(hold.case) {
+      text += section("Hold", hold_lines(hold, ways))
+    }
   }
 
   text
@@ -66,16 +71,34 @@ fn period_lines(terms: [Term]) -> List<Text> {
   })
 }
 
-// Describes the hold, and then each link from the held case to this one.
-fn hold_lines(review: Review, id: CaseId, protection: Protection) -> List<Text> {
-  var lines = List<Text>(), current = copy id
-  while review.protected[current].through is some(previous) {
-    lines.push("{previous} relies on {current}")
-    current = previous
+// For each case from which reliance leads to a target, the next case on the shortest way there. The
+// target itself has none.
+type Ways = Map<CaseId, CaseId?>
+
+fn ways_to(cases: Cases, target: CaseId) -> Ways {
+  var ways = Ways(), unvisited = Deque<CaseId>()
+  ways[target] = none
+  unvisited.push_back(target)
+  while unvisited.pop_front() is some(id) {
+    for other in linked_case(cases, id).relied_on_by() {
+      if ways.has(other) { continue }
+      ways[other] = id
+      unvisited.push_back(other)
+    }
   }
 
-  hold = protection.hold
+  ways
+}
+
+// Describes the hold, and then each link from the held case to the target.
+fn hold_lines(hold: Hold, ways: Ways) -> List<Text> {
   release = if hold.released is some(day) { ", in force through {day}" } else { "" }
-  lines.push("{hold.id} on {hold.case}, placed {hold.placed}{release}: {hold.reason}")
-  lines.reversed()
+  var lines: List<Text> = ["{hold.id} on {hold.case}, placed {hold.placed}{release}: {hold.reason}"]
+  var current = copy hold.case
+  while ways[current] is some(next) {
+    lines.push("{current} relies on {next}")
+    current = next
+  }
+
+  lines
 }

@@ -12,11 +12,7 @@ pub fn Hold.is_in_force(self, today: Date) -> Bool {
   if @released is some(day) { today <= day } else { true }
 }
 
-// Why a case is protected. `through` is the next case on the way to the held one, or none if the
-// hold is on this case.
-pub data Protection { hold: Hold, through: CaseId? }
-
-pub type Protected = Map<CaseId, Protection>
+pub type Protected = Map<CaseId, Hold>
 
 pub spec fn relies_on(cases: Cases, from: CaseId, to: CaseId) -> Bool {
   cases.get(from) is some(case)
@@ -45,7 +41,7 @@ pub fn protected_cases(cases: Cases, holds: [Hold], today: Date) -> Protected {
     invariant covers_holds(protected, holds[..at], today)
 
     if not hold.is_in_force(today) or protected.has(hold.case) { continue }
-    protected[hold.case] = Protection { hold, through: none }
+    protected[hold.case] = hold
     unvisited.push_back(hold.case)
   }
 
@@ -56,7 +52,7 @@ pub fn protected_cases(cases: Cases, holds: [Hold], today: Date) -> Protected {
       }
     }
 
-    hold = protected[id].hold
+    hold = protected[id]
     others = linked_case(cases, id).relies_on()
     for at, other in others {
       invariant every seen in others[..at] { protected.has(seen) }
@@ -67,7 +63,7 @@ pub fn protected_cases(cases: Cases, holds: [Hold], today: Date) -> Protected {
       }
 
       if protected.has(other) { continue }
-      protected[other] = Protection { hold, through: id }
+      protected[other] = hold
       unvisited.push_back(other)
     }
   }

@@ -39,5 +39,5 @@ test "releasing one hold leaves another in force" {
 test "a protection names the nearest hold" {
   cases = by_id([referring("A", ["B"]), referring("B", ["C"]), referring("C", [])])
   expect protected_cases(cases, [hold_on("A"), hold_on("B")], date("2027-01-07"))["C"]
-    == Protection { hold: hold_on("B"), through: "B" }
+    == hold_on("B")
 }

@@ -221,7 +221,10 @@ fn add_link(edit cases: Cases, row: LinkRow) {
   }
 
   match row.link {
-    :relies_on => cases[row.case].references.push(row.other)
+    :relies_on => {
+      cases[row.case].references.push(row.other)
+      cases[row.other].referrers.push(row.case)
+    }
     :appealed_in => {
       cases[row.case].appeals.push(row.other)
       cases[row.other].contests.push(row.case)

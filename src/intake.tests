@@ -27,6 +27,7 @@ test "the files are read into an office" {
       series: ["s", "t"],
       events: [Event { kind: :closed, date: date("2015-03-04") }],
       appeals: ["B"],
+      referrers: ["B"],
     },
     Case { id: "B", series: ["s"], contests: ["A"], references: ["A"] },
   ]

@@ -2,7 +2,7 @@
 import time { Date }
 import ./appeals
 import ./cases { Case, CaseId, Cases }
-import ./holds { Hold, Protected, Protection }
+import ./holds { Hold, Protected }
 import ./schedule { Rule }
 import ./terms { Disposal, Missing, Term, disposal_after, start_of }
 
@@ -22,7 +22,7 @@ pub fn Office.new(take schedule: List<Rule>, take cases: Cases, take holds: List
 }
 
 pub type Reason =
-  | held(Protection)
+  | held(Hold)
   | open
   | unscheduled(series: Text)
   | waiting(Missing)
@@ -121,7 +121,7 @@ pub fn Review.verdict(self, case: Case) -> Verdict {
     }
   }
 
-  if @protected.get(case.id) is some(protection) { return :keep(:held(protection)) }
+  if @protected.get(case.id) is some(hold) { return :keep(:held(hold)) }
   if case.is_open(@today) { return :keep(:open) }
 
   terms = @office.terms(case)

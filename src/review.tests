@@ -45,7 +45,7 @@ test "a case is open until the day of its closure, and a reopening counts at onc
 test "a hold keeps a folder that would be due" {
   expect verdict_on("2027-01-07", [rule_of(:closure, "1 day")], case_with(["closed 2015-03-04"]), [
     hold_on("A"),
-  ]) == :keep(:held(Protection { hold: hold_on("A"), through: none }))
+  ]) == :keep(:held(hold_on("A")))
 }
 
 test "a period that outlasts the calendar keeps the folder" {

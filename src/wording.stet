@@ -1,6 +1,5 @@
 // Puts dates and verdicts into words.
 import ./cases { Case, CaseId }
-import ./holds { Protection }
 import ./review { Reason, Review, Verdict }
 import ./terms { Disposal, Missing, Origin, Term }
 
@@ -8,7 +7,8 @@ pub fn why(review: Review, case: Case, verdict: Verdict) -> Text {
   match verdict {
     :due(disposal) => basis(review, case, disposal) + warning(review, case)
     :keep(:running(disposal)) => "{basis(review, case, disposal)}; then {disposal.action.name}"
-    :keep(:held(protection)) => held(protection)
+    :keep(:held(hold)) if hold.case == case.id => "hold {hold.id}"
+    :keep(:held(hold)) => "hold {hold.id} on {hold.case}, which relies on it"
     :keep(:open) => "the case is open"
     :keep(:unscheduled(series)) => "the schedule has no rule for the series \"{series}\""
     :keep(:waiting(event)) => awaited(event)
@@ -72,14 +72,5 @@ fn awaited(event: Missing) -> Text {
     :closure => "the case is open"
     :appeal => "neither an appeal nor no_appeal is recorded"
     :end_of_appeal(id) => "appeal {id} hasn't finished"
-  }
-}
-
-fn held(protection: Protection) -> Text {
-  hold = protection.hold
-  if protection.through is none {
-    "hold {hold.id}"
-  } else {
-    "hold {hold.id} on {hold.case}, which relies on it"
   }
 }

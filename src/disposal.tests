@@ -262,6 +262,31 @@ test "a hold protects a folder that has its entry but wasn't destroyed yet" with
   })
 }
 
+test "a folder that a hold keeps in staging isn't explained as destroyed" with scenarios {
+  with_office(() => {
+    write_sheet(destroy_one)
+    _ = run_command(dispose_command)
+    write_file("office/staging/M-101/decision.txt", "left by a crash")
+    add_row("holds.csv", "H-3,M-101,2027-03-01,,Lawsuit")
+    expect run_command("explain office M-101").stdout == """
+      M-101  Move to Harbour Street
+        Register entry 1
+          to be destroyed, entered on 2027-03-01, approved by Ann
+          kept until 2020-12-31 by MOVE-1: 5 years from 2015-12-31, the end of the year it was closed
+          unfinished: the folder is still in staging/M-101
+        Decision on 2027-03-01
+          keep: hold H-3
+        Events
+          2015-03-04 closed
+        Periods
+          MOVE-1 (destroy): 5 years from 2015-12-31, the end of the year it was closed; ends 2020-12-31
+        Hold
+          H-3 on M-101, placed 2027-03-01: Lawsuit
+
+      """
+  })
+}
+
 test "whatever fails, a batch is registered whole or not at all, and a second run finishes it"
     with scenarios {
   set_time_limit(120s)

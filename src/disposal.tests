@@ -571,3 +571,17 @@ test "nothing is disposed of while the register lacks the entry of a folder that
     expect is_gone("C-301") and run_command("audit office").exit_code == 0
   })
 }
+
+test "after any kill, a case is explained as disposed of only if its folder has gone"
+    with scenarios {
+  set_time_limit(120s)
+  with_office(() => {
+    write_sheet("{destroy_one}\n{transfer_one}")
+    run_dispose_until(:killed(Operation(each(1..=max_operations))))
+    for (id, past) in [("M-101", "destroyed"), ("N-201", "transferred")] {
+      has_gone =
+        is_gone(id) and not main_host().edit_disk(disk => disk.is_folder("office/staging/{id}"))
+      expect run_command("explain office {id}").stdout.contains("  {past} on ") == has_gone
+    }
+  })
+}

@@ -66,4 +66,6 @@ Where SPEC.md is silent, the program mostly takes the reading that keeps a folde
   stops. The rest wait in staging/ for the next run.
 - An entry's `disposed_on` is the day on which it was entered, even if a crash or a hold delays the
   folder in staging/.
+- A folder that has an entry but is still in staging/ is left out of the preview and the proposal.
+  `explain` and `audit` say that its disposal is unfinished.
 - Destroying a folder removes its files. It doesn't overwrite the disk or reach backups.

@@ -5,12 +5,16 @@ import ./cases { Case, CaseId, Cases, linked_case }
 import ./holds { Hold }
 import ./register { Entry, Register }
 import ./review { Review }
+import ./storage { Area }
 import ./terms { Term, disposal_after }
 import ./wording
 
-pub fn of_case(review: Review, register: Register, case: Case) -> Text {
+pub fn of_case(review: Review, register: Register, staged: Set<CaseId>, case: Case) -> Text {
   var text = line("{case.id}  {case.title}".trim_end())
-  if register.entries.get(case.id) is some(entry) { return text + disposed(entry) }
+  if register.entries.get(case.id) is some(entry) {
+    text += entry_section(entry, staged.has(case.id))
+    if not staged.has(case.id) { return text }
+  }
 
   verdict = review.verdict(case)
   text += section("Decision on {review.today}", [
@@ -41,11 +45,17 @@ fn section(heading: Str, items: [Text]) -> Text {
   line("  {heading}") + items.map(item => line("    {item}")).join("")
 }
 
-fn disposed(entry: Entry) -> Text {
-  section("Register entry {entry.number}", [
-    "{entry.action.past} on {entry.disposed_on}, approved by {entry.approved_by}",
+fn entry_section(entry: Entry, is_staged: Bool) -> Text {
+  deed = if is_staged { "to be {entry.action.past}, entered" } else { "{entry.action.past}" }
+  var lines: List<Text> = [
+    "{deed} on {entry.disposed_on}, approved by {entry.approved_by}",
     "kept until {entry.keep_until} by {entry.basis}",
-  ])
+  ]
+  if is_staged {
+    lines.push("unfinished: the folder is still in {Area.staging.path(entry.case)}")
+  }
+
+  section("Register entry {entry.number}", lines)
 }
 
 fn appeal_lines(review: Review, case: Case) -> List<Text> {

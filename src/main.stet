@@ -68,23 +68,24 @@ Forecast is cli.Cli { on as "--on DATE" }
 // The date where the office is, since a period ends at its midnight.
 fn today() -> Date { zone.local(system.time_zone()).to_local(Clock.now()).date }
 
-fn read_records(office: Path, day: Date) -> (Review, Register) {
+// The last part is the cases in staging/, whose disposal is unfinished even if it has an entry.
+fn read_records(office: Path, day: Date) -> (Review, Register, Set<CaseId>) {
   storage = Storage.open_to_read(office)
-  (Review(storage.read_office(), day), storage.read_register())
+  (Review(storage.read_office(), day), storage.read_register(), Set.of(storage.list(:staging)))
 }
 
 fn print_preview(office: Path, day: Date) -> u8 {
-  (review, register) = read_records(office, day)
+  (review, register, _) = read_records(office, day)
   print(preview.table_of(review, register))
   0
 }
 
 fn explain(office: Path, ids: [CaseId], day: Date) -> u8 {
-  (review, register) = read_records(office, day)
+  (review, register, staged) = read_records(office, day)
   var accounts = List<Text>()
   for id in ids {
     case = review.office.cases.get(id) else return complain(2, "case {id} isn't in cases.csv")
-    accounts.push(explanation.of_case(review, register, case))
+    accounts.push(explanation.of_case(review, register, staged, case))
   }
 
   print(accounts.join("\n"))
@@ -92,7 +93,7 @@ fn explain(office: Path, ids: [CaseId], day: Date) -> u8 {
 }
 
 fn propose(office: Path) -> u8 {
-  (review, register) = read_records(office, today())
+  (review, register, _) = read_records(office, today())
   print(approvals.blank_sheet(review, register))
   0
 }

@@ -183,7 +183,7 @@ test "an explanation has each hold that protects its case, and links that lead f
       if alone.is_held(id, today) { expected.push("H{number} on {hold.case.name}") }
     }
 
-    text = explanation.of_case(review, Register(), review.office.cases[CaseId(id.name)])
+    text = explanation.of_case(review, Register(), Set(), review.office.cases[CaseId(id.name)])
     for section in text.split_text("  Hold\n").list()[1..] {
       heading = section.cut(',').0.trim()
       shown.push(heading)

@@ -73,3 +73,12 @@ test "a damaged count isn't taken for none" with scenarios {
     }
   })
 }
+
+test "a file in place of a folder doesn't pass the audit" with scenarios {
+  with_office(() => {
+    add_row("cases.csv", "X,moves,")
+    write_file("office/folders/X", "")
+    expect run_command("audit office")
+      == CommandResult { exit_code: 1, stdout: "folders/X isn't a directory\n" }
+  })
+}

@@ -1,4 +1,5 @@
-import server/scenarios { CommandResult, run_command, write_file }
+import file_details
+import server/scenarios { CommandResult, main_host, run_command, write_file }
 import ./main { add_row, with_office }
 
 fn dispose_of_two() {
@@ -80,5 +81,25 @@ test "a file in place of a folder doesn't pass the audit" with scenarios {
     write_file("office/folders/X", "")
     expect run_command("audit office")
       == CommandResult { exit_code: 1, stdout: "folders/X isn't a directory\n" }
+  })
+}
+
+type Occupant = directory | nothing | file | broken_link | link_to_directory
+
+test "a case with no entry passes the audit only if it has a directory of its own" with scenarios {
+  with_office(() => {
+    add_row("cases.csv", "X,moves,")
+    occupant = each(Occupant.all)
+    match occupant {
+      :directory => write_file("office/folders/X/file", "")
+      :nothing => {}
+      :file => write_file("office/folders/X", "")
+      :broken_link =>
+        main_host().run_function(() => file_details.make_symlink("nowhere", "office/folders/X"))
+      :link_to_directory =>
+        main_host().run_function(() => file_details.make_symlink("M-101", "office/folders/X"))
+    }
+
+    expect run_command("audit office").exit_code == if occupant == :directory { 0 } else { 1 }
   })
 }

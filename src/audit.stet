@@ -23,6 +23,8 @@ pub fn findings(storage: Storage, cases: Cases, register: Register) -> List<Text
       )
     } else if not cases.has(id) {
       found.push("{Area.folders.path(id)} belongs to no case")
+    } else if not storage.has_folder(:folders, id) {
+      found.push("{Area.folders.path(id)} isn't a directory")
     }
   }
 

@@ -33,6 +33,9 @@ test "$(cat outside/file)" = precious
 test "$(ls office/folders | tr '\n' ' ')" = 'kept linked '
 test "$(cat office/transferred/permanent/deed)" = deed
 grep -q '^1,old,Väinö,d,destroy,2002-12-31,' office/register.csv
+test "$("$PROGRAM" audit office)" = "folders/linked isn't a directory"
+rm office/folders/linked
+mkdir office/folders/linked
 "$PROGRAM" audit office | grep -q 'has 2 entries'
 
 # Nor is a link in place of one of the program's own directories or files.

@@ -49,3 +49,11 @@ for name in staging transferred register.csv; do
   rm "office/$name"
   mv "outside/$name" "office/$name"
 done
+
+# Exit code 2 would say that nothing was done, so it can't follow a disposal whose report was lost.
+code=0
+"$PROGRAM" dispose office sheet.csv > /dev/full 2> err || code=$?
+test "$(ls office/folders)" = kept
+test "$code" = 1
+echo 'disposal: the report was lost, so see register.csv: "standard output": the disk is full' \
+  | diff - err

@@ -46,6 +46,10 @@ spec fn is_read_since_saving() -> Bool {
     })
 }
 
+pub spec fn has_changed_nothing() -> Bool {
+  Storage.move never called and Storage.destroy never called and Storage.save_register never called
+}
+
 pub fn dispose(storage: Storage, approvals: [Approval], today: Date) -> Report {
   // Nothing is destroyed or transferred unless the saved register has its entry, and the records
   // that were read after that was saved still make it due.
@@ -65,6 +69,7 @@ pub fn dispose(storage: Storage, approvals: [Approval], today: Date) -> Report {
   }
 
   claim enter_all.calls.size <= 1
+  claim if fails { has_changed_nothing() }
 
   // No folder goes back if the register on disk has its entry, even after a save that failed.
   claim before Storage.move(_, id, _, to) {

@@ -146,6 +146,9 @@ fn complain(exit_code: u8, message: Str) -> u8 {
 }
 
 fn main() -> u8 {
+  // Exit code 2 means that no folder was touched, and nor was the register.
+  claim if result == 2 { disposal.has_changed_nothing() }
+
   command = cli.read<Command>("disposal") catch e { return cli.report(e) }
   run(command) catch e { complain(2, "{e}") }
 }

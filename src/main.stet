@@ -101,7 +101,10 @@ fn propose(office: Path) -> u8 {
 fn dispose(office: Path, approved: [approvals.Approval]) -> u8 {
   report = disposal.dispose(Storage.open_to_edit(office), approved, today())
   for problem in report.problems { _ = complain(1, problem) }
-  print_lines(report.done)
+  print_lines(report.done) catch e {
+    return complain(1, "the report was lost, so see {register.file_name}: {e}")
+  }
+
   if report.problems.is_empty() { 0 } else { 1 }
 }
 

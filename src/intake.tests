@@ -39,6 +39,22 @@ test "a spreadsheet's habits are accepted" {
   expect parse(Files { ..valid(), holds }).holds == parse(valid()).holds
 }
 
+test "the separator is found past a blank line, or with the other one in a heading" {
+  (separator, other) = each((";", ","), (",", ";"))
+  rows = [
+    ["hold", "case", "placed", "released", "reason", each("notes", "Surname{other} name")],
+    ["H", "A", "2020-01-01", "", "Lawsuit", each("", "Berg{other} Ann")],
+  ]
+  holds = each("", "\n") + rows.map(cells => cells.join(separator)).join("\n")
+  expect parse(Files { ..valid(), holds }).holds == parse(valid()).holds
+}
+
+test "a semicolon in every case's series isn't taken for the separator" {
+  cases = "case,series,title\nA,s;t;u;v,\nB,s;t;u;v,\n"
+    + List.filled_by(each(0..25), n => "C{n},s;t;u;v,\n").join("")
+  expect parse(Files { ..valid(), cases }).cases["A"].series == ["s", "t", "u", "v"]
+}
+
 test "an empty file or a missing column is a mistake" {
   expect mistake_in(Files { ..valid(), holds: "" })
     == "holds.csv, line 1: there is no column named hold"

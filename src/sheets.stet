@@ -52,10 +52,11 @@ pub fn each_row<T: csv.Csv + Owned>(
   }
 }
 
-// In much of Europe, spreadsheets separate cells with semicolons.
+// In much of Europe, spreadsheets separate cells with semicolons. Only the header decides, so no
+// title can change how its file is read.
 fn separator_of(text: Str) -> csv.Separator {
-  (header, _) = text.cut('\n')
-  if header.has(';') and not header.has(',') { ';' } else { ',' }
+  (header, _) = text.trim_prefix(byte_order_mark).trim_start().cut('\n')
+  csv.guess_separator(header)
 }
 
 fn invalid_csv(file: Str, error: csv.ParseError) -> Mistake {

@@ -42,6 +42,12 @@ test "a case is open until the day of its closure, and a reopening counts at onc
     == :keep(:open)
 }
 
+test "a case that is closed a second time isn't due at once by its old appeal" {
+  case = case_with(["closed 2010-01-01", "no_appeal 2010-03-01", "closed 2027-01-07"])
+  expect verdict_on("2027-01-07", [rule_of(:appeal_end, "3 years")], case)
+    == :keep(:running(Disposal { action: :destroy, keep_until: date("2030-01-07") }))
+}
+
 test "a hold keeps a folder that would be due" {
   expect verdict_on("2027-01-07", [rule_of(:closure, "1 day")], case_with(["closed 2015-03-04"]), [
     hold_on("A"),

@@ -61,6 +61,17 @@ pub fn start_of(trigger: Trigger, case: Case, appeal: Outcome) -> Start {
     }
   }
 
+  // Nor from before a second closure, whether or not the reopening was recorded.
+  claim if result is :known(date, _) {
+    every first in case.events {
+      every second in case.events {
+        if first.kind == :closed and second.kind == :closed and first.date < second.date {
+          second.date <= date
+        }
+      }
+    }
+  }
+
   closed = case.closure() else return :missing(:closure)
   match trigger {
     :closure => :known(closed, :closure)

@@ -40,7 +40,8 @@ Where SPEC.md is silent, the program mostly takes the reading that keeps a folde
 - A case's appeals have finished when all of them, and their own appeals, are closed. The period
   starts at the last of those closures, or at a `no_appeal` event if that is later.
 - After a reopening, an appeal's period starts no sooner than the new closure, and an earlier
-  `no_appeal` no longer counts.
+  `no_appeal` no longer counts. After a second closure with no reopening recorded, it starts no
+  sooner than that closure, but needs no new `no_appeal`.
 - A hold protects as soon as it is recorded, and through the day of its release. It reaches through
   cases that have already been disposed of.
 - `explain` shows each hold that protects the case on that day, and the preview names the nearest.

@@ -91,6 +91,10 @@ pub fn Case.is_open(self, today: Date) -> Bool {
   if @closure() is some(closed) { today < closed } else { true }
 }
 
+pub fn Case.was_closed_before(self, day: Date) -> Bool {
+  @events.any(event => event.kind == :closed and event.date < day)
+}
+
 pub spec fn Case.was_reopened(self) -> Bool {
   any event in @events { event.kind == :reopened }
 }

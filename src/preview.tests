@@ -123,7 +123,12 @@ fn World.end_of_appeals(self, id: Id) -> Int? {
   var ends = appeals.map(appeal => @last(appeal, :closed))
   if @last(id, :no_appeal) > @last(id, :reopened) { ends.push(@last(id, :no_appeal)) }
   end = try ends.max()
-  if @last(id, :reopened) > 0 { max(end, @last(id, :closed)) } else { end }
+  closures = Set.of(
+    @all_events()
+      .filter(event => event.case == id and event.kind == :closed)
+      .map(event => event.day)
+  )
+  if @last(id, :reopened) > 0 or closures.size > 1 { max(end, @last(id, :closed)) } else { end }
 }
 
 // The preview's second and third cells, or none if they are "keep" and no date.

@@ -4,7 +4,7 @@ import ./appeals { Outcome }
 import ./cases { Case, CaseId }
 import ./schedule { Action, Rule, Trigger, end_of_year }
 
-// Where a term's first date came from. :restart is the closure that followed a reopening.
+// Where a term's first date came from. :restart is a closure after a reopening or another closure.
 pub type Origin = closure | year_end | appeal(CaseId) | no_appeal | restart
 
 // The event that a term is waiting for.
@@ -30,7 +30,7 @@ spec fn are_appeals_over(case: Case, appeal: Outcome) -> Bool {
 spec fn waits_for(case: Case, appeal: Outcome, day: Date) -> Bool {
   (appeal is :finished(_, end) and end == day)
     or (any event in case.events { case.is_standing_no_appeal(event) and event.date == day })
-    or (case.was_reopened() and case.is_closed_since(day))
+    or (case.is_closed_since(day) and (case.was_reopened() or case.was_closed_before(day)))
 }
 
 pub fn start_of(trigger: Trigger, case: Case, appeal: Outcome) -> Start {
@@ -78,8 +78,8 @@ pub fn start_of(trigger: Trigger, case: Case, appeal: Outcome) -> Start {
     :year_end => :known(end_of_year(closed), :year_end)
     :appeal_end => {
       start = end_of_appeals(case, appeal)
-      was_reopened = case.latest(:reopened) is not none
-      if was_reopened and start is :known(date, _) and date < closed {
+      is_restarted = case.latest(:reopened) is not none or case.was_closed_before(closed)
+      if is_restarted and start is :known(date, _) and date < closed {
         :known(closed, :restart)
       } else {
         start

@@ -63,7 +63,7 @@ fn origin_of(origin: Origin) -> Text {
     :year_end => "the end of the year it was closed"
     :appeal(id) => "when appeal {id} finished"
     :no_appeal => "when it was found to have no appeal"
-    :restart => "when it was closed after a reopening"
+    :restart => "when it was closed again"
   }
 }
 

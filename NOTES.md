@@ -49,8 +49,8 @@ Where SPEC.md is silent, the program mostly takes the reading that keeps a folde
 - The schedule is refused if two of its series differ only in capitals, in spacing or in characters
   that can't be seen.
 - A missing file, an invalid row, or a row that names an unknown case stops every command. Extra
-  columns and blank rows are ignored, and cells may be separated by commas, semicolons, tabs or
-  bars. An apostrophe that guards a cell from a spreadsheet, as in `'007`, is dropped.
+  columns and blank rows are ignored, and cells may be separated by commas or semicolons.
+  An apostrophe that guards a cell from a spreadsheet, as in `'007`, is dropped.
 - A case's id is its folder's name, so it can't begin with a dot or contain a slash, and two ids
   can't differ only in capitals.
 - An approval lapses if its case's action or date has changed. One refused folder doesn't stop the

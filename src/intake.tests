@@ -42,10 +42,12 @@ test "a spreadsheet's habits are accepted" {
 test "the separator is found past a blank line, or with the other one in a heading" {
   (separator, other) = each((";", ","), (",", ";"))
   rows = [
-    ["hold", "case", "placed", "released", "reason", each("notes", "Surname{other} name")],
+    ["hold", "case", "placed", "released", "reason", each("notes", "a{other} ".repeat(9))],
     ["H", "A", "2020-01-01", "", "Lawsuit", each("", "Berg{other} Ann")],
   ]
-  holds = each("", "\n") + rows.map(cells => cells.join(separator)).join("\n")
+  quote = each("", "\"")
+  lines = rows.map(cells => cells.map(cell => "{quote}{cell}{quote}").join(separator))
+  holds = each("", "\n", "\u{feff}\r\n") + lines.join("\r\n")
   expect parse(Files { ..valid(), holds }).holds == parse(valid()).holds
 }
 

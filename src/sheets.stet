@@ -30,7 +30,8 @@ pub fn each_row<T: csv.Csv + Owned>(
       or (last csv.Reader.decode(decoded, _) returned _ and decoded.row == current.row)
   }
 
-  var reader = csv.named_reader(text, separator_of(text)) catch e { fail invalid_csv(file, e) }
+  separator = separator_of(text, csv.column_names<T>())
+  var reader = csv.named_reader(text, separator) catch e { fail invalid_csv(file, e) }
   reader.rename_columns(name => name.trim().lower_ascii()) catch e { fail invalid_csv(file, e) }
 
   // An empty file is refused too, or a list of holds that was lost would protect nothing.
@@ -52,11 +53,16 @@ pub fn each_row<T: csv.Csv + Owned>(
   }
 }
 
-// In much of Europe, spreadsheets separate cells with semicolons. Only the header decides, so no
-// title can change how its file is read.
-fn separator_of(text: Str) -> csv.Separator {
+// In much of Europe, spreadsheets separate cells with semicolons. A heading may have either mark in
+// it, so the separator is the one that finds more of the columns.
+fn separator_of(text: Str, columns: [Text]) -> csv.Separator {
   (header, _) = text.trim_prefix(byte_order_mark).trim_start().cut('\n')
-  csv.guess_separator(header)
+  if count_found(columns, header, ';') > count_found(columns, header, ',') { ';' } else { ',' }
+}
+
+fn count_found(columns: [Text], header: Str, separator: csv.Separator) -> Int {
+  headings = header.split(separator).map(cell => cell.trim().trim_chars("\"").trim().lower_ascii())
+  columns.count(column => headings.has(column))
 }
 
 fn invalid_csv(file: Str, error: csv.ParseError) -> Mistake {

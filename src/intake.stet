@@ -70,7 +70,8 @@ spec fn has_no_other_event(cases: Cases) -> Bool {
 
 // A hold follows every link, and it follows an appeal's in both directions.
 spec fn has_link(cases: Cases, row: LinkRow) -> Bool {
-  relies_on(cases, row.case, row.other)
+  cases.has(row.other)
+    and relies_on(cases, row.case, row.other)
     and if row.link == :appealed_in {
       relies_on(cases, row.other, row.case)
         and cases.get(row.case) is some(case)
@@ -80,6 +81,21 @@ spec fn has_link(cases: Cases, row: LinkRow) -> Bool {
 
 spec fn has_every_link(cases: Cases) -> Bool {
   every Reader.decode<LinkRow>(_, _) returned row { has_link(cases, row) }
+}
+
+spec fn is_appealed_in(cases: Cases, id: CaseId, appeal: CaseId) -> Bool {
+  cases.get(id) is some(case) and case.appeals.has(appeal)
+}
+
+// An appeal that nobody recorded would start a period whose trigger is missing.
+spec fn has_no_other_appeal(cases: Cases) -> Bool {
+  every id: CaseId, appeal: CaseId {
+    if is_appealed_in(cases, id, appeal) {
+      any Reader.decode<LinkRow>(_, _) returned row {
+        row.case == id and row.link == :appealed_in and row.other == appeal
+      }
+    }
+  }
 }
 
 spec fn has_every_hold(holds: [Hold]) -> Bool {
@@ -104,6 +120,7 @@ pub fn parse(files: Files) -> Office {
   claim if succeeds { has_every_event(result.cases) }
   claim if succeeds { has_no_other_event(result.cases) }
   claim if succeeds { has_every_link(result.cases) }
+  claim if succeeds { has_no_other_appeal(result.cases) }
   claim if succeeds { has_every_hold(result.holds) }
 
   schedule = parse_schedule(files.schedule)
@@ -160,7 +177,9 @@ fn series_in(cell: Str) -> Series {
 fn parse_cases(text: Str) -> Cases {
   claim if succeeds { has_every_case(result) }
   claim if succeeds {
-    every id, case in result { case.id == id and case.events.is_empty() }
+    every id, case in result {
+      case.id == id and case.events.is_empty() and case.appeals.is_empty()
+    }
   }
 
   var cases = Cases(), folder_names = Set<Text>()
@@ -193,6 +212,7 @@ fn add_events(edit cases: Cases, text: Str) {
   claim if succeeds { has_every_event(cases) }
   claim if succeeds { has_no_other_event(cases) }
   claim is_same_filing(old cases, cases)
+  claim every id: CaseId { cases.get(id)?.appeals == (old cases).get(id)?.appeals }
 
   each_row<EventRow>("events.csv", text, row => {
     edit case = cases.get(row.case) else fail unknown_case(row.case)
@@ -201,7 +221,9 @@ fn add_events(edit cases: Cases, text: Str) {
 }
 
 fn add_links(edit cases: Cases, text: Str) {
+  proved require every _, case in cases { case.appeals.is_empty() }
   claim if succeeds { has_every_link(cases) }
+  claim if succeeds { has_no_other_appeal(cases) }
   claim is_same_filing(old cases, cases)
   claim every id: CaseId { cases.get(id)?.events == (old cases).get(id)?.events }
 
@@ -212,6 +234,13 @@ fn add_link(edit cases: Cases, row: LinkRow) {
   claim if succeeds { has_link(cases, row) }
   claim every other: LinkRow {
     if has_link(old cases, other) { has_link(cases, other) }
+  }
+
+  claim every id: CaseId, appeal: CaseId {
+    if is_appealed_in(cases, id, appeal) {
+      is_appealed_in(old cases, id, appeal)
+        or (row.case == id and row.link == :appealed_in and row.other == appeal)
+    }
   }
 
   if not cases.has(row.case) { fail unknown_case(row.case) }

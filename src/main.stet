@@ -133,6 +133,13 @@ fn run(command: Command) -> u8 {
   // No other command starts a disposal.
   claim before disposal.dispose { command is :dispose(_, _) }
   claim before approvals.parse(_, text) { last io.read_text returned sheet and text == sheet }
+  claim before io.read_text(path, _) {
+    command is :dispose(_, sheet) and identical(path, sheet.path())
+  }
+
+  claim before Storage.open_to_edit(path) {
+    command is :dispose(office, _) and identical(path, office.path())
+  }
 
   match command {
     :preview(office, forecast) => print_preview(office.path(), forecast.on else today())

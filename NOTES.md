@@ -11,14 +11,29 @@ Where SPEC.md is silent, the program mostly takes the reading that keeps a folde
    starts on that day.
 3. **Does a case rely on its appeal, or the appeal on the case?** Both, so a hold on either protects
    the other.
-4. **Does a cross-reference keep a folder when there is no hold?** No. If an open case relies on a
-   folder that is due, the approver is warned.
+4. **Does a cross-reference keep a folder when there is no hold?** No. If an open case relies
+   directly on a folder that is due, the preview and the sheet warn of it. There is no warning for a
+   longer chain, or for a case that is opened after the sheet was made. The alternative is to keep
+   the folder.
 5. **What is a folder?** One directory for each case. An empty directory can stand for a paper
    folder.
 6. **Should a rule whose series has no cases be refused?** It is accepted, since a schedule may list
    series that the office doesn't use. So a rule for `move`, or for `names, moves`, applies to
    nothing, and the other rules for `moves` decide alone, even to destroy. The alternative is to
    refuse such a rule, or to warn of it.
+7. **Can an appeal's period end before its case is first closed?** Yes, it starts when the appeal
+   finishes, or at `no_appeal`. So if a series has no other rule, a folder can be due on the day it
+   is closed. The alternative is to start no period before the closure.
+8. **Which dates count as missing?** An event with an empty date stops every command, and doesn't
+   just keep that folder. Any real date is believed, so a placeholder such as 1900-01-01, or a slip
+   such as 0215-03-04, makes a folder due. The alternative is an earliest date that the office
+   chooses.
+9. **May a cell have several lines?** Yes, as in any CSV file. So in a file that is edited by hand,
+   two stray quotes, such as ditto marks for a reason, can swallow the rows between them, even a
+   hold. The alternative is to refuse line breaks in holds.csv.
+10. **What becomes of an entry when a hold arrives after it is made?** It stands, with the day on
+    which it was entered, and the folder waits in staging/. The alternative is a second row that
+    corrects it, which the spec's one entry seems to rule out.
 
 ## Rules that must always hold
 1. A hold protects its case and everything that case relies on, however long the chain.

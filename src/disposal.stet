@@ -274,6 +274,9 @@ fn finish(storage: Storage, today: Date, edit report: Report) {
   stamp = storage.stamp_office()
   review = Review(storage.read_office(), today)
   for id in staged {
+    // The loop goes on only while every stamp matches the first.
+    invariant every Storage.stamp_office(_) returned earlier { earlier == stamp }
+
     entry = register.entries.get(id) else continue
     unfinished = "{id} has entry {entry.number}, but stays in {Area.staging.path(id)}"
     if not review.is_due(id, entry.disposal()) {

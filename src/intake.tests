@@ -51,6 +51,12 @@ test "the separator is found past a blank line, or with the other one in a headi
   expect parse(Files { ..valid(), holds }).holds == parse(valid()).holds
 }
 
+test "rows of empty cells above a header are ignored" {
+  cases = ";;\ncase;series;title\nA;\"s; t\";Berg, Ann\nB;s;\n"
+  events = ",,\n,,\n{valid().events}"
+  expect parse(Files { ..valid(), cases, events }).cases == parse(valid()).cases
+}
+
 test "a semicolon in every case's series isn't taken for the separator" {
   cases = "case,series,title\nA,s;t;u;v,\nB,s;t;u;v,\n"
     + List.filled_by(each(0..25), n => "C{n},s;t;u;v,\n").join("")

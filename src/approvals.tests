@@ -25,3 +25,8 @@ test "an answer that isn't clear refuses the sheet" {
     "{columns}A,destroy,2020-12-31,yes,Bo\nA,destroy,2020-12-31,no,Al",
   ) fails Mistake { line: 3, .. }
 }
+
+test "a sheet may have a row of empty cells above its header" {
+  sheet = "{columns}A,destroy,2020-12-31,yes,Bo"
+  expect parse("sheet", "{each(",,,,", ";;;;")}\n{sheet}") == parse("sheet", sheet)
+}

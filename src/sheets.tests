@@ -1,0 +1,57 @@
+data Row is csv.Csv { name: Text, count: Int }
+
+// The names in the text's rows, or the mistake that refuses it.
+type Reading = names(List<Text>) | refused(Mistake)
+
+fn reading_of(text: Str) -> Reading {
+  var names = List<Text>()
+  each_row<Row>("sheet", text, row => names.push(row.name)) catch e { return :refused(e) }
+  :names(names)
+}
+
+table BlankCell | written: Str {
+  empty         | ""
+  spaces        | " \t\u{a0}"
+  quoted        | `""`
+  quoted_space  | `" "`
+}
+
+type Few<T> = List<T> where it.size <= 4
+
+data BlankRow { cells: Few<BlankCell>, has_semicolons: Bool, has_cr: Bool }
+
+fn BlankRow.written(self) -> Text {
+  cells = @cells.map(cell => cell.written).join(if @has_semicolons { ";" } else { "," })
+  cells + if @has_cr { "\r\n" } else { "\n" }
+}
+
+test "blank rows above the header change nothing but the line numbers" (rows: Few<BlankRow>) {
+  above = each("", byte_order_mark) + rows.map(row => row.written()).join("")
+  separator = each(",", ";")
+  for sample in [
+    "name,count\na,1\n,\nb,2",
+    ",name,count\n,a,1\n",
+    "name,number\n",
+    "name,count,count\n",
+    "name,count,Count\n",
+    "name,\"count\n",
+    "name,count\na,1\n\nb,two\n",
+    "name,count\na\n",
+  ] {
+    text = sample.replace(",", separator)
+    expect reading_of(above + text) == match reading_of(text) {
+      :names(names) => :names(names)
+      :refused(mistake) => :refused(Mistake { ..mistake, line: mistake.line + rows.size })
+    }
+  }
+}
+
+test "a first row that has anything in a cell isn't passed over" {
+  row = each("a,1", ",x", `",",`, `"""",`, `",`)
+  expect reading_of("{row}\nname,count\na,1\n") is :refused(Mistake { line: 1, .. })
+}
+
+test "a file of nothing but blank rows is refused" {
+  expect reading_of(each("\n\n", ",,", ",,\n;;\n"))
+    == :refused(Mistake { file: "sheet", line: 1, message: "there is no column named name" })
+}

@@ -66,6 +66,8 @@ Where SPEC.md is silent, the program mostly takes the reading that keeps a folde
 - A missing file, an invalid row, or a row that names an unknown case stops every command. Extra
   columns and blank rows are ignored, and cells may be separated by commas or semicolons.
   An apostrophe that guards a cell from a spreadsheet, as in `'007`, is dropped.
+- A row of empty cells is ignored above the header too, in the five files and the approval sheet,
+  whichever separator it has. Line numbers in messages count it.
 - A case's id is its folder's name, so it can't begin with a dot or contain a slash, and two ids
   can't differ only in capitals.
 - An approval lapses if its case's action or date has changed. One refused folder doesn't stop the

@@ -19,6 +19,21 @@ pub fn add_row(file: Str, row: Str) {
   write_file("office/{file}", "{text_of("office/{file}")}{row}\n")
 }
 
+// Replaces the rows of all five files. By default the office has just M-101, which is due.
+pub fn write_records(
+  schedule: Str = "MOVE-1,moves,year_end,5 years,destroy",
+  cases: Str = "M-101,moves,A move",
+  events: Str = "M-101,closed,2015-03-04",
+  links: Str = "",
+  holds: Str = "",
+) {
+  write_file("office/schedule.csv", "rule,series,starts,period,action\n{schedule}\n")
+  write_file("office/cases.csv", "case,series,title\n{cases}\n")
+  write_file("office/events.csv", "case,event,date\n{events}\n")
+  write_file("office/links.csv", "case,link,other\n{links}\n")
+  write_file("office/holds.csv", "hold,case,placed,released,reason\n{holds}\n")
+}
+
 test "the preview gives each case's decision and date, and says why" with scenarios {
   with_office(() => {
     expect run_command("preview office") == CommandResult {
@@ -178,5 +193,38 @@ test "a reader that goes away ends the program with 141" with scenarios {
     process = start_command("preview office")
     process.close_output()
     expect process.wait_for_exit(1m) == 141
+  })
+}
+
+test "two ditto marks don't swallow the hold between them" with scenarios {
+  with_office(() => {
+    write_records(cases: "M-101,moves,A move\nM-102,moves,Another move", holds: """
+      H-1,M-102,2019-05-02,2021-08-31,"
+      H-2,M-101,2020-01-01,,Court
+      H-3,M-102,2022-11-14,,"
+      """)
+    expect run_command("preview office --on 2027-01-07") == CommandResult {
+      exit_code: 2,
+      stderr: "disposal: holds.csv, line 2: a cell has a line break, perhaps from a stray quote\n",
+    }
+  })
+}
+
+test "a note in an extra column doesn't swallow a reopening" with scenarios {
+  with_office(() => {
+    write_records()
+    write_file(
+      "office/events.csv",
+      """
+        case,event,date,note
+        M-101,closed,2015-03-04,"see file
+        M-101,reopened,2026-02-01,new facts"
+
+        """,
+    )
+    expect run_command("preview office --on 2027-01-07") == CommandResult {
+      exit_code: 2,
+      stderr: "disposal: events.csv, line 2: a cell has a line break, perhaps from a stray quote\n",
+    }
   })
 }

@@ -170,3 +170,45 @@ test "a quote that is left open is a mistake, and doesn't swallow the holds afte
   expect mistake_in_added(holds: "H2,A,2020-01-01,,\"Audit\nH3,B,2020-01-01,,Lawsuit\n")
     == "holds.csv, line 3: a quote isn't closed"
 }
+
+// The files in which a line that is lost can cost a folder.
+type Record = schedule | events | links | holds
+
+fn Files.text_of(self, record: Record) -> edit Text {
+  match record {
+    :schedule => @schedule
+    :events => @events
+    :links => @links
+    :holds => @holds
+  }
+}
+
+fn rows_in(office: Office, record: Record) -> Int {
+  match record {
+    :schedule => office.schedule.size
+    :events => office.cases["A"].events.size
+    :links => office.cases["A"].appeals.size
+    :holds => office.holds.size
+  }
+}
+
+test "wherever two quotes stand, each line is a row or the first quote's line is refused" {
+  record = each(Record.all)
+  var files = valid()
+  [header, row, ..] = files.text_of(record).lines() else panic("each file has a row")
+  grid = [header, row, row, row].map(line => "{line},note".split(',').map(cell => copy cell))
+  width = grid[0].size
+  for first in 0..4 * width {
+    for last in first..4 * width {
+      var quoted = copy grid
+      quoted[first / width][first % width].insert(0, "\"")
+      quoted[last / width][last % width].add("\"")
+      files.text_of(record) = quoted.map(cells => cells.join(",")).join("\n")
+      if first / width == last / width {
+        expect rows_in(parse(files) catch _ { continue }, record) == 3
+      } else {
+        expect mistake_in(files).starts_with("{record.name}.csv, line {first / width + 1}: ")
+      }
+    }
+  }
+}

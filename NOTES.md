@@ -28,9 +28,6 @@ Where SPEC.md is silent, the program mostly takes the reading that keeps a folde
    just keep that folder. Any real date is believed, so a placeholder such as 1900-01-01, or a slip
    such as 0215-03-04, makes a folder due. The alternative is an earliest date that the office
    chooses.
-9. **May a cell have several lines?** Yes, as in any CSV file. So in a file that is edited by hand,
-   two stray quotes, such as ditto marks for a reason, can swallow the rows between them, even a
-   hold. The alternative is to refuse line breaks in holds.csv.
 10. **What becomes of an entry when a hold arrives after it is made?** It stands, with the day on
     which it was entered, and the folder waits in staging/. The alternative is a second row that
     corrects it, which the spec's one entry seems to rule out.
@@ -43,6 +40,7 @@ Where SPEC.md is silent, the program mostly takes the reading that keeps a folde
 5. Nothing is disposed of unless somebody approved it, and it is still due as they approved it.
 6. Every folder disposed of has exactly one register entry, even after a crash, and no entry is ever
    changed or lost.
+7. No line of the schedule, events, links or holds is ever swallowed by another row.
 
 ## Other rules
 - A folder is kept through the last day of its period, and is due on the next. Today is the date in
@@ -66,6 +64,8 @@ Where SPEC.md is silent, the program mostly takes the reading that keeps a folde
 - A missing file, an invalid row, or a row that names an unknown case stops every command. Extra
   columns and blank rows are ignored, and cells may be separated by commas or semicolons.
   An apostrophe that guards a cell from a spreadsheet, as in `'007`, is dropped.
+- A line break that is refused is reported at the line where its row begins. Headings, extra columns
+  and blank rows are checked too. The approval sheet and the register may have line breaks.
 - A row of empty cells is ignored above the header too, in the five files and the approval sheet,
   whichever separator it has. Line numbers in messages count it.
 - A case's id is its folder's name, so it can't begin with a dot or contain a slash, and two ids

@@ -3,7 +3,7 @@ import server/scenarios {
   CommandResult, check_all_or_nothing, check_concurrent, power_loss, main_host, read_file,
   read_file_bytes, remove_file, run_command, write_file,
 }
-import ./main { add_row, text_of, with_office }
+import ./main { add_row, text_of, with_office, write_records }
 
 const dispose_command: Str = "dispose office sheet.csv"
 
@@ -583,5 +583,14 @@ test "after any kill, a case is explained as disposed of only if its folder has 
         is_gone(id) and not main_host().edit_disk(disk => disk.is_folder("office/staging/{id}"))
       expect run_command("explain office {id}").stdout.contains("  {past} on ") == has_gone
     }
+  })
+}
+
+test "a title of several lines passes through the sheet and the register" with scenarios {
+  with_office(() => {
+    write_records(cases: "M-101,moves,\"A\nmove\"")
+    write_file("sheet.csv", run_command("propose office").stdout.replace(`"",""`, "yes,Ann"))
+    expect run_command(dispose_command) == CommandResult { stdout: "M-101 destroyed, entry 1\n" }
+    expect register_text().contains("\"A\nmove\"")
   })
 }

@@ -105,13 +105,13 @@ spec fn has_every_hold(holds: [Hold]) -> Bool {
 }
 
 pub fn parse(files: Files) -> Office {
-  // Each file is read to its end.
+  // Each file is read to its end, and only a row of cases.csv can take several lines.
   claim if succeeds {
-    each_row<RuleRow>(text: files.schedule) returned _
+    each_row<RuleRow>(text: files.schedule, allow_line_breaks: false) returned _
       and each_row<CaseRow>(text: files.cases) returned _
-      and each_row<EventRow>(text: files.events) returned _
-      and each_row<LinkRow>(text: files.links) returned _
-      and each_row<HoldRow>(text: files.holds) returned _
+      and each_row<EventRow>(text: files.events, allow_line_breaks: false) returned _
+      and each_row<LinkRow>(text: files.links, allow_line_breaks: false) returned _
+      and each_row<HoldRow>(text: files.holds, allow_line_breaks: false) returned _
   }
 
   // Every row reaches the office.
@@ -183,7 +183,7 @@ fn parse_cases(text: Str) -> Cases {
   }
 
   var cases = Cases(), folder_names = Set<Text>()
-  each_row<CaseRow>("cases.csv", text, row => {
+  each_row<CaseRow>("cases.csv", text, allow_line_breaks: true, row => {
     invariant every id, _ in cases { folder_names.has(unicode.name_key(id)) }
 
     // Some disks would give "a-1" and "A-1" the same folder.

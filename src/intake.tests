@@ -212,3 +212,8 @@ test "wherever two quotes stand, each line is a row or the first quote's line is
     }
   }
 }
+
+test "a case's title may have several lines" {
+  cases = valid().cases + "C,s,\"Berg\nAnn\"\n"
+  expect parse(Files { ..valid(), cases }).cases["C"].title == "Berg\nAnn"
+}

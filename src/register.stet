@@ -71,7 +71,13 @@ fn parse_entries(text: Str) -> Map<CaseId, Entry> {
   claim if succeeds { has_only_rows(result) }
 
   var entries = Map<CaseId, Entry>()
-  each_row<Entry>(file_name, text, trim_cells: false, row => add_row(edit entries, row))
+  each_row<Entry>(
+    file_name,
+    text,
+    trim_cells: false,
+    allow_line_breaks: true,
+    row => add_row(edit entries, row),
+  )
   entries
 }
 

@@ -15,10 +15,14 @@ pub Mistake is Shown {
 pub data BadRow { message: Text }
 
 // Passes each row to `handle`. Columns are found by name, and blank rows are skipped.
+//
+// Two stray quotes make one cell of all the lines between them, so allow line breaks only in a file
+// from which a lost row can't cost a folder.
 pub fn each_row<T: csv.Csv + Owned>(
   file: Str,
   text: Str,
   trim_cells: Bool = true,
+  allow_line_breaks: Bool = false,
   handle: fn(T) fails BadRow,
 ) fails Mistake {
   // It reads this text to its end, and decodes every row that isn't blank.
@@ -30,21 +34,19 @@ pub fn each_row<T: csv.Csv + Owned>(
       or (last csv.Reader.decode(decoded, _) returned _ and decoded.row == current.row)
   }
 
-  (lines_above, body) = from_header(text)
-  separator = separator_of(body, csv.column_names<T>())
-  {
-    var reader = csv.named_reader(body, separator) catch e { fail invalid_csv(file, e) }
-    reader.rename_columns(name => name.trim().lower_ascii()) catch e { fail invalid_csv(file, e) }
-
-    // An empty file is refused too, or a list of holds that was lost would protect nothing.
-    for column in csv.column_names<T>() {
-      if not reader.names.has(column) {
-        fail Mistake { file, line: 1, message: "there is no column named {column}" }
-      }
+  // Neither the header nor any row, even a blank one, has swallowed a line.
+  claim before csv.Reader.next(current) {
+    if not allow_line_breaks {
+      is_on_one_line(current.row)
+        and every csv.named_reader(_, _, _) returned header { is_on_one_line(header.names) }
     }
+  }
 
+  (lines_above, body) = from_header(text)
+  {
+    var reader = read_header(file, body, csv.column_names<T>(), allow_line_breaks)
     options = csv.RecordOptions { trim_cells, unescape_formulas: true }
-    while (reader.next() catch e { fail invalid_csv(file, e) }) {
+    while read_row(file, edit reader, allow_line_breaks) {
       if reader.row.all(cell => cell.is_blank()) { continue }
       row = reader.decode<T>(options) catch e {
         hint = if e.hint.is_empty() { "" } else { " ({e.hint})" }
@@ -58,6 +60,38 @@ pub fn each_row<T: csv.Csv + Owned>(
     fail Mistake { ..mistake, line: lines_above + mistake.line }
   }
 }
+
+fn read_header(file: Str, body: Str, columns: [Text], allow_line_breaks: Bool) -> csv.Reader {
+  var reader = csv.named_reader(body, separator_of(body, columns)) catch e {
+    fail invalid_row(file, 1, allow_line_breaks, e)
+  }
+
+  // This comes before the names are trimmed, which would hide a break at either end of one.
+  if not allow_line_breaks and reader.names.any(has_line_break) { fail line_break(file, 1) }
+  reader.rename_columns(name => name.trim().lower_ascii()) catch e { fail invalid_csv(file, e) }
+
+  // An empty file is refused too, or a list of holds that was lost would protect nothing.
+  for column in columns {
+    if not reader.names.has(column) {
+      fail Mistake { file, line: 1, message: "there is no column named {column}" }
+    }
+  }
+
+  reader
+}
+
+// Returns false at the end of the text.
+fn read_row(file: Str, edit reader: csv.Reader, allow_line_breaks: Bool) -> Bool {
+  has_row = reader.next() catch e { fail invalid_row(file, reader.line, allow_line_breaks, e) }
+  if not allow_line_breaks and reader.row.any(has_line_break) { fail line_break(file, reader.line) }
+  has_row
+}
+
+spec fn is_on_one_line(cells: [Text]) -> Bool {
+  every cell in cells { not cell.has('\n') and not cell.has('\r') }
+}
+
+fn has_line_break(text: Str) -> Bool { text.has('\n') or text.has('\r') }
 
 fn lines_of(text: Str) -> List<Str> { text.trim_prefix(byte_order_mark).split('\n').list() }
 
@@ -75,7 +109,8 @@ const separators = ascii_set(",;")
 
 // The separator isn't known until the header is found, so either will do.
 fn is_blank_row(line: Str) -> Bool {
-  line.split_in(separators).all(cell => unquoted(cell.trim()).is_blank())
+  not has_line_break(line.trim_end())
+    and line.split_in(separators).all(cell => unquoted(cell.trim()).is_blank())
 }
 
 fn unquoted(cell: Str) -> Str { cell.strip_prefix("\"")?.strip_suffix("\"") else cell }
@@ -94,4 +129,14 @@ fn count_found(columns: [Text], header: Str, separator: csv.Separator) -> Int {
 
 fn invalid_csv(file: Str, error: csv.ParseError) -> Mistake {
   Mistake { file, line: error.line, message: "{error.kind.message()}" }
+}
+
+// If a row goes wrong below the line where it begins, its line break is the first mistake.
+fn invalid_row(file: Str, line: Int, allow_line_breaks: Bool, error: csv.ParseError) -> Mistake {
+  if not allow_line_breaks and error.line > line { return line_break(file, line) }
+  invalid_csv(file, error)
+}
+
+fn line_break(file: Str, line: Int) -> Mistake {
+  Mistake { file, line, message: "a cell has a line break, perhaps from a stray quote" }
 }

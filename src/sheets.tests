@@ -55,3 +55,17 @@ test "a file of nothing but blank rows is refused" {
   expect reading_of(each("\n\n", ",,", ",,\n;;\n"))
     == :refused(Mistake { file: "sheet", line: 1, message: "there is no column named name" })
 }
+
+test "a line break is refused at the line where its row begins" {
+  (sample, line) = each(
+    ("name,\"count|\"\n", 1),
+    ("name,count,\"a|b\"c\n", 1),
+    (",\n\"|\",\nname,count\n", 2),
+    ("name,count\n\"|\",\n", 2),
+    (",\nname,count\na,1\n\n\"b|\",2\n", 5),
+    ("name,count\na,\"|\"Berg, Ann\",2\n", 2),
+    ("name,count\n\"a|b\",\"\n", 2),
+  )
+  expect reading_of(sample.replace("|", each("\n", "\r\n", "\r"))) is :refused(mistake)
+    and mistake.line == line
+}

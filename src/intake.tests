@@ -109,6 +109,12 @@ test "rows that contradict themselves or each other are mistakes" {
     == "holds.csv, line 3: hold H2 is released before it was placed"
 }
 
+test "a hold can't be released by a placeholder date" {
+  expect mistake_in_added(holds: "H2,A,0215-01-01,{each("0215-03-04", "1900-12-31")},")
+    == "holds.csv, line 3: hold H2 is released before 1901"
+  expect mistake_in_added(holds: "H2,A,1900-01-01,{each("", "1901-01-01")},") == "none"
+}
+
 test "a rule for several series is a mistake, and isn't left to apply to none" {
   expect mistake_in_added(schedule: "R,{each("s;t", "s;", "")},closure,50 years,transfer")
     == "schedule.csv, line 3: series: must name exactly one series"

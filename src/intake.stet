@@ -264,6 +264,13 @@ fn add_link(edit cases: Cases, row: LinkRow) {
 fn parse_holds(cases: Cases, text: Str) -> List<Hold> {
   claim if succeeds { has_every_hold(result) }
 
+  // No placeholder lifts a hold.
+  claim if succeeds {
+    every hold in result {
+      if hold.released is some(day) { day.year > 1900 }
+    }
+  }
+
   var holds = List<Hold>()
   each_row<HoldRow>("holds.csv", text, row => {
     if not cases.has(row.case) { fail unknown_case(row.case) }

@@ -14,9 +14,18 @@ type Years = Int where 0 <= it <= 3
 // Few days, so that events often share one, and periods often end on the day of the preview.
 type Day = Int where 0 <= it <= 11
 
+table NoDate  | cell: Str {
+  empty       | ""
+  space       | " "
+  placeholder | "1900-01-01"
+  latest      | "1900-12-31"
+  slip        | "0215-03-04"
+}
+
 data ModelRule { is_first: Bool, starts: Starts, years: Years, is_transfer: Bool }
 data ModelCase { filing: Filing, closed: Day? }
 data ModelEvent { case: Id, kind: Kind, day: Day }
+data UndatedEvent { case: Id, kind: Kind, date: NoDate }
 data ModelLink { from: Id, to: Id, is_appeal: Bool }
 data ModelHold { case: Id, released: Day? }
 
@@ -26,6 +35,7 @@ data World {
   rules: (ModelRule, ModelRule, ModelRule),
   cases: [ModelCase; 4],
   events: Few<ModelEvent>,
+  undated: UndatedEvent?,
   links: Few<ModelLink>,
   holds: Few<ModelHold>,
 }
@@ -72,6 +82,10 @@ fn World.files(self) -> intake.Files {
     files.events += "{event.case.name},{event.kind.name},{written(stamp(event.day))}\n"
   }
 
+  if @undated is some(event) {
+    files.events += "{event.case.name},{event.kind.name},{event.date.cell}\n"
+  }
+
   for link in @all_links() {
     files.links += "{link.from.name},{if link.is_appeal { "appealed_in" } else { "relies_on" }},{link.to.name}\n"
   }
@@ -92,7 +106,9 @@ fn World.last(self, id: Id, kind: Kind) -> Int {
     else 0
 }
 
-fn World.is_closed(self, id: Id) -> Bool { @last(id, :closed) > @last(id, :reopened) }
+fn World.is_closed(self, id: Id) -> Bool {
+  @undated?.case != id and @last(id, :closed) > @last(id, :reopened)
+}
 
 fn World.is_held(self, id: Id, today: Int) -> Bool {
   var held = Set<Id>()

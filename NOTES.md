@@ -24,10 +24,6 @@ Where SPEC.md is silent, the program mostly takes the reading that keeps a folde
 7. **Can an appeal's period end before its case is first closed?** Yes, it starts when the appeal
    finishes, or at `no_appeal`. So if a series has no other rule, a folder can be due on the day it
    is closed. The alternative is to start no period before the closure.
-8. **Which dates count as missing?** An event with an empty date stops every command, and doesn't
-   just keep that folder. Any real date is believed, so a placeholder such as 1900-01-01, or a slip
-   such as 0215-03-04, makes a folder due. The alternative is an earliest date that the office
-   chooses.
 10. **What becomes of an entry when a hold arrives after it is made?** It stands, with the day on
     which it was entered, and the folder waits in staging/. The alternative is a second row that
     corrects it, which the spec's one entry seems to rule out.
@@ -41,6 +37,8 @@ Where SPEC.md is silent, the program mostly takes the reading that keeps a folde
 6. Every folder disposed of has exactly one register entry, even after a crash, and no entry is ever
    changed or lost.
 7. No line of the schedule, events, links or holds is ever swallowed by another row.
+8. A case with a missing event date is never disposed of, nor is a case whose period waits for it as
+   an appeal.
 
 ## Other rules
 - A folder is kept through the last day of its period, and is due on the next. Today is the date in
@@ -48,6 +46,8 @@ Where SPEC.md is silent, the program mostly takes the reading that keeps a folde
 - A period of months or years ends on the same day of the month, or on the last day of a shorter
   month. One that ends after the year 9999 keeps the folder.
 - Every recorded event counts, whatever its date, so `--on` is a forecast and can't rebuild the past.
+- A case with a missing event date has the reason `an event's date is missing`, unless it is held.
+  `explain` lists such events first. As an open case, it sets off the warning on what it relies on.
 - If a case is closed twice, the later closure counts. If it is closed and reopened on the same day,
   it is open until a closure on a later day.
 - A case's appeals have finished when all of them, and their own appeals, are closed. The period

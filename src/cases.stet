@@ -16,7 +16,8 @@ fn is_folder_name(name: Str) -> Bool {
 // :no_appeal is the day on which the office found that its decision had not been appealed.
 pub type EventKind = closed | reopened | no_appeal
 
-pub data Event { kind: EventKind, date: Date }
+// The date is none if the records leave it empty, or give a placeholder.
+pub data Event { kind: EventKind, date: Date? }
 
 // The series of the schedule under which a case is filed.
 pub type Series = List<Text> where it.size > 0
@@ -49,20 +50,23 @@ pub fn linked_case(cases: Cases, id: CaseId) -> read Case {
   cases.get(id) else panic("a link to an unknown case is refused when it is read")
 }
 
+pub fn Case.has_undated_event(self) -> Bool { @events.any(event => event.date is none) }
+
 pub fn Case.latest(self, kind: EventKind) -> Date? {
-  claim (result is none) == (every event in @events { event.kind != kind })
+  claim (result is none) == (every event in @events { event.kind != kind or event.date is none })
   claim if result is some(date) {
     (any event in @events { event.kind == kind and event.date == date })
       and (every event in @events {
-        if event.kind == kind { event.date <= date }
+        if event.kind == kind and event.date is some(day) { day <= date }
       })
   }
 
   var latest: Date? = none
   for event in @events {
     if event.kind != kind { continue }
-    if latest is some(date) and event.date <= date { continue }
-    latest = event.date
+    day = event.date else continue
+    if latest is some(date) and day <= date { continue }
+    latest = day
   }
 
   latest
@@ -70,13 +74,13 @@ pub fn Case.latest(self, kind: EventKind) -> Date? {
 
 // Whether the case was closed on `date`, and nothing has closed it again or reopened it since.
 // Dates can't tell which of two events on one day came first, so a reopening on that day counts.
+// Nor can they place an event that has no date, so any such event leaves the case open.
 pub spec fn Case.is_closed_since(self, date: Date) -> Bool {
   (any event in @events { event.kind == :closed and event.date == date })
     and (every event in @events {
-      if event.kind == :closed { event.date <= date }
-    })
-    and (every event in @events {
-      if event.kind == :reopened { event.date < date }
+      event.date is some(day)
+        and (if event.kind == :closed { day <= date })
+        and (if event.kind == :reopened { day < date })
     })
 }
 
@@ -84,6 +88,7 @@ pub spec fn Case.is_closed_since(self, date: Date) -> Bool {
 pub fn Case.closure(self) -> Date? {
   claim every date: Date { (result == date) == @is_closed_since(date) }
 
+  if @has_undated_event() { return none }
   @since_reopening(:closed)
 }
 
@@ -92,7 +97,7 @@ pub fn Case.is_open(self, today: Date) -> Bool {
 }
 
 pub fn Case.was_closed_before(self, day: Date) -> Bool {
-  @events.any(event => event.kind == :closed and event.date < day)
+  @events.any(event => event.kind == :closed and event.date is some(closed) and closed < day)
 }
 
 pub spec fn Case.was_reopened(self) -> Bool {
@@ -102,8 +107,9 @@ pub spec fn Case.was_reopened(self) -> Bool {
 // Whether the event finds that there was no appeal, and the case hasn't been reopened since.
 pub spec fn Case.is_standing_no_appeal(self, finding: Event) -> Bool {
   finding.kind == :no_appeal
+    and finding.date is some(found)
     and (every event in @events {
-      if event.kind == :reopened { event.date < finding.date }
+      if event.kind == :reopened and event.date is some(day) { day < found }
     })
 }
 
@@ -114,7 +120,9 @@ pub fn Case.found_unappealed(self) -> Date? {
   }
 
   claim every event in @events {
-    if @is_standing_no_appeal(event) { result is some(day) and event.date <= day }
+    if @is_standing_no_appeal(event) and event.date is some(found) {
+      result is some(day) and found <= day
+    }
   }
 
   @since_reopening(:no_appeal)

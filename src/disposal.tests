@@ -91,6 +91,16 @@ test "an approval lapses when its case is reopened, even once the case is due ag
   })
 }
 
+test "an approval lapses when its case or its appeal has an event with no date" with scenarios {
+  with_office(() => {
+    add_row("events.csv", "M-101,no_appeal,\nA-401,reopened,1900-01-01")
+    write_sheet(destroy_one)
+    expect_refusal("M-101", "it must be kept (an event's date is missing)")
+    write_sheet("C-301,destroy,2025-10-03,yes,Ann")
+    expect_refusal("C-301", "it must be kept (appeal A-401 hasn't finished)")
+  })
+}
+
 test "a sheet can't overrule the schedule" with scenarios {
   with_office(() => {
     write_sheet("N-201,destroy,2023-11-20,yes,Ann")

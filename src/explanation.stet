@@ -20,10 +20,7 @@ pub fn of_case(review: Review, register: Register, staged: Set<CaseId>, case: Ca
   text += section("Decision on {review.today}", [
     "{verdict.decision().name}: {wording.why(review, case, verdict)}",
   ])
-  text += section(
-    "Events",
-    case.events.sorted_by(event => event.date).map(event => "{event.date} {event.kind.name}"),
-  )
+  text += section("Events", event_lines(case))
   text += section("Appeals", appeal_lines(review, case))
   text += section("Periods", period_lines(review.office.terms(case)))
   if not review.protected.has(case.id) { return text }
@@ -56,6 +53,14 @@ fn entry_section(entry: Entry, is_staged: Bool) -> Text {
   }
 
   section("Register entry {entry.number}", lines)
+}
+
+// The events that have no date come first, and then the others in order.
+fn event_lines(case: Case) -> List<Text> {
+  undated = case.events.filter(event => event.date is none)
+  dated = case.events.filter_map(event => event.date.map(day => (day, event.kind)))
+  undated.map(event => "{event.kind.name}: the date is missing")
+    + dated.sorted_by(((day, _)) => day).map(((day, kind)) => "{day} {kind.name}")
 }
 
 fn appeal_lines(review: Review, case: Case) -> List<Text> {

@@ -17,6 +17,9 @@ type Name = Text where not it.is_empty(), "can't be blank"
 // A case's cell is split at each semicolon, so a rule whose series had one would apply to no case.
 type OneSeries = Text where not it.is_empty() and not it.has(';'), "must name exactly one series"
 
+// An earlier date is taken for a placeholder, such as 1900-01-01, or a slip, such as 0215-03-04.
+const first_year = 1901
+
 type LinkKind = relies_on | appealed_in
 
 data RuleRow is Csv {
@@ -28,7 +31,7 @@ data RuleRow is Csv {
 }
 
 data CaseRow is Csv { case: CaseId, series: Name, title: Text }
-data EventRow is Csv { case: CaseId, event: EventKind, date: Date }
+data EventRow is Csv { case: CaseId, event: EventKind, date: Date? }
 data LinkRow is Csv { case: CaseId, link: LinkKind, other: CaseId }
 data HoldRow is Csv { hold: Name, case: CaseId, placed: Date, released: Date?, reason: Text }
 
@@ -51,9 +54,14 @@ spec fn has_every_case(cases: Cases) -> Bool {
   }
 }
 
+spec fn event_in(row: EventRow) -> Event {
+  is_missing = row.date is none or (row.date is some(day) and day.year <= 1900)
+  Event { kind: row.event, date: if is_missing { none } else { row.date } }
+}
+
 spec fn has_every_event(cases: Cases) -> Bool {
   every Reader.decode<EventRow>(_, _) returned row {
-    cases.get(row.case) is some(case) and case.events.has(Event { kind: row.event, date: row.date })
+    cases.get(row.case) is some(case) and case.events.has(event_in(row))
   }
 }
 
@@ -61,9 +69,7 @@ spec fn has_every_event(cases: Cases) -> Bool {
 spec fn has_no_other_event(cases: Cases) -> Bool {
   every id, case in cases {
     every event in case.events {
-      any Reader.decode<EventRow>(_, _) returned row {
-        row.case == id and row.event == event.kind and row.date == event.date
-      }
+      any Reader.decode<EventRow>(_, _) returned row { row.case == id and event_in(row) == event }
     }
   }
 }
@@ -216,7 +222,8 @@ fn add_events(edit cases: Cases, text: Str) {
 
   each_row<EventRow>("events.csv", text, row => {
     edit case = cases.get(row.case) else fail unknown_case(row.case)
-    case.events.push(Event { kind: row.event, date: row.date })
+    date = if row.date is some(day) and day.year >= first_year { row.date } else { none }
+    case.events.push(Event { kind: row.event, date })
   })
 }
 
@@ -276,6 +283,10 @@ fn parse_holds(cases: Cases, text: Str) -> List<Hold> {
     if not cases.has(row.case) { fail unknown_case(row.case) }
     if row.released is some(released) and released < row.placed {
       fail BadRow { message: "hold {row.hold} is released before it was placed" }
+    }
+
+    if row.released is some(released) and released.year < first_year {
+      fail BadRow { message: "hold {row.hold} is released before {first_year}" }
     }
 
     holds.push(Hold {

@@ -271,3 +271,23 @@ test "an empty or placeholder date keeps its case, and the others are decided" w
     }
   })
 }
+
+test "an explanation shows which events have no date" with scenarios {
+  with_office(() => {
+    write_records(events: "M-101,closed,2015-03-04\nM-101,reopened,\nM-101,no_appeal,1900-01-01")
+    expect run_command("explain office M-101") == CommandResult {
+      stdout: """
+        M-101  A move
+          Decision on 2027-03-01
+            keep: an event's date is missing
+          Events
+            reopened: the date is missing
+            no_appeal: the date is missing
+            2015-03-04 closed
+          Periods
+            MOVE-1 (destroy): 5 years, not started because the case is open
+
+        """,
+    }
+  })
+}

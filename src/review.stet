@@ -23,6 +23,7 @@ pub fn Office.new(take schedule: List<Rule>, take cases: Cases, take holds: List
 
 pub type Reason =
   | held(Hold)
+  | undated
   | open
   | unscheduled(series: Text)
   | waiting(Missing)
@@ -110,6 +111,14 @@ spec fn Review.is_free(self, case: Case, terms: [Term]) -> Bool {
     and (every term in terms { term.last_day() is some(day) and day < @today })
 }
 
+spec fn has_every_date(case: Case) -> Bool {
+  every event in case.events { event.date is not none }
+}
+
+spec fn Office.has_appeal_period(self, case: Case) -> Bool {
+  any rule in @schedule { case.series.has(rule.series) and rule.trigger == :appeal_end }
+}
+
 pub fn Review.verdict(self, case: Case) -> Verdict {
   claim (result is :due(_)) == @is_free(case, @office.terms(case))
   claim if result is :due(disposal) { disposal_after(@office.terms(case)) == disposal }
@@ -121,7 +130,16 @@ pub fn Review.verdict(self, case: Case) -> Verdict {
     }
   }
 
+  // Nothing goes while a date is missing from its events, or from an appeal that it waits for.
+  claim if result is :due(_) { has_every_date(case) }
+  claim if result is :due(_) and @office.has_appeal_period(case) {
+    every id in appeals.all_appeals(@office.cases, case) {
+      @office.cases.get(id) is some(appeal) and has_every_date(appeal)
+    }
+  }
+
   if @protected.get(case.id) is some(hold) { return :keep(:held(hold)) }
+  if case.has_undated_event() { return :keep(:undated) }
   if case.is_open(@today) { return :keep(:open) }
 
   terms = @office.terms(case)

@@ -56,8 +56,9 @@ pub fn start_of(trigger: Trigger, case: Case, appeal: Outcome) -> Start {
   // No period runs from before a reopening, or from before any closure of a reopened case.
   claim if result is :known(date, _) {
     every event in case.events {
-      (if event.kind == :reopened { event.date < date })
-        and (if event.kind == :closed and case.was_reopened() { event.date <= date })
+      event.date is some(day)
+        and (if event.kind == :reopened { day < date })
+        and (if event.kind == :closed and case.was_reopened() { day <= date })
     }
   }
 
@@ -65,8 +66,8 @@ pub fn start_of(trigger: Trigger, case: Case, appeal: Outcome) -> Start {
   claim if result is :known(date, _) {
     every first in case.events {
       every second in case.events {
-        if first.kind == :closed and second.kind == :closed and first.date < second.date {
-          second.date <= date
+        if first.kind == :closed and second.kind == :closed and first.date != second.date {
+          first.date is some(one) and second.date is some(other) and one <= date and other <= date
         }
       }
     }

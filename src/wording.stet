@@ -9,6 +9,7 @@ pub fn why(review: Review, case: Case, verdict: Verdict) -> Text {
     :keep(:running(disposal)) => "{basis(review, case, disposal)}; then {disposal.action.name}"
     :keep(:held(hold)) if hold.case == case.id => "hold {hold.id}"
     :keep(:held(hold)) => "hold {hold.id} on {hold.case}, which relies on it"
+    :keep(:undated) => "an event's date is missing"
     :keep(:open) => "the case is open"
     :keep(:unscheduled(series)) => "the schedule has no rule for the series \"{series}\""
     :keep(:waiting(event)) => awaited(event)

@@ -73,6 +73,13 @@ pub fn start_of(trigger: Trigger, case: Case, appeal: Outcome) -> Start {
     }
   }
 
+  // No period starts before any closure of its case.
+  claim if result is :known(date, _) {
+    every event in case.events {
+      if event.kind == :closed { event.date is some(day) and day <= date }
+    }
+  }
+
   closed = case.closure() else return :missing(:closure)
   match trigger {
     :closure => :known(closed, :closure)

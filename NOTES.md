@@ -21,9 +21,6 @@ Where SPEC.md is silent, the program mostly takes the reading that keeps a folde
    series that the office doesn't use. So a rule for `move`, or for `names, moves`, applies to
    nothing, and the other rules for `moves` decide alone, even to destroy. The alternative is to
    refuse such a rule, or to warn of it.
-7. **Can an appeal's period end before its case is first closed?** Yes, it starts when the appeal
-   finishes, or at `no_appeal`. So if a series has no other rule, a folder can be due on the day it
-   is closed. The alternative is to start no period before the closure.
 10. **What becomes of an entry when a hold arrives after it is made?** It stands, with the day on
     which it was entered, and the folder waits in staging/. The alternative is a second row that
     corrects it, which the spec's one entry seems to rule out.
@@ -39,6 +36,7 @@ Where SPEC.md is silent, the program mostly takes the reading that keeps a folde
 7. No line of the schedule, events, links or holds is ever swallowed by another row.
 8. A case with a missing event date is never disposed of, nor is a case whose period waits for it as
    an appeal.
+9. No period starts before its case's closure.
 
 ## Other rules
 - A folder is kept through the last day of its period, and is due on the next. Today is the date in
@@ -52,9 +50,10 @@ Where SPEC.md is silent, the program mostly takes the reading that keeps a folde
   it is open until a closure on a later day.
 - A case's appeals have finished when all of them, and their own appeals, are closed. The period
   starts at the last of those closures, or at a `no_appeal` event if that is later.
-- After a reopening, an appeal's period starts no sooner than the new closure, and an earlier
-  `no_appeal` no longer counts. After a second closure with no reopening recorded, it starts no
-  sooner than that closure, but needs no new `no_appeal`.
+- If the closure that stands is later still, the period starts then. It is explained as `when it was
+  closed`, or as `when it was closed again` after a reopening or an earlier closure.
+- After a reopening, an earlier `no_appeal` no longer counts. A second closure with no reopening
+  recorded needs no new one.
 - A hold protects as soon as it is recorded, and through the day of its release. It reaches through
   cases that have already been disposed of.
 - `explain` shows each hold that protects the case on that day, and the preview names the nearest.

@@ -100,10 +100,6 @@ pub fn Case.was_closed_before(self, day: Date) -> Bool {
   @events.any(event => event.kind == :closed and event.date is some(closed) and closed < day)
 }
 
-pub spec fn Case.was_reopened(self) -> Bool {
-  any event in @events { event.kind == :reopened }
-}
-
 // Whether the event finds that there was no appeal, and the case hasn't been reopened since.
 pub spec fn Case.is_standing_no_appeal(self, finding: Event) -> Bool {
   finding.kind == :no_appeal

@@ -138,13 +138,7 @@ fn World.end_of_appeals(self, id: Id) -> Int? {
   if not appeals.all(appeal => @is_closed(appeal)) { return none }
   var ends = appeals.map(appeal => @last(appeal, :closed))
   if @last(id, :no_appeal) > @last(id, :reopened) { ends.push(@last(id, :no_appeal)) }
-  end = try ends.max()
-  closures = Set.of(
-    @all_events()
-      .filter(event => event.case == id and event.kind == :closed)
-      .map(event => event.day)
-  )
-  if @last(id, :reopened) > 0 or closures.size > 1 { max(end, @last(id, :closed)) } else { end }
+  max(try ends.max(), @last(id, :closed))
 }
 
 // The preview's second and third cells, or none if they are "keep" and no date.

@@ -30,7 +30,7 @@ spec fn are_appeals_over(case: Case, appeal: Outcome) -> Bool {
 spec fn waits_for(case: Case, appeal: Outcome, day: Date) -> Bool {
   (appeal is :finished(_, end) and end == day)
     or (any event in case.events { case.is_standing_no_appeal(event) and event.date == day })
-    or (case.is_closed_since(day) and (case.was_reopened() or case.was_closed_before(day)))
+    or case.is_closed_since(day)
 }
 
 pub fn start_of(trigger: Trigger, case: Case, appeal: Outcome) -> Start {
@@ -53,30 +53,12 @@ pub fn start_of(trigger: Trigger, case: Case, appeal: Outcome) -> Start {
     }
   }
 
-  // No period runs from before a reopening, or from before any closure of a reopened case.
+  // No period starts before any closure of its case, or until after every reopening.
   claim if result is :known(date, _) {
     every event in case.events {
       event.date is some(day)
+        and (if event.kind == :closed { day <= date })
         and (if event.kind == :reopened { day < date })
-        and (if event.kind == :closed and case.was_reopened() { day <= date })
-    }
-  }
-
-  // Nor from before a second closure, whether or not the reopening was recorded.
-  claim if result is :known(date, _) {
-    every first in case.events {
-      every second in case.events {
-        if first.kind == :closed and second.kind == :closed and first.date != second.date {
-          first.date is some(one) and second.date is some(other) and one <= date and other <= date
-        }
-      }
-    }
-  }
-
-  // No period starts before any closure of its case.
-  claim if result is :known(date, _) {
-    every event in case.events {
-      if event.kind == :closed { event.date is some(day) and day <= date }
     }
   }
 
@@ -86,9 +68,9 @@ pub fn start_of(trigger: Trigger, case: Case, appeal: Outcome) -> Start {
     :year_end => :known(end_of_year(closed), :year_end)
     :appeal_end => {
       start = end_of_appeals(case, appeal)
-      is_restarted = case.latest(:reopened) is not none or case.was_closed_before(closed)
-      if is_restarted and start is :known(date, _) and date < closed {
-        :known(closed, :restart)
+      if start is :known(date, _) and date < closed {
+        is_restarted = case.latest(:reopened) is not none or case.was_closed_before(closed)
+        :known(closed, if is_restarted { :restart } else { :closure })
       } else {
         start
       }

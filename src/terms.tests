@@ -19,15 +19,24 @@ test "reopening a case stops its periods, and closing it again restarts them" {
   expect start_of(:year_end, closed_again, :not_appealed) == :known(date("2019-12-31"), :year_end)
 }
 
-test "an appeal's period starts when it finishes, even if that is before the case is closed" {
+test "an appeal's period starts when it finishes, or at the closure if that is later" {
   case = case_with(["closed 2015-03-04"])
-  end = date(each("2014-01-01", "2017-08-09"))
+  expect start_of(:appeal_end, case, :finished("B", date("2014-01-01")))
+    == :known(date("2015-03-04"), :closure)
+
+  end = date(each("2015-03-04", "2017-08-09"))
   expect start_of(:appeal_end, case, :finished("B", end)) == :known(end, :appeal("B"))
   expect start_of(:appeal_end, case, :pending("B")) == :missing(:end_of_appeal("B"))
 }
 
 test "reopening a case restarts an appeal's period too" {
   case = case_with(["closed 2015-03-04", "reopened 2018-01-01", "closed 2019-06-01"])
+  expect start_of(:appeal_end, case, :finished("B", date("2016-01-01")))
+    == :known(date("2019-06-01"), :restart)
+}
+
+test "a second closure restarts an appeal's period, even with no reopening recorded" {
+  case = case_with(["closed 2015-03-04", "closed 2019-06-01"])
   expect start_of(:appeal_end, case, :finished("B", date("2016-01-01")))
     == :known(date("2019-06-01"), :restart)
 }

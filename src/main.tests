@@ -324,3 +324,20 @@ test "an appeal's period doesn't start before the case's first closure" with sce
     }
   })
 }
+
+test "a rule with a mistyped series gets a warning" with scenarios {
+  with_office(() => {
+    write_records()
+    add_row("schedule.csv", "MOVE-2,move,closure,50 years,transfer")
+    expect run_command("preview office --on 2027-01-07") == CommandResult {
+      stdout: """
+        Case   Decision  Keep until  Why
+        M-101  destroy   2020-12-31  MOVE-1: 5 years from 2015-12-31, the end of the year it was closed
+
+        On 2027-01-07: 1 to destroy, 0 to transfer, 0 to keep.
+
+        """,
+      stderr: "disposal: warning: rule MOVE-2 applies to no case\n",
+    }
+  })
+}

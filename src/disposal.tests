@@ -128,6 +128,17 @@ test "a rule isn't passed over because its series has a capital" with scenarios 
   })
 }
 
+test "a disposal warns once of a rule that applies to no case" with scenarios {
+  with_office(() => {
+    add_row("schedule.csv", "MOVE-2,move,closure,100 years,transfer")
+    write_sheet(destroy_one)
+    expect run_command(dispose_command) == CommandResult {
+      stdout: "M-101 destroyed, entry 1\n",
+      stderr: "disposal: warning: rule MOVE-2 applies to no case\n",
+    }
+  })
+}
+
 test "a folder that isn't there gets no entry" with scenarios {
   with_office(() => {
     add_row("cases.csv", "X,moves,")

@@ -341,3 +341,51 @@ test "a rule with a mistyped series gets a warning" with scenarios {
     }
   })
 }
+
+// Series that a rule might name. Only a case in the register has `names`, and only the second part
+// of a cell has `extra`.
+table Named  | series: Str    | has_case: Bool {
+  common     | "moves"        | true
+  registered | "names"        | true
+  second     | "extra"        | true
+  shorter    | "move"         | false
+  longer     | "movess"       | false
+  listed     | "names, moves" | false
+}
+
+type AddedRules = List<Named> where it.size <= 4
+
+test "each rule that applies to no case gets one warning, and changes nothing else" (
+  added: AddedRules,
+) with scenarios {
+  set_time_limit(120s)
+  with_office(() => {
+    add_row("cases.csv", "X,moves; extra,")
+    write_file(
+      "sheet.csv",
+      "case,action,keep_until,approved,approved_by\nN-201,transfer,2023-11-20,yes,Bo\n",
+    )
+    expect run_command("dispose office sheet.csv").exit_code == 0
+    commands = [
+      ("preview office", true),
+      ("propose office", true),
+      ("dispose office sheet.csv", true),
+      ("explain office C-301", false),
+      ("audit office", false),
+    ]
+    before = commands.map(((command, _)) => run_command(command))
+
+    var warnings = ""
+    for at, rule in added {
+      add_row("schedule.csv", "R-{9 - at},\"{rule.series}\",closure,1 day,destroy")
+      if not rule.has_case {
+        warnings += "disposal: warning: rule R-{9 - at} applies to no case\n"
+      }
+    }
+
+    for at, (command, warns) in commands {
+      expect run_command(command)
+        == CommandResult { ..before[at], stderr: if warns { warnings } else { "" } }
+    }
+  })
+}

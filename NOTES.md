@@ -17,10 +17,6 @@ Where SPEC.md is silent, the program mostly takes the reading that keeps a folde
    the folder.
 5. **What is a folder?** One directory for each case. An empty directory can stand for a paper
    folder.
-6. **Should a rule whose series has no cases be refused?** It is accepted, since a schedule may list
-   series that the office doesn't use. So a rule for `move`, or for `names, moves`, applies to
-   nothing, and the other rules for `moves` decide alone, even to destroy. The alternative is to
-   refuse such a rule, or to warn of it.
 10. **What becomes of an entry when a hold arrives after it is made?** It stands, with the day on
     which it was entered, and the folder waits in staging/. The alternative is a second row that
     corrects it, which the spec's one entry seems to rule out.
@@ -58,6 +54,8 @@ Where SPEC.md is silent, the program mostly takes the reading that keeps a folde
   cases that have already been disposed of.
 - `explain` shows each hold that protects the case on that day, and the preview names the nearest.
 - A case in a series that the schedule lacks is kept.
+- Each rule that applies to no case gets one warning, in the schedule's order. Every row of
+  cases.csv counts, even one that has been disposed of. `explain` and `audit` don't warn.
 - The schedule is refused if two of its series differ only in capitals, in spacing or in characters
   that can't be seen.
 - A missing file, an invalid row, or a row that names an unknown case stops every command. Extra

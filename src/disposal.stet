@@ -17,7 +17,7 @@ import ./storage { Area, Storage }
 import ./terms { Disposal }
 import ./wording
 
-pub data Report { done: List<Text> = [], problems: List<Text> = [] }
+pub data Report { warnings: List<Text>, done: List<Text> = [], problems: List<Text> = [] }
 
 // Whether the records, as they were last read, make the case due today for this disposal.
 spec fn is_due_as_last_read(id: CaseId, disposal: Disposal, today: Date) -> Bool {
@@ -86,7 +86,7 @@ pub fn dispose(storage: Storage, approvals: [Approval], today: Date) -> Report {
   storage.make_areas()
   storage.sync_areas()
 
-  var report = Report {}
+  var report = Report { warnings: wording.schedule_warnings(review.office) }
   {
     put_back(storage, register, edit report)
     enter_all(storage, review, approvals, register, edit report) catch e {

@@ -14,6 +14,7 @@ import ./preview
 import ./register { Register }
 import ./review { Review }
 import ./storage { Storage }
+import ./wording
 
 // The claims in disposal.stet cover the only ways to move or destroy a folder, or to write the
 // register.
@@ -76,6 +77,7 @@ fn read_records(office: Path, day: Date) -> (Review, Register, Set<CaseId>) {
 
 fn print_preview(office: Path, day: Date) -> u8 {
   (review, register, _) = read_records(office, day)
+  warn(wording.schedule_warnings(review.office))
   print(preview.table_of(review, register))
   0
 }
@@ -94,12 +96,14 @@ fn explain(office: Path, ids: [CaseId], day: Date) -> u8 {
 
 fn propose(office: Path) -> u8 {
   (review, register, _) = read_records(office, today())
+  warn(wording.schedule_warnings(review.office))
   print(approvals.blank_sheet(review, register))
   0
 }
 
 fn dispose(office: Path, approved: [approvals.Approval]) -> u8 {
   report = disposal.dispose(Storage.open_to_edit(office), approved, today())
+  warn(report.warnings)
   for problem in report.problems { _ = complain(1, problem) }
   print_lines(report.done) catch e {
     return complain(1, "the report was lost, so see {register.file_name}: {e}")
@@ -148,6 +152,12 @@ fn run(command: Command) -> u8 {
     :dispose(office, sheet) =>
       dispose(office.path(), approvals.parse(sheet.text(), io.read_text(sheet.path())))
     :audit(office) => run_audit(office.path())
+  }
+}
+
+fn warn(warnings: [Text]) {
+  for warning in warnings {
+    Log.line("disposal: warning: {system.unquoted_line(warning)}")
   }
 }
 

@@ -90,6 +90,13 @@ pub fn Office.terms(self, case: Case) -> List<Term> {
     .map(rule => Term { rule, start: start_of(rule.trigger, case, appeal) })
 }
 
+// Returns the rules whose series no case has, in the schedule's order.
+pub fn Office.unused_rules(self) -> List<Rule> {
+  var used = Set<Text>()
+  for _, case in @cases { used.extend(case.series) }
+  @schedule.filter(rule => not used.has(rule.series))
+}
+
 fn Office.appeal_of(self, case: Case) -> appeals.Outcome {
   claim (result is :not_appealed) == case.appeals.is_empty()
   claim if result is :finished(_, end) {

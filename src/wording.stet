@@ -1,6 +1,6 @@
 // Puts dates and verdicts into words.
 import ./cases { Case, CaseId }
-import ./review { Reason, Review, Verdict }
+import ./review { Office, Reason, Review, Verdict }
 import ./terms { Disposal, Missing, Origin, Term }
 
 pub fn why(review: Review, case: Case, verdict: Verdict) -> Text {
@@ -36,6 +36,11 @@ fn warning(review: Review, case: Case) -> Text {
   } else {
     ""
   }
+}
+
+// A rule's series may be mistyped, or just unused, so this can only warn.
+pub fn schedule_warnings(office: Office) -> List<Text> {
+  office.unused_rules().map(rule => "rule {rule.id} applies to no case")
 }
 
 // Names the rule that sets a disposal's date, and the one that sets its action if that is another.

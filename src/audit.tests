@@ -103,3 +103,17 @@ test "a case with no entry passes the audit only if it has a directory of its ow
     expect run_command("audit office").exit_code == if occupant == :directory { 0 } else { 1 }
   })
 }
+
+test "an audit says that a Thumbs.db in staging belongs to no case" with scenarios {
+  with_office(() => {
+    for path in ["Thumbs.db", ".DS_Store", "X/file"] { write_file("office/staging/{path}", "") }
+    expect run_command("audit office") == CommandResult {
+      exit_code: 1,
+      stdout: """
+        staging/Thumbs.db belongs to no case
+        staging/X is left from an unfinished disposal, so run dispose again
+
+        """,
+    }
+  })
+}

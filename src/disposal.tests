@@ -232,6 +232,16 @@ test "a staged folder with no entry is put back" with scenarios {
   })
 }
 
+test "a Thumbs.db in both staging and folders doesn't block a disposal" with scenarios {
+  with_office(() => {
+    write_file("office/folders/Thumbs.db", "a")
+    write_file("office/staging/Thumbs.db", "b")
+    write_sheet(destroy_one)
+    expect run_command(dispose_command) == CommandResult { stdout: "M-101 destroyed, entry 1\n" }
+    expect text_of("office/folders/Thumbs.db") == "a" and text_of("office/staging/Thumbs.db") == "b"
+  })
+}
+
 test "a folder goes back at once if its entry can't be saved" with scenarios {
   with_office(() => {
     write_sheet(destroy_one)

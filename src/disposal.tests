@@ -242,6 +242,54 @@ test "a Thumbs.db in both staging and folders doesn't block a disposal" with sce
   })
 }
 
+// What two runs print, and where they leave things.
+fn outcome_of_two_runs() -> (List<CommandResult>, List<List<Area>>, Text) {
+  runs = List.filled_by(2, _ => run_command(dispose_command))
+  (runs, Due.all.map(due => places_of(due.id)), register_text())
+}
+
+test "a stray file in staging stays there, and changes nothing about a run" with scenarios {
+  set_time_limit(120s)
+  sheet = each("", "M-103,destroy,2017-12-31,yes,Ann", "{destroy_one}\n{transfer_one}")
+  has_leftover = each(false, true)
+  strays = ["staging", "folders"][..each(1, 2)].map(area => "office/{area}/desktop.ini")
+
+  var outcomes = List<(List<CommandResult>, List<List<Area>>, Text)>()
+  for paths in [strays[..0], strays[..]] {
+    with_office(() => {
+      write_sheet(sheet)
+      if has_leftover {
+        write_file("office/staging/x/decision.txt", "to be put back")
+      }
+
+      for path in paths { write_file(path, path) }
+      outcomes.push(outcome_of_two_runs())
+      for path in paths { expect read_file(path) == path }
+    })
+  }
+
+  expect outcomes[1] == outcomes[0]
+}
+
+test "a file in staging isn't stray if cases.csv or the register has its name" with scenarios {
+  with_office(() => {
+    write_sheet(destroy_one)
+    _ = run_command(dispose_command)
+    write_records(cases: "X,moves,", events: "")
+    for name in ["M-101", "X"] { write_file("office/staging/{name}", "") }
+    for name in ["M-101", "X"] {
+      expect run_command("audit office").stdout.contains("staging/{name} is left from")
+    }
+
+    write_sheet("")
+    expect run_command(dispose_command) == CommandResult {
+      exit_code: 1,
+      stdout: "X put back from staging, since it wasn't registered\n",
+      stderr: "disposal: M-101 has entry 1, but stays in staging/M-101: it isn't in cases.csv\n",
+    }
+  })
+}
+
 test "a folder goes back at once if its entry can't be saved" with scenarios {
   with_office(() => {
     write_sheet(destroy_one)

@@ -84,4 +84,7 @@ Where SPEC.md is silent, the program mostly takes the reading that keeps a folde
   folder in staging/.
 - A folder that has an entry but is still in staging/ is left out of the preview and the proposal.
   `explain` and `audit` say that its disposal is unfinished.
+- `dispose` silently leaves alone a plain file in staging/, such as Thumbs.db, whose name is in
+  neither cases.csv nor the register. `audit` reports that it belongs to no case. Anything else there
+  that has no entry is put back in folders/. Both ignore names that begin with a dot.
 - Destroying a folder removes its files. It doesn't overwrite the disk or reach backups.

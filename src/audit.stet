@@ -29,7 +29,12 @@ pub fn findings(storage: Storage, cases: Cases, register: Register) -> List<Text
   }
 
   for id in staged {
-    found.push("{Area.staging.path(id)} is left from an unfinished disposal, so run dispose again")
+    path = Area.staging.path(id)
+    if storage.is_stray(id, cases, register) {
+      found.push("{path} belongs to no case")
+    } else {
+      found.push("{path} is left from an unfinished disposal, so run dispose again")
+    }
   }
 
   for id in storage.list(:transferred) {

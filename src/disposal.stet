@@ -9,7 +9,7 @@
 // it if it has an entry, and put it back if it has none.
 import time { Date }
 import ./approvals { Approval }
-import ./cases { CaseId, linked_case }
+import ./cases { CaseId, Cases, linked_case }
 import ./register { Entry, Register }
 import ./review { Review }
 import ./schedule { Action }
@@ -82,21 +82,22 @@ pub fn dispose(storage: Storage, approvals: [Approval], today: Date) -> Report {
   }
 
   review = Review(storage.read_office(), today)
+  cases = review.office.cases
   register = storage.read_register()
   storage.make_areas()
   storage.sync_areas()
 
   var report = Report { warnings: wording.schedule_warnings(review.office) }
   {
-    put_back(storage, register, edit report)
+    put_back(storage, cases, register, edit report)
     enter_all(storage, review, approvals, register, edit report) catch e {
       report.problems.push("{e}")
 
       // A save that failed may still have happened, so only the file can say what was entered.
-      put_back(storage, storage.read_register(), edit report)
+      put_back(storage, cases, storage.read_register(), edit report)
     }
 
-    finish(storage, today, edit report)
+    finish(storage, storage.list_unfinished(cases, register), today, edit report)
   } catch e {
     report.problems.push("{e}")
     report.problems.push("folders may be left in staging, so mend that and run dispose again")
@@ -106,12 +107,12 @@ pub fn dispose(storage: Storage, approvals: [Approval], today: Date) -> Report {
 }
 
 // Returns the staged folders that have no entry to where they came from.
-fn put_back(storage: Storage, register: Register, edit report: Report) {
+fn put_back(storage: Storage, cases: Cases, register: Register, edit report: Report) {
   claim before Storage.move(_, id, from, to) {
     from == :staging and to == :folders and not register.entries.has(id)
   }
 
-  for id in storage.list(:staging) {
+  for id in storage.list_unfinished(cases, register) {
     if register.entries.has(id) { continue }
     storage.move(id, :staging, :folders)
     report.done.push("{id} put back from staging, since it wasn't registered")
@@ -248,7 +249,7 @@ spec fn is_stamped_afresh() -> Bool {
 
 // Destroys or transfers the staged folders that have entries. It reads everything afresh, so it
 // goes by the register that is on disk, and sees a hold that has arrived since they were staged.
-fn finish(storage: Storage, today: Date, edit report: Report) {
+fn finish(storage: Storage, staged: [CaseId], today: Date, edit report: Report) {
   claim before carry_out(_, id, action) { may_go(id, action, today) }
   claim before carry_out { Storage.save_count returned _ }
 
@@ -264,7 +265,6 @@ fn finish(storage: Storage, today: Date, edit report: Report) {
       and every Storage.stamp_office(_) returned earlier { earlier == now }
   }
 
-  staged = storage.list(:staging)
   if staged.is_empty() { return }
 
   // A run that was killed while saving can leave entries that a power cut would still undo.

@@ -1,7 +1,7 @@
 // The office's directory on disk.
 import io
 import system
-import ./cases { CaseId }
+import ./cases { CaseId, Cases }
 import ./intake
 import ./register { Register }
 import ./review { Office }
@@ -184,6 +184,16 @@ pub fn Storage.has_folder(self, area: Area, id: CaseId) -> Bool { @look(area, id
 pub fn Storage.list(self, area: Area) -> List<CaseId> {
   names = @root.list_names(area.name) catch io.Error { reason: :missing, .. } { return [] }
   names.filter_map(name => CaseId.of(name))
+}
+
+// Whether a name in staging/ is a plain file that belongs to no case, such as Thumbs.db.
+pub fn Storage.is_stray(self, name: CaseId, cases: Cases, entered: Register) -> Bool {
+  not cases.has(name) and not entered.entries.has(name) and @look(:staging, name)?.kind == :file
+}
+
+// Returns what a disposal has left in staging/.
+pub fn Storage.list_unfinished(self, cases: Cases, entered: Register) -> List<CaseId> {
+  @list(:staging).filter(name => not @is_stray(name, cases, entered))
 }
 
 // Never replaces anything.

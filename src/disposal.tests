@@ -173,6 +173,30 @@ test "one refusal doesn't stop the other folders" with scenarios {
   })
 }
 
+// Adds a case that is due and has no folder, and returns the row that approves it.
+fn add_due_case(id: Str, action: Action) -> Text {
+  (series, keep_until) = match action {
+    :destroy => ("moves", "2020-12-31")
+    :transfer => ("names", "2025-03-04")
+  }
+
+  add_row("cases.csv", "{id},{series},")
+  add_row("events.csv", "{id},closed,2015-03-04")
+  "{id},{action.name},{keep_until},yes,Ann Berg"
+}
+
+test "an id that is too long for the disk doesn't stop the other folders" with scenarios {
+  with_office(() => {
+    id = "L".repeat(300)
+    write_sheet("{add_due_case(id, :destroy)}\n{destroy_one}")
+    expect run_command(dispose_command) == CommandResult {
+      exit_code: 1,
+      stdout: "M-101 destroyed, entry 1\n",
+      stderr: "disposal: {id} was left alone: folders/{id} isn't a directory\n",
+    }
+  })
+}
+
 test "a damaged register stops the command, and is left as it is" with scenarios {
   with_office(() => {
     write_file("office/register.csv", "")

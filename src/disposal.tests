@@ -197,6 +197,26 @@ test "an id that is too long for the disk doesn't stop the other folders" with s
   })
 }
 
+test "however long an id is, only its own folder is refused" with scenarios {
+  with_office(() => {
+    id = each("L", "ä").repeat(each(127, 128, 255, 256, 5000))
+    write_sheet("{destroy_one}\n{add_due_case(id, each(Action.all))}\n{transfer_one}")
+    fits = id.size <= 255
+    if fits { write_file("office/folders/{id}/decision.txt", "") }
+
+    outcome = run_command(dispose_command)
+    expect is_gone("M-101") and is_gone("N-201")
+    if fits {
+      expect outcome.exit_code == 0 and registered() == ["M-101", CaseId(id), "N-201"]
+    } else {
+      expect outcome.exit_code == 1 and registered() == ["M-101", "N-201"]
+      expect outcome.stderr == "disposal: {id} was left alone: folders/{id} isn't a directory\n"
+      expect run_command("audit office").stdout
+        == "{id} has neither a folder nor a register entry\n"
+    }
+  })
+}
+
 test "a damaged register stops the command, and is left as it is" with scenarios {
   with_office(() => {
     write_file("office/register.csv", "")

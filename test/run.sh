@@ -57,3 +57,15 @@ test "$(ls office/folders)" = kept
 test "$code" = 1
 echo 'disposal: the report was lost, so see register.csv: "standard output": the disk is full' \
   | diff - err
+
+# A name that the real disk can't hold is refused like a missing folder.
+long=$(printf '%0300d' 0 | tr 0 L)
+mkdir office/folders/short
+printf '%s\n' "$long,d," short,d, >> office/cases.csv
+printf '%s\n' "$long,closed,2001-01-01" short,closed,2001-01-01 >> office/events.csv
+"$PROGRAM" propose office | sed -E '2,$ s/("")?,("")?$/yes,Ann/' > sheet.csv
+code=0
+"$PROGRAM" dispose office sheet.csv > out 2> err || code=$?
+test "$code" = 1
+echo 'short destroyed, entry 4' | diff - out
+echo "disposal: $long was left alone: folders/$long isn't a directory" | diff - err

@@ -71,6 +71,7 @@ Where SPEC.md is silent, the program mostly takes the reading that keeps a folde
   others, but a disk error before the register is saved stops the whole batch.
 - A folder that is missing, or is a symbolic link, is refused and gets no entry. No link inside the
   office's directory is followed.
+- A case whose id is too long for the disk is refused as one whose folder is missing.
 - A transfer never replaces anything, and transferred/ has to be on the same disk as folders/.
 - A register with fewer entries than register.count says stops every command but `audit`, which
   reports it. If the count is missing, the register is taken as it is, until a disposal counts it.

@@ -176,7 +176,10 @@ pub fn Storage.are_on_one_disk(self, a: Area, b: Area) -> Bool {
 }
 
 // Describes what is at a case's place in an area. A link isn't followed.
-pub fn Storage.look(self, area: Area, id: CaseId) -> system.Stat? { @root.stat(area.path(id)) }
+pub fn Storage.look(self, area: Area, id: CaseId) -> system.Stat? {
+  // Nothing can have a name that the disk refuses, such as one that is too long for it.
+  @root.stat(area.path(id)) catch io.Error { reason: :invalid, .. } { none }
+}
 
 pub fn Storage.has_folder(self, area: Area, id: CaseId) -> Bool { @look(area, id)?.kind == :folder }
 

@@ -1,25 +1,7 @@
 # Notes
 
 ## Open questions about the spec
-Where SPEC.md is silent, the program mostly takes the reading that keeps a folder.
-
-1. **When periods disagree on the action, which action wins?** The latest ending sets the date. But
-   the folder is transferred if any of its rules says so, even one that ends earlier, since a
-   destruction can't be undone.
-2. **What if a period starts at the end of an appeal, and there is no appeal?** The trigger date is
-   missing, so the folder is kept. The office can record a `no_appeal` event, and the period then
-   starts on that day.
-3. **Does a case rely on its appeal, or the appeal on the case?** Both, so a hold on either protects
-   the other.
-4. **Does a cross-reference keep a folder when there is no hold?** No. If an open case relies
-   directly on a folder that is due, the preview and the sheet warn of it. There is no warning for a
-   longer chain, or for a case that is opened after the sheet was made. The alternative is to keep
-   the folder.
-5. **What is a folder?** One directory for each case. An empty directory can stand for a paper
-   folder.
-10. **What becomes of an entry when a hold arrives after it is made?** It stands, with the day on
-    which it was entered, and the folder waits in staging/. The alternative is a second row that
-    corrects it, which the spec's one entry seems to rule out.
+None.
 
 ## Rules that must always hold
 1. A hold protects its case and everything that case relies on, however long the chain.
@@ -35,11 +17,14 @@ Where SPEC.md is silent, the program mostly takes the reading that keeps a folde
 9. No period starts before its case's closure.
 
 ## Other rules
+- A folder is one directory for each case. An empty directory can stand for a paper folder.
+- The latest ending sets a folder's date, but it is transferred if any of its rules says so, even
+  one that ends earlier.
 - A folder is kept through the last day of its period, and is due on the next. Today is the date in
   the machine's time zone.
 - A period of months or years ends on the same day of the month, or on the last day of a shorter
   month. One that ends after the year 9999 keeps the folder.
-- Every recorded event counts, whatever its date, so `--on` is a forecast and can't rebuild the past.
+- Every recorded event counts, however late it is, so `--on` is a forecast and can't rebuild the past.
 - A case with a missing event date has the reason `an event's date is missing`, unless it is held.
   `explain` lists such events first. As an open case, it sets off the warning on what it relies on.
 - If a case is closed twice, the later closure counts. If it is closed and reopened on the same day,
@@ -48,10 +33,15 @@ Where SPEC.md is silent, the program mostly takes the reading that keeps a folde
   starts at the last of those closures, or at a `no_appeal` event if that is later.
 - If the closure that stands is later still, the period starts then. It is explained as `when it was
   closed`, or as `when it was closed again` after a reopening or an earlier closure.
+- With neither an appeal nor a `no_appeal` event, the trigger date is missing, so the folder is kept.
 - After a reopening, an earlier `no_appeal` no longer counts. A second closure with no reopening
   recorded needs no new one.
 - A hold protects as soon as it is recorded, and through the day of its release. It reaches through
   cases that have already been disposed of.
+- A case and its appeal rely on each other, so a hold on either protects the other.
+- Without a hold, a cross-reference keeps no folder. If an open case relies directly on a folder that
+  is due, the preview and the sheet warn of it. There is no warning for a longer chain, or for a case
+  that is opened after the sheet was made.
 - `explain` shows each hold that protects the case on that day, and the preview names the nearest.
 - A case in a series that the schedule lacks is kept.
 - Each rule that applies to no case gets one warning, in the schedule's order. Every row of
@@ -81,8 +71,8 @@ Where SPEC.md is silent, the program mostly takes the reading that keeps a folde
   again as its entry says, or somebody moves it.
 - If one of the five files changes after that reading, `dispose` finishes the folder in progress and
   stops. The rest wait in staging/ for the next run.
-- An entry's `disposed_on` is the day on which it was entered, even if a crash or a hold delays the
-  folder in staging/.
+- An entry stands if a hold arrives after it is made. Its `disposed_on` is the day on which it was
+  entered, even if a crash or a hold delays the folder in staging/.
 - A folder that has an entry but is still in staging/ is left out of the preview and the proposal.
   `explain` and `audit` say that its disposal is unfinished.
 - `dispose` silently leaves alone a plain file in staging/, such as Thumbs.db, whose name is in

@@ -110,6 +110,13 @@ spec fn has_every_hold(holds: [Hold]) -> Bool {
   }
 }
 
+// A placeholder that was believed would lift a hold.
+spec fn has_no_early_release(holds: [Hold]) -> Bool {
+  every hold in holds {
+    if hold.released is some(day) { day.year > 1900 }
+  }
+}
+
 pub fn parse(files: Files) -> Office {
   // Each file is read to its end, and only a row of cases.csv can take several lines.
   claim if succeeds {
@@ -128,6 +135,7 @@ pub fn parse(files: Files) -> Office {
   claim if succeeds { has_every_link(result.cases) }
   claim if succeeds { has_no_other_appeal(result.cases) }
   claim if succeeds { has_every_hold(result.holds) }
+  claim if succeeds { has_no_early_release(result.holds) }
 
   schedule = parse_schedule(files.schedule)
   var cases = parse_cases(files.cases)
@@ -270,13 +278,7 @@ fn add_link(edit cases: Cases, row: LinkRow) {
 
 fn parse_holds(cases: Cases, text: Str) -> List<Hold> {
   claim if succeeds { has_every_hold(result) }
-
-  // No placeholder lifts a hold.
-  claim if succeeds {
-    every hold in result {
-      if hold.released is some(day) { day.year > 1900 }
-    }
-  }
+  claim if succeeds { has_no_early_release(result) }
 
   var holds = List<Hold>()
   each_row<HoldRow>("holds.csv", text, row => {

@@ -53,7 +53,7 @@ pub fn start_of(trigger: Trigger, case: Case, appeal: Outcome) -> Start {
     }
   }
 
-  // No period starts before any closure of its case, or until after every reopening.
+  // A period starts no sooner than any closure of its case, and later than any reopening.
   claim if result is :known(date, _) {
     every event in case.events {
       event.date is some(day)

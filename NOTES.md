@@ -15,6 +15,11 @@ None.
 8. A case with a missing event date is never disposed of, nor is a case whose period waits for it as
    an appeal.
 9. No period starts before its case's closure.
+10. No folder is disposed of while an open case reaches it. A case reaches every other case that a
+    hold on it would protect.
+11. No folder goes before every period that it borrows has ended, and none that borrows a transfer
+    is destroyed.
+12. No folder is due sooner than its own periods allow.
 
 ## Other rules
 - A folder is one directory for each case. An empty directory can stand for a paper folder.
@@ -26,7 +31,7 @@ None.
   month. One that ends after the year 9999 keeps the folder.
 - Every recorded event counts, however late it is, so `--on` is a forecast and can't rebuild the past.
 - A case with a missing event date has the reason `an event's date is missing`, unless it is held.
-  `explain` lists such events first. As an open case, it sets off the warning on what it relies on.
+  `explain` lists such events first. As an open case, it keeps what it reaches.
 - If a case is closed twice, the later closure counts. If it is closed and reopened on the same day,
   it is open until a closure on a later day.
 - A case's appeals have finished when all of them, and their own appeals, are closed. The period
@@ -39,9 +44,23 @@ None.
 - A hold protects as soon as it is recorded, and through the day of its release. It reaches through
   cases that have already been disposed of.
 - A case and its appeal rely on each other, so a hold on either protects the other.
-- Without a hold, a cross-reference keeps no folder. If an open case relies directly on a folder that
-  is due, the preview and the sheet warn of it. There is no warning for a longer chain, or for a case
-  that is opened after the sheet was made.
+- Every row of cases.csv reaches, lends and blocks, even one that has been disposed of.
+- `open case A-402 relies on it` is the reason only for a folder that would otherwise be due, by its
+  borrowed periods too. It names the first such case in cases.csv. Closing that case starts no new
+  period for the folder.
+- A case lends the period of each of its `_with_references` rules to every case that it reaches,
+  whatever keeps the lender itself. It never stands in for a missing rule of the folder's own series.
+- A borrowed period that hasn't started keeps the folder with no date. That reason ranks just after
+  the folder's own periods that haven't started.
+- A period hasn't started if its trigger date is missing. One whose trigger is recorded for a later
+  day already has its dates, and is lent with them.
+- Where several periods could be named, the folder's own come first, then the order of cases.csv,
+  then that of the schedule. One that ends after the year 9999 isn't named, borrowed or not.
+- `explain` shows each borrowed period and each open case that reaches the folder, in the order of
+  cases.csv, with a shortest chain of links. In a circle, a case isn't listed for itself.
+- `blockers` counts a folder if it has no register entry, and would be due but for open cases and
+  borrowed periods. So a held folder isn't counted, and one with a borrowed period still running is.
+  Most folders come first, then the order of cases.csv.
 - `explain` shows each hold that protects the case on that day, and the preview names the nearest.
 - A case in a series that the schedule lacks is kept.
 - Each rule that applies to no case gets one warning, in the schedule's order. Every row of
@@ -57,8 +76,8 @@ None.
   whichever separator it has. Line numbers in messages count it.
 - A case's id is its folder's name, so it can't begin with a dot or contain a slash, and two ids
   can't differ only in capitals.
-- An approval lapses if its case's action or date has changed. One refused folder doesn't stop the
-  others, but a disk error before the register is saved stops the whole batch.
+- An approval lapses if its case's action or date has changed, even by a borrowed period. One refused
+  folder doesn't stop the others, but a disk error before the register is saved stops the whole batch.
 - A folder that is missing, or is a symbolic link, is refused and gets no entry. No link inside the
   office's directory is followed.
 - A case whose id is too long for the disk is refused as one whose folder is missing.

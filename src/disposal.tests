@@ -101,6 +101,14 @@ test "an approval lapses when its case or its appeal has an event with no date" 
   })
 }
 
+test "an open case that comes to reach a folder after its approval stops it" with scenarios {
+  with_office(() => {
+    write_sheet(destroy_one)
+    add_row("events.csv", "C-302,reopened,2027-02-28")
+    expect_refusal("M-101", "it must be kept (open case C-302 relies on it)")
+  })
+}
+
 test "a sheet can't overrule the schedule" with scenarios {
   with_office(() => {
     write_sheet("N-201,destroy,2023-11-20,yes,Ann")
@@ -476,7 +484,7 @@ test "a hold that arrives when one folder of a batch has gone protects the last"
 }
 
 // For each of the office's files, an edit that keeps all three of the due folders.
-type LateChange = hold | link | reopening | rule | refiling
+type LateChange = hold | link | reopening | rule | refiling | open_case
 
 fn keep_all_by(change: LateChange) {
   for due in Due.all {
@@ -484,6 +492,10 @@ fn keep_all_by(change: LateChange) {
       :hold => add_row("holds.csv", "H-3,{due.holder},2027-03-01,,Lawsuit")
       :link => add_row("links.csv", "C-303,relies_on,{due.id}")
       :reopening => add_row("events.csv", "{due.id},reopened,2027-03-01")
+      :open_case => {
+        add_row("cases.csv", "for {due.id},moves,")
+        add_row("links.csv", "for {due.id},relies_on,{due.id}")
+      }
       :rule => add_row("schedule.csv", "R,{due.series},closure,99 years,destroy")
       :refiling => write_file(
         "office/cases.csv",

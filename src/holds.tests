@@ -1,7 +1,5 @@
 import ./cases { Case }
-import ./samples { by_id, case_with, date, hold_on }
-
-fn referring(id: Str, references: List<CaseId>) -> Case { Case { ..case_with([], id), references } }
+import ./samples { by_id, case_with, date, hold_on, referring }
 
 fn protected_by(holds: [Hold], list: [Case]) -> List<CaseId> {
   protected_cases(by_id(list), holds, date("2027-01-07")).keys().sorted()

@@ -6,9 +6,17 @@ import server/scenarios {
 const example: [(Str, [u8])] = embed "../example/"
 
 // Runs a scene with a copy of the example in the directory "office".
-pub fn with_office(scene: fn()) {
+fn with_example(scene: fn()) {
   scenarios.run(main, autostart: false, () => {
     for (name, contents) in example { write_file("office/{name}", contents) }
+    scene()
+  })
+}
+
+// The same, once appeal A-402 has finished, so that M-101 is due.
+pub fn with_office(scene: fn()) {
+  with_example(() => {
+    add_row("events.csv", "A-402,closed,2026-09-01")
     scene()
   })
 }
@@ -35,11 +43,11 @@ pub fn write_records(
 }
 
 test "the preview gives each case's decision and date, and says why" with scenarios {
-  with_office(() => {
+  with_example(() => {
     expect run_command("preview office") == CommandResult {
       stdout: """
         Case   Decision  Keep until  Why
-        M-101  destroy   2020-12-31  MOVE-1: 5 years from 2015-12-31, the end of the year it was closed; WARNING: open case A-402 relies on it
+        M-101  keep      -           open case A-402 relies on it
         M-102  keep      2029-12-31  MOVE-1: 5 years from 2024-12-31, the end of the year it was closed; then destroy
         M-103  keep      -           hold H-2 on C-303, which relies on it
         N-201  transfer  2023-11-20  NAME-1: 10 years from 2013-11-20, when it was closed
@@ -49,7 +57,7 @@ test "the preview gives each case's decision and date, and says why" with scenar
         A-401  keep      2027-10-03  APP-1: 5 years from 2022-10-03, when it was closed; then destroy
         A-402  keep      -           the case is open
 
-        On 2027-03-01: 2 to destroy, 1 to transfer, 6 to keep.
+        On 2027-03-01: 1 to destroy, 1 to transfer, 7 to keep.
 
         """,
     }
@@ -57,9 +65,9 @@ test "the preview gives each case's decision and date, and says why" with scenar
 }
 
 test "the preview can look ahead" with scenarios {
-  with_office(() => {
+  with_example(() => {
     expect run_command("preview office --on 2030-01-01").stdout
-      .ends_with("On 2030-01-01: 4 to destroy, 1 to transfer, 4 to keep.\n")
+      .ends_with("On 2030-01-01: 3 to destroy, 1 to transfer, 5 to keep.\n")
   })
 }
 
@@ -72,8 +80,7 @@ test "today is the date in the office's time zone" with scenarios {
 test "the preview names the rule that makes a folder permanent" with scenarios {
   with_office(() => {
     add_row("schedule.csv", "MOVE-2,moves,closure,1 day,transfer")
-    expect run_command("preview office").stdout
-      .contains("was closed; MOVE-2 requires transfer; WARNING")
+    expect run_command("preview office").stdout.contains("was closed; MOVE-2 requires transfer\n")
   })
 }
 
@@ -94,7 +101,7 @@ test "a mistake or a missing file stops the command" with scenarios {
 }
 
 test "an explanation shows every period, and which is the latest" with scenarios {
-  with_office(() => {
+  with_example(() => {
     expect run_command("explain office C-301") == CommandResult {
       stdout: """
         C-301  Correction of a birth date
@@ -162,12 +169,19 @@ test "a proposal lists the folders that are due" with scenarios {
     expect run_command("propose office") == CommandResult {
       stdout: """
         \u{feff}case,title,action,keep_until,why,approved,approved_by
-        "M-101","Move to Harbour Street","destroy","'2020-12-31","MOVE-1: 5 years from 2015-12-31, the end of the year it was closed; WARNING: open case A-402 relies on it","",""
+        "M-101","Move to Harbour Street","destroy","'2020-12-31","MOVE-1: 5 years from 2015-12-31, the end of the year it was closed","",""
         "N-201","Change of name and address","transfer","'2023-11-20","NAME-1: 10 years from 2013-11-20, when it was closed","",""
         "C-301","Correction of a birth date","destroy","'2025-10-03","CORR-2: 3 years from 2022-10-03, when appeal A-401 finished","",""
 
         """,
     }
+  })
+}
+
+test "a proposal leaves out a folder that an open case reaches" with scenarios {
+  with_example(() => {
+    expect run_command("propose office").stdout.lines()[1..].map(line => line.cut(',').0)
+      == [`"N-201"`, `"C-301"`]
   })
 }
 
@@ -386,6 +400,80 @@ test "each rule that applies to no case gets one warning, and changes nothing el
     for at, (command, warns) in commands {
       expect run_command(command)
         == CommandResult { ..before[at], stderr: if warns { warnings } else { "" } }
+    }
+  })
+}
+
+test "an open case keeps each due folder that it reaches" with scenarios {
+  with_office(() => {
+    write_records(
+      schedule: """
+        MOVE-1,moves,year_end,5 years,destroy
+        APP-1,appeals,closure,5 years,destroy
+        """,
+      cases: """
+        M-109,moves,About M-109
+        M-101,moves,About M-101
+        M-102,moves,About M-102
+        M-103,moves,About M-103
+        M-104,moves,About M-104
+        M-105,moves,About M-105
+        M-106,moves,About M-106
+        M-107,moves,About M-107
+        M-108,moves,About M-108
+        A-401,appeals,About A-401
+        M-110,moves,About M-110
+        M-111,moves,About M-111
+        M-112,moves,About M-112
+        """,
+      events: """
+        M-101,closed,2015-03-04
+        M-102,closed,2015-03-04
+        M-103,closed,2015-03-04
+        M-104,closed,2024-05-17
+        M-105,closed,2015-03-04
+        M-106,closed,2015-03-04
+        M-107,closed,
+        M-108,closed,2015-03-04
+        M-110,closed,2015-03-04
+        M-111,closed,2024-05-17
+        M-112,closed,2015-03-04
+        """,
+      links: """
+        M-109,relies_on,M-101
+        M-101,relies_on,M-102
+        M-102,relies_on,M-101
+        M-107,relies_on,M-102
+        M-107,relies_on,M-108
+        M-109,relies_on,M-104
+        M-103,appealed_in,A-401
+        M-105,relies_on,M-109
+        M-109,relies_on,M-106
+        M-111,relies_on,M-112
+        M-104,relies_on,M-110
+        """,
+      holds: "H-1,M-106,2020-01-01,,why",
+    )
+    expect run_command("preview office --on 2027-01-07") == CommandResult {
+      stdout: """
+        Case   Decision  Keep until  Why
+        M-109  keep      -           the case is open
+        M-101  keep      -           open case M-109 relies on it
+        M-102  keep      -           open case M-109 relies on it
+        M-103  keep      -           open case A-401 relies on it
+        M-104  keep      2029-12-31  MOVE-1: 5 years from 2024-12-31, the end of the year it was closed; then destroy
+        M-105  destroy   2020-12-31  MOVE-1: 5 years from 2015-12-31, the end of the year it was closed
+        M-106  keep      -           hold H-1
+        M-107  keep      -           an event's date is missing
+        M-108  keep      -           open case M-107 relies on it
+        A-401  keep      -           the case is open
+        M-110  keep      -           open case M-109 relies on it
+        M-111  keep      2029-12-31  MOVE-1: 5 years from 2024-12-31, the end of the year it was closed; then destroy
+        M-112  destroy   2020-12-31  MOVE-1: 5 years from 2015-12-31, the end of the year it was closed
+
+        On 2027-01-07: 2 to destroy, 0 to transfer, 11 to keep.
+
+        """,
     }
   })
 }

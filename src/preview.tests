@@ -110,13 +110,24 @@ fn World.is_closed(self, id: Id) -> Bool {
   @undated?.case != id and @last(id, :closed) > @last(id, :reopened)
 }
 
-fn World.is_held(self, id: Id, today: Int) -> Bool {
-  var held = Set<Id>()
-  for hold in @holds {
-    if hold.released is some(day) and stamp(day) < today { continue }
-    _ = held.add(hold.case)
-  }
+fn World.is_open(self, id: Id, today: Int) -> Bool {
+  not @is_closed(id) or @last(id, :closed) > today
+}
 
+fn World.is_held(self, id: Id, today: Int) -> Bool {
+  @holds.any(hold => {
+    is_released = hold.released is some(day) and stamp(day) < today
+    not is_released and @would_protect(hold.case, id)
+  })
+}
+
+// The other cases that reach this one, in the order of cases.csv.
+fn World.reaching(self, id: Id) -> List<Id> {
+  Id.all.filter(other => other != id and @would_protect(other, id))
+}
+
+fn World.would_protect(self, holder: Id, id: Id) -> Bool {
+  var held = Set.of([holder])
   for _ in Id.all {
     for link in @all_links() {
       if held.has(link.from) { _ = held.add(link.to) }
@@ -144,7 +155,7 @@ fn World.end_of_appeals(self, id: Id) -> Int? {
 // The preview's second and third cells, or none if they are "keep" and no date.
 fn World.expected(self, id: Id, today: Int) -> Text? {
   closed = @last(id, :closed)
-  if @is_held(id, today) or not @is_closed(id) or closed > today { return none }
+  if @is_held(id, today) or @is_open(id, today) { return none }
 
   var end = 0, action = "destroy"
   for is_first in [true, false] {
@@ -163,6 +174,7 @@ fn World.expected(self, id: Id, today: Int) -> Text? {
     }
   }
 
+  if end < today and @reaching(id).any(other => @is_open(other, today)) { return none }
   "{if end < today { action } else { "keep" }} {written(end)}"
 }
 

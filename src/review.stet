@@ -3,6 +3,7 @@ import time { Date }
 import ./appeals
 import ./cases { Case, CaseId, Cases }
 import ./holds { Hold, Protected }
+import ./reach { Firsts, first_to_reach }
 import ./schedule { Rule }
 import ./terms { Disposal, Missing, Term, disposal_after, start_of }
 
@@ -29,6 +30,7 @@ pub type Reason =
   | waiting(Missing)
   | running(Disposal)
   | endless
+  | needed(by: CaseId)
 
 pub type Verdict = keep(Reason) | due(Disposal)
 
@@ -47,7 +49,8 @@ pub type Review {
   pub readonly office: Office,
   pub readonly today: Date,
   pub readonly protected: Protected,
-  pub readonly needed_by: Map<CaseId, CaseId>,  // for each case, an open one that relies on it
+  open_cases: List<CaseId>,
+  needed: Firsts,  // what the open cases reach
 }
   claim holds.covers_holds(@protected, @office.holds, @today)
   claim holds.covers_reliance(@protected, @office.cases)
@@ -56,18 +59,18 @@ pub fn Review.new(take office: Office, today: Date) -> Review {
   claim identical(result.office, old office) and result.today == today
 
   protected = holds.protected_cases(office.cases, office.holds, today)
-  needed_by = open_dependents(office.cases, today)
-  Review { office, today, protected, needed_by }
+  open_cases = open_cases_of(office.cases, today)
+  needed = first_to_reach(office.cases, open_cases)
+  Review { office, today, protected, open_cases, needed }
 }
 
-fn open_dependents(cases: Cases, today: Date) -> Map<CaseId, CaseId> {
-  var dependents = Map<CaseId, CaseId>()
+fn open_cases_of(cases: Cases, today: Date) -> List<CaseId> {
+  var open_cases = List<CaseId>()
   for id, case in cases {
-    if not case.is_open(today) { continue }
-    for other in case.relies_on() { dependents[other] = id }
+    if case.is_open(today) { open_cases.push(id) }
   }
 
-  dependents
+  open_cases
 }
 
 // Returns a term for each rule of each of the case's series.
@@ -111,6 +114,7 @@ fn Office.appeal_of(self, case: Case) -> appeals.Outcome {
 // Whether nothing is left that keeps the case's folder.
 spec fn Review.is_free(self, case: Case, terms: [Term]) -> Bool {
   not @protected.has(case.id)
+    and not @needed.has(case.id)
     and (case.closure() is some(closed) and closed <= @today)
     and (every series in case.series {
       any term in terms { term.rule.series == series }
@@ -159,7 +163,9 @@ pub fn Review.verdict(self, case: Case) -> Verdict {
   }
 
   disposal = disposal_after(terms) else return :keep(:endless)
-  if disposal.keep_until < @today { :due(disposal) } else { :keep(:running(disposal)) }
+  if disposal.keep_until >= @today { return :keep(:running(disposal)) }
+  if @needed.get(case.id) is some(first) { return :keep(:needed(@open_cases[first])) }
+  :due(disposal)
 }
 
 // Whether a case is due for exactly this disposal.

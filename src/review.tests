@@ -1,4 +1,4 @@
-import ./samples { case_with, date, hold_on, review_of, rule_of }
+import ./samples { case_with, date, hold_on, referring, review_of, rule_of }
 
 fn verdict_on(today: Str, rules: List<Rule>, case: Case, holds: List<Hold> = []) -> Verdict {
   review_of(rules, [case], holds, today).verdict(case)
@@ -58,4 +58,13 @@ test "a period that outlasts the calendar keeps the folder" {
   expect verdict_on("9999-12-31", [rule_of(:closure, "9999 years")], case_with([
     "closed 2015-03-04",
   ])) == :keep(:endless)
+}
+
+test "a case keeps what it reaches until the day of its closure, which starts no new period" {
+  rules: List<Rule> = [rule_of(:closure, "1 year")]
+  folder = case_with(["closed 2015-03-04"], "B")
+  cases = [referring("A", ["B"], ["closed 2027-01-07"]), folder]
+  expect review_of(rules, cases, today: "2027-01-06").verdict(folder) == :keep(:needed("A"))
+  expect review_of(rules, cases, today: "2027-01-07").verdict(folder)
+    == :due(Disposal { action: :destroy, keep_until: date("2016-03-04") })
 }

@@ -14,6 +14,10 @@ pub fn case_with(events: [Str], id: Str = "A", series: [Str] = ["s"]) -> Case {
   Case { id: CaseId(id), series: series.map(name => copy name), events: events.map(event) }
 }
 
+pub fn referring(id: Str, references: List<CaseId>, events: [Str] = []) -> Case {
+  Case { ..case_with(events, id), references }
+}
+
 fn event(text: Str) -> Event {
   [kind, day] = text.words().list() else panic("an event is a kind and a date")
   Event { kind: EventKind.from_name(kind) else panic("a test's event is valid"), date: date(day) }

@@ -5,7 +5,7 @@ import ./terms { Disposal, Missing, Origin, Term }
 
 pub fn why(review: Review, case: Case, verdict: Verdict) -> Text {
   match verdict {
-    :due(disposal) => basis(review, case, disposal) + warning(review, case)
+    :due(disposal) => basis(review, case, disposal)
     :keep(:running(disposal)) => "{basis(review, case, disposal)}; then {disposal.action.name}"
     :keep(:held(hold)) if hold.case == case.id => "hold {hold.id}"
     :keep(:held(hold)) => "hold {hold.id} on {hold.case}, which relies on it"
@@ -14,6 +14,7 @@ pub fn why(review: Review, case: Case, verdict: Verdict) -> Text {
     :keep(:unscheduled(series)) => "the schedule has no rule for the series \"{series}\""
     :keep(:waiting(event)) => awaited(event)
     :keep(:endless) => "a period ends after the year 9999"
+    :keep(:needed(id)) => "open case {id} relies on it"
   }
 }
 
@@ -26,15 +27,6 @@ pub fn why_not_due(review: Review, id: CaseId) -> Text {
       "the approval doesn't match its records, which say {now.action.name} after {now.keep_until}"
     :keep(:running(now)) => "it must be kept until {now.keep_until}"
     :keep(_) => "it must be kept ({why(review, case, verdict)})"
-  }
-}
-
-// Only a hold keeps a folder for another case's sake, so the approver may want to place one.
-fn warning(review: Review, case: Case) -> Text {
-  if review.needed_by.get(case.id) is some(id) {
-    "; WARNING: open case {id} relies on it"
-  } else {
-    ""
   }
 }
 

@@ -26,6 +26,11 @@ test "an answer that isn't clear refuses the sheet" {
   ) fails Mistake { line: 3, .. }
 }
 
+test "a sheet has only the short names of the actions" {
+  sheet = "{columns}A,{each(Action.all).name}_with_references,2020-12-31,yes,Bo"
+  expect parse("sheet", sheet) fails Mistake { line: 2, .. }
+}
+
 test "a sheet may have a row of empty cells above its header" {
   sheet = "{columns}A,destroy,2020-12-31,yes,Bo"
   expect parse("sheet", "{each(",,,,", ";;;;")}\n{sheet}") == parse("sheet", sheet)

@@ -22,12 +22,20 @@ const first_year = 1901
 
 type LinkKind = relies_on | appealed_in
 
+// Only the schedule has the longer names. Sheets and the register have just an Action.
+table RuleAction           | action: Action | covers_references: Bool {
+  destroy                  | :destroy       | false
+  transfer                 | :transfer      | false
+  destroy_with_references  | :destroy       | true
+  transfer_with_references | :transfer      | true
+}
+
 data RuleRow is Csv {
   rule: Name,
   series: OneSeries,
   starts: Trigger,
   period: Period,
-  action: Action,
+  action: RuleAction,
 }
 
 data CaseRow is Csv { case: CaseId, series: Name, title: Text }
@@ -43,7 +51,8 @@ spec fn has_every_rule(schedule: [Rule]) -> Bool {
       rule.series == row.series
         and rule.trigger == row.starts
         and rule.period == row.period
-        and rule.action == row.action
+        and (rule.action == :transfer) == (row.action is :transfer | :transfer_with_references)
+        and rule.covers_references == (row.action is not :destroy | :transfer)
     }
   }
 }
@@ -175,7 +184,8 @@ fn parse_schedule(text: Str) -> List<Rule> {
       series: row.series,
       trigger: row.starts,
       period: row.period,
-      action: row.action,
+      action: row.action.action,
+      covers_references: row.action.covers_references,
     })
   })
 

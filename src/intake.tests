@@ -33,6 +33,13 @@ test "the files are read into an office" {
   ]
 }
 
+test "a rule may cover references" {
+  action = each(Action.all)
+  schedule = valid().schedule.replace("transfer", "{action.name}_with_references")
+  expect parse(Files { ..valid(), schedule }).schedule
+    == [Rule { ..rule_of(:year_end, "10 years", action), covers_references: true }]
+}
+
 test "a spreadsheet's habits are accepted" {
   holds =
     "\u{feff}Case; Hold;Placed;Released;Reason;Clerk\r\n;;;;;\r\n A ;H;2020-01-01; ;Lawsuit;Bo\r\n"

@@ -37,7 +37,14 @@ pub Period is FromText {
 }
 
 // One line of the schedule. A series may have several.
-pub data Rule { id: Text, series: Text, trigger: Trigger, period: Period, action: Action }
+pub data Rule {
+  id: Text,
+  series: Text,
+  trigger: Trigger,
+  period: Period,
+  action: Action,
+  covers_references: Bool = false,  // whether a case lends this period to those that it reaches
+}
 
 spec fn month_number(date: Date) -> Int { date.year * 12 + date.month }
 

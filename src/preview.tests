@@ -1,5 +1,6 @@
 // Compares the path from the office's files to the preview with a plain model of the rules. The
 // model works in whole years on dates written as numbers, and calls nothing of the program's.
+import arrays
 import ./cases { CaseId }
 import ./explanation
 import ./intake
@@ -22,7 +23,7 @@ table NoDate  | cell: Str {
   slip        | "0215-03-04"
 }
 
-data ModelRule { is_first: Bool, starts: Starts, years: Years, is_transfer: Bool }
+data ModelRule { is_first: Bool, starts: Starts, years: Years, is_transfer: Bool, is_lent: Bool }
 data ModelCase { filing: Filing, closed: Day? }
 data ModelEvent { case: Id, kind: Kind, day: Day }
 data UndatedEvent { case: Id, kind: Kind, date: NoDate }
@@ -30,13 +31,14 @@ data ModelLink { from: Id, to: Id, is_appeal: Bool }
 data ModelHold { case: Id, released: Day? }
 
 type Few<T> = List<T> where it.size <= 3
+type Links = List<ModelLink> where it.size <= 5
 
 data World {
   rules: (ModelRule, ModelRule, ModelRule),
   cases: [ModelCase; 4],
   events: Few<ModelEvent>,
   undated: UndatedEvent?,
-  links: Few<ModelLink>,
+  links: Links,
   holds: Few<ModelHold>,
 }
 
@@ -68,10 +70,11 @@ fn World.files(self) -> intake.Files {
     holds: "hold,case,placed,released,reason\n",
   }
 
-  for rule in @all_rules() {
+  for number, rule in @all_rules() {
     series = if rule.is_first { "first" } else { "second" }
     action = if rule.is_transfer { "transfer" } else { "destroy" }
-    files.schedule += "R,{series},{rule.starts.name},{rule.years} years,{action}\n"
+    scope = if rule.is_lent { "_with_references" } else { "" }
+    files.schedule += "R{number},{series},{rule.starts.name},{rule.years} years,{action}{scope}\n"
   }
 
   for id in Id.all {
@@ -152,44 +155,136 @@ fn World.end_of_appeals(self, id: Id) -> Int? {
   max(try ends.max(), @last(id, :closed))
 }
 
-// The preview's second and third cells, or none if they are "keep" and no date.
-fn World.expected(self, id: Id, today: Int) -> Text? {
-  closed = @last(id, :closed)
-  if @is_held(id, today) or @is_open(id, today) { return none }
+// A rule's period for one case, with its name in a folder's row. It has no end until it starts.
+data ModelPeriod { name: Text, rule: ModelRule, end: Int? }
 
-  var end = 0, action = "destroy"
-  for is_first in [true, false] {
-    if @cases[Int(id)].filing == (if is_first { Filing.second } else { Filing.first }) { continue }
-    rules = @all_rules().filter(rule => rule.is_first == is_first)
-    if rules.is_empty() { return none }
-    for rule in rules {
-      start = match rule.starts {
-        :closure => closed
-        :year_end => closed / 10_000 * 10_000 + 1231
-        :appeal_end => try @end_of_appeals(id)
-      }
+fn World.is_filed(self, id: Id, is_first: Bool) -> Bool {
+  @cases[Int(id)].filing != (if is_first { Filing.second } else { Filing.first })
+}
 
-      end = max(end, start + rule.years * 10_000)
-      if rule.is_transfer { action = "transfer" }
-    }
+fn World.start(self, id: Id, starts: Starts) -> Int? {
+  if not @is_closed(id) { return none }
+  match starts {
+    :closure => @last(id, :closed)
+    :year_end => @last(id, :closed) / 10_000 * 10_000 + 1231
+    :appeal_end => @end_of_appeals(id)
+  }
+}
+
+fn World.own_periods(self, id: Id) -> List<ModelPeriod> {
+  var periods = List<ModelPeriod>()
+  for number, rule in @all_rules() {
+    if not @is_filed(id, rule.is_first) { continue }
+    end = @start(id, rule.starts).map(start => start + rule.years * 10_000)
+    periods.push(ModelPeriod { name: "R{number}", rule, end })
   }
 
-  if end < today and @reaching(id).any(other => @is_open(other, today)) { return none }
-  "{if end < today { action } else { "keep" }} {written(end)}"
+  periods
 }
+
+fn World.lent_periods(self, id: Id) -> List<ModelPeriod> {
+  @own_periods(id)
+    .filter(period => period.rule.is_lent)
+    .map(period => ModelPeriod { ..period, name: "{period.name} of {id.name}" })
+}
+
+fn World.borrowed_periods(self, id: Id) -> List<ModelPeriod> {
+  @reaching(id).flat_map(lender => @lent_periods(lender))
+}
+
+// Whether the folder is kept with no date, whatever other cases need or lend.
+fn World.is_kept_undated(self, id: Id, today: Int) -> Bool {
+  @is_held(id, today)
+    or @is_open(id, today)
+    or [true, false].any(is_first => {
+      @is_filed(id, is_first) and not @all_rules().any(rule => rule.is_first == is_first)
+    })
+    or @own_periods(id).any(period => period.end is none)
+}
+
+// The preview's row after its first cell, with "…" for any words that the model leaves open.
+fn World.expected(self, id: Id, today: Int) -> Text {
+  if @is_kept_undated(id, today) { return "keep - …" }
+
+  periods = @own_periods(id) + @borrowed_periods(id)
+  var latest = copy periods[0]
+  for period in periods {
+    end = period.end else return "keep - {period.name} hasn't started"
+    if end > (latest.end else 0) { latest = period }
+  }
+
+  var why = "{latest.name}: {latest.rule.years} year…", action = "destroy"
+  if periods.first_where(period => period.rule.is_transfer) is some(period) {
+    action = "transfer"
+    if not latest.rule.is_transfer { why += "; {period.name} requires transfer" }
+  }
+
+  end = latest.end else panic("every period has started")
+  if end >= today { return "keep {written(end)} {why}; then {action}" }
+  if @reaching(id).first_where(other => @is_open(other, today)) is some(other) {
+    return "keep - open case {other.name} relies on it"
+  }
+
+  "{action} {written(end)} {why}"
+}
+
+// The words that are left open can't hide a clause, or another case's reason.
+fn fits(row: Str, pattern: Str) -> Bool {
+  (start, some(end)) = pattern.cut_text("…") else return row == pattern
+  words = row.strip_prefix(start)?.strip_suffix(end) else return false
+  not [";", "open case", "hasn't started"].any(part => words.contains(part))
+}
+
+const days = [20200630, 20210101, 20221231, 20230630, 20240101, 20300101]
 
 fn expect_agreement(world: World) {
   office = intake.parse(world.files())
-  for today in [20200630, 20210101, 20221231, 20230630, 20240101, 20300101] {
+  for today in days {
     lines = table_of(Review(office, date(written(today))), Register())
     for id in Id.all {
-      cells = lines.lines()[Int(id) + 1].words().list()
-      expect cells[..3].join(" ") == "{id.name} {world.expected(id, today) else "keep -"}"
+      row = lines.lines()[Int(id) + 1].words().list().join(" ")
+      expect fits(row, "{id.name} {world.expected(id, today)}")
     }
   }
 }
 
 test "the preview agrees with a plain model" (world: World) { expect_agreement(world) }
+
+// A world with more links, in which few folders are kept for their own sake.
+data LinkedWorld {
+  rules: (ModelRule, ModelRule, ModelRule),
+  cases: [(Bool, Day); 4],
+  reopened: Id?,
+  links: [(Id, Id); 4],
+  appeal: (Id, Id),
+}
+
+fn LinkedWorld.world(self) -> World {
+  World {
+    rules: (
+      ModelRule { ..@rules.0, is_first: true },
+      ModelRule { ..@rules.1, is_first: false, starts: :closure },
+      @rules.2,
+    ),
+    cases: arrays.map(@cases, ((is_first, closed)) => ModelCase {
+      filing: if is_first { :first } else { :second },
+      closed,
+    }),
+    events: if @reopened is some(case) {
+      [ModelEvent { case, kind: :reopened, day: 11 }]
+    } else {
+      []
+    },
+    undated: none,
+    links: @links.map(((from, to)) => ModelLink { from, to, is_appeal: false })
+      + [ModelLink { from: @appeal.0, to: @appeal.1, is_appeal: true }],
+    holds: [],
+  }
+}
+
+test "the preview agrees with the model where many cases are linked" (linked: LinkedWorld) {
+  expect_agreement(linked.world())
+}
 
 fn World.has_link(self, from: Str, to: Str) -> Bool {
   @all_links().any(link => {

@@ -3,6 +3,7 @@ import time { Date }
 import ./appeals
 import ./cases { Case, CaseId, Cases }
 import ./holds { Hold, Protected }
+import ./loans { Loans }
 import ./reach { Firsts, first_to_reach }
 import ./schedule { Rule }
 import ./terms { Disposal, Missing, Term, disposal_after, start_of }
@@ -28,6 +29,7 @@ pub type Reason =
   | open
   | unscheduled(series: Text)
   | waiting(Missing)
+  | waiting_for_lender(Term)
   | running(Disposal)
   | endless
   | needed(by: CaseId)
@@ -49,6 +51,7 @@ pub type Review {
   pub readonly office: Office,
   pub readonly today: Date,
   pub readonly protected: Protected,
+  pub readonly loans: Loans,
   open_cases: List<CaseId>,
   needed: Firsts,  // what the open cases reach
 }
@@ -59,9 +62,10 @@ pub fn Review.new(take office: Office, today: Date) -> Review {
   claim identical(result.office, old office) and result.today == today
 
   protected = holds.protected_cases(office.cases, office.holds, today)
+  loans = Loans(office.cases, office.all_lent_terms())
   open_cases = open_cases_of(office.cases, today)
   needed = first_to_reach(office.cases, open_cases)
-  Review { office, today, protected, open_cases, needed }
+  Review { office, today, protected, loans, open_cases, needed }
 }
 
 fn open_cases_of(cases: Cases, today: Date) -> List<CaseId> {
@@ -82,7 +86,8 @@ pub fn Office.terms(self, case: Case) -> List<Term> {
   }
 
   claim every term in result {
-    @schedule.has(term.rule)
+    term.case == case.id
+      and @schedule.has(term.rule)
       and case.series.has(term.rule.series)
       and term.start == start_of(term.rule.trigger, case, @appeal_of(case))
   }
@@ -90,7 +95,30 @@ pub fn Office.terms(self, case: Case) -> List<Term> {
   appeal = @appeal_of(case)
   @schedule
     .filter(rule => case.series.has(rule.series))
-    .map(rule => Term { rule, start: start_of(rule.trigger, case, appeal) })
+    .map(rule => Term { case: case.id, rule, start: start_of(rule.trigger, case, appeal) })
+}
+
+// Returns the terms that the case lends to those that it reaches.
+pub fn Office.lent_terms(self, case: Case) -> List<Term> {
+  @terms(case).filter(term => term.rule.covers_references)
+}
+
+// They are in the order of cases.csv, and then of the schedule.
+fn Office.all_lent_terms(self) -> List<Term> {
+  lending = @schedule.filter(rule => rule.covers_references)
+  var lent = List<Term>()
+  for _, case in @cases {
+    if lending.any(rule => case.series.has(rule.series)) and not case.relies_on().is_empty() {
+      lent.append(@lent_terms(case))
+    }
+  }
+
+  lent
+}
+
+// Returns the case's own terms, and then the borrowed ones that can matter.
+pub fn Review.terms(self, case: Case) -> List<Term> {
+  @office.terms(case) + @loans.borrowed_by(case.id)
 }
 
 // Returns the rules whose series no case has, in the schedule's order.
@@ -117,7 +145,7 @@ spec fn Review.is_free(self, case: Case, terms: [Term]) -> Bool {
     and not @needed.has(case.id)
     and (case.closure() is some(closed) and closed <= @today)
     and (every series in case.series {
-      any term in terms { term.rule.series == series }
+      any term in terms { term.case == case.id and term.rule.series == series }
     })
     and (every term in terms { term.last_day() is some(day) and day < @today })
 }
@@ -131,8 +159,8 @@ spec fn Office.has_appeal_period(self, case: Case) -> Bool {
 }
 
 pub fn Review.verdict(self, case: Case) -> Verdict {
-  claim (result is :due(_)) == @is_free(case, @office.terms(case))
-  claim if result is :due(disposal) { disposal_after(@office.terms(case)) == disposal }
+  claim (result is :due(_)) == @is_free(case, @terms(case))
+  claim if result is :due(disposal) { disposal_after(@terms(case)) == disposal }
 
   // Nothing that the schedule marks as permanent is destroyed.
   claim if result is :due(disposal) and disposal.action == :destroy {
@@ -153,13 +181,16 @@ pub fn Review.verdict(self, case: Case) -> Verdict {
   if case.has_undated_event() { return :keep(:undated) }
   if case.is_open(@today) { return :keep(:open) }
 
-  terms = @office.terms(case)
+  terms = @terms(case)
   for series in case.series {
-    if not terms.any(term => term.rule.series == series) { return :keep(:unscheduled(series)) }
+    if not terms.any(term => term.case == case.id and term.rule.series == series) {
+      return :keep(:unscheduled(series))
+    }
   }
 
   for term in terms {
-    if term.start is :missing(event) { return :keep(:waiting(event)) }
+    :missing(event) = term.start else continue
+    return :keep(if term.case == case.id { :waiting(event) } else { :waiting_for_lender(term) })
   }
 
   disposal = disposal_after(terms) else return :keep(:endless)

@@ -32,6 +32,10 @@ pub fn rule_of(
   Rule { id: "R", series, trigger, period: period(length), action }
 }
 
+pub fn lending(id: Str, trigger: Trigger, length: Str, action: Action, series: Str) -> Rule {
+  Rule { ..rule_of(trigger, length, action, series), id, covers_references: true }
+}
+
 pub fn by_id(cases: [Case]) -> Cases { Map.of(cases, case => (case.id, case)) }
 
 pub fn hold_on(id: Str, released: Date? = none) -> Hold {

@@ -12,7 +12,7 @@ pub type Missing = closure | appeal | end_of_appeal(CaseId)
 
 pub type Start = known(date: Date, origin: Origin) | missing(Missing)
 
-pub data Term { rule: Rule, start: Start }
+pub data Term { case: CaseId, rule: Rule, start: Start }
 
 // What happens to a folder, and the last day on which it has to be kept.
 pub data Disposal { action: Action, keep_until: Date }

@@ -1,7 +1,7 @@
 import ./samples { case_with, date, rule_of }
 
 fn term_from(day: Str, length: Str, action: Action = :destroy) -> Term {
-  Term { rule: rule_of(:closure, length, action), start: :known(date(day), :closure) }
+  Term { case: "A", rule: rule_of(:closure, length, action), start: :known(date(day), :closure) }
 }
 
 test "a period starts at closure, or at the end of that year" {

@@ -13,6 +13,7 @@ pub fn why(review: Review, case: Case, verdict: Verdict) -> Text {
     :keep(:open) => "the case is open"
     :keep(:unscheduled(series)) => "the schedule has no rule for the series \"{series}\""
     :keep(:waiting(event)) => awaited(event)
+    :keep(:waiting_for_lender(term)) => "{name_of(term, case)} hasn't started"
     :keep(:endless) => "a period ends after the year 9999"
     :keep(:needed(id)) => "open case {id} relies on it"
   }
@@ -37,15 +38,21 @@ pub fn schedule_warnings(office: Office) -> List<Text> {
 
 // Names the rule that sets a disposal's date, and the one that sets its action if that is another.
 pub fn basis(review: Review, case: Case, disposal: Disposal) -> Text {
-  terms = review.office.terms(case)
+  terms = review.terms(case)
   latest = terms.first_where(term => term.last_day() == disposal.keep_until)
     else panic("a disposal's date is the end of a term")
-  timing = "{latest.rule.id}: {period_of(latest)}"
+  timing = "{name_of(latest, case)}: {period_of(latest)}"
   if latest.rule.action == disposal.action { return timing }
 
-  decisive = terms.first_where(term => term.rule.action == disposal.action)
+  decisive = terms.first_where(term => term.case == case.id and term.rule.action == :transfer)
+    else review.loans.first_transfer(case.id)
     else panic("a disposal's action is that of a term")
-  "{timing}; {decisive.rule.id} requires {disposal.action.name}"
+  "{timing}; {name_of(decisive, case)} requires {disposal.action.name}"
+}
+
+// A term that the folder borrows is named with its case.
+pub fn name_of(term: Term, folder: Case) -> Text {
+  if term.case == folder.id { term.rule.id } else { "{term.rule.id} of {term.case}" }
 }
 
 pub fn period_of(term: Term) -> Text {

@@ -109,6 +109,110 @@ test "an open case that comes to reach a folder after its approval stops it" wit
   })
 }
 
+test "an approval lapses when a borrowed period changes its date or its action" with scenarios {
+  with_office(() => {
+    write_sheet(destroy_one)
+    add_row("links.csv", "N-201,relies_on,M-101")
+    add_row("schedule.csv", "NAME-2,names,closure,1 year,transfer_with_references")
+    mismatch = "the approval doesn't match its records, which say"
+    expect_refusal("M-101", "{mismatch} transfer after 2020-12-31")
+
+    write_sheet("M-101,transfer,2020-12-31,yes,Ann")
+    add_row("schedule.csv", "NAME-3,names,closure,8 years,destroy_with_references")
+    expect_refusal("M-101", "{mismatch} transfer after 2021-11-20")
+    add_row("events.csv", "N-201,reopened,2027-02-28")
+    expect_refusal("M-101", "it must be kept (NAME-2 of N-201 hasn't started)")
+  })
+}
+
+// Two cases are in the register: M-101, which an open case relies on, and N-201, which lends.
+pub fn write_office_with_entries() {
+  write_records(
+    schedule: """
+      MOVE-1,moves,year_end,5 years,destroy
+      NAME-1,names,closure,10 years,transfer_with_references
+      """,
+    cases: """
+      M-109,moves,About M-109
+      N-201,names,About N-201
+      M-101,moves,About M-101
+      M-102,moves,About M-102
+      M-103,moves,About M-103
+      M-104,moves,About M-104
+      M-105,moves,About M-105
+      """,
+    events: """
+      N-201,closed,2013-11-20
+      M-101,closed,2015-03-04
+      M-102,closed,2015-03-04
+      M-103,closed,2015-03-04
+      M-104,closed,2015-03-04
+      M-105,closed,2015-03-04
+      """,
+    links: """
+      M-109,relies_on,M-101
+      M-101,relies_on,M-102
+      N-201,relies_on,M-103
+      N-201,relies_on,M-104
+      """,
+  )
+  for id in ["M-109", "M-102", "M-103", "M-104", "M-105"] {
+    write_file("office/folders/{id}/decision.txt", "Decided.\n")
+  }
+
+  write_file(
+    "office/register.csv",
+    """
+      entry,case,title,series,action,keep_until,disposed_on,approved_by,basis
+      1,M-101,About M-101,moves,destroy,2020-12-31,2024-03-01,Ann Berg,"MOVE-1: 5 years from 2015-12-31, the end of the year it was closed"
+      2,N-201,About N-201,names,transfer,2023-11-20,2024-03-01,Ann Berg,"NAME-1: 10 years from 2013-11-20, when it was closed"
+
+      """,
+  )
+  write_file(
+    "sheet.csv",
+    """
+      case,title,action,keep_until,why,approved,approved_by
+      M-102,About M-102,destroy,2020-12-31,,yes,Ann Berg
+      M-103,About M-103,destroy,2020-12-31,,yes,Ann Berg
+      M-104,About M-104,transfer,2023-11-20,,yes,Ann Berg
+      M-105,About M-105,destroy,2020-12-31,,yes,Ann Berg
+
+      """,
+  )
+}
+
+test "cases that have been disposed of still lend, and pass on what is needed" with scenarios {
+  with_office(() => {
+    write_office_with_entries()
+    expect run_command(dispose_command) == CommandResult {
+      exit_code: 1,
+      stdout: "M-104 transferred, entry 3\nM-105 destroyed, entry 4\n",
+      stderr: """
+        disposal: M-102 was left alone: it must be kept (open case M-109 relies on it)
+        disposal: M-103 was left alone: the approval doesn't match its records, which say transfer after 2023-11-20
+
+        """,
+    }
+
+    expect places_of("M-102") == [:folders] and places_of("M-103") == [:folders]
+    entry = Register.parse(register_text()).entries["M-104"]
+    expect entry.action == :transfer
+    expect entry.basis == "NAME-1 of N-201: 10 years from 2013-11-20, when it was closed"
+  })
+}
+
+test "a proposal gives a borrowed period's action, date and name" with scenarios {
+  with_office(() => {
+    write_office_with_entries()
+    expect run_command("propose office").stdout.lines()[1..].join("\n") == """
+      "M-103","About M-103","transfer","'2023-11-20","NAME-1 of N-201: 10 years from 2013-11-20, when it was closed","",""
+      "M-104","About M-104","transfer","'2023-11-20","NAME-1 of N-201: 10 years from 2013-11-20, when it was closed","",""
+      "M-105","About M-105","destroy","'2020-12-31","MOVE-1: 5 years from 2015-12-31, the end of the year it was closed","",""
+      """
+  })
+}
+
 test "a sheet can't overrule the schedule" with scenarios {
   with_office(() => {
     write_sheet("N-201,destroy,2023-11-20,yes,Ann")
@@ -484,7 +588,7 @@ test "a hold that arrives when one folder of a batch has gone protects the last"
 }
 
 // For each of the office's files, an edit that keeps all three of the due folders.
-type LateChange = hold | link | reopening | rule | refiling | open_case
+type LateChange = hold | link | reopening | rule | refiling | open_case | loan
 
 fn keep_all_by(change: LateChange) {
   for due in Due.all {
@@ -494,6 +598,12 @@ fn keep_all_by(change: LateChange) {
       :reopening => add_row("events.csv", "{due.id},reopened,2027-03-01")
       :open_case => {
         add_row("cases.csv", "for {due.id},moves,")
+        add_row("links.csv", "for {due.id},relies_on,{due.id}")
+      }
+      :loan => {
+        add_row("schedule.csv", "R,lenders,closure,99 years,destroy_with_references")
+        add_row("cases.csv", "for {due.id},lenders,")
+        add_row("events.csv", "for {due.id},closed,2020-01-01")
         add_row("links.csv", "for {due.id},relies_on,{due.id}")
       }
       :rule => add_row("schedule.csv", "R,{due.series},closure,99 years,destroy")

@@ -50,6 +50,11 @@ pub fn linked_case(cases: Cases, id: CaseId) -> read Case {
   cases.get(id) else panic("a link to an unknown case is refused when it is read")
 }
 
+// Where the case comes in cases.csv.
+pub fn position_of(cases: Cases, id: CaseId) -> Int {
+  cases.position(id) else panic("a link to an unknown case is refused when it is read")
+}
+
 pub fn Case.has_undated_event(self) -> Bool { @events.any(event => event.date is none) }
 
 pub fn Case.latest(self, kind: EventKind) -> Date? {

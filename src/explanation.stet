@@ -1,10 +1,11 @@
-// The full account of one case: its events, every period, and the way to any hold.
+// The full account of one case: its events, every period, and the way to whatever keeps it.
 import printf
+import time { Date }
 import ./appeals
-import ./cases { Case, CaseId, Cases, linked_case }
+import ./cases { Case, CaseId, Cases, linked_case, position_of }
 import ./holds { Hold }
 import ./register { Entry, Register }
-import ./review { Review }
+import ./review { Office, Review }
 import ./storage { Area }
 import ./terms { Term, disposal_after }
 import ./wording
@@ -22,10 +23,18 @@ pub fn of_case(review: Review, register: Register, staged: Set<CaseId>, case: Ca
   ])
   text += section("Events", event_lines(case))
   text += section("Appeals", appeal_lines(review, case))
-  text += section("Periods", period_lines(review.office.terms(case)))
-  if not review.protected.has(case.id) { return text }
 
-  ways = ways_to(review.office.cases, case.id)
+  cases = review.office.cases
+  ways = ways_to(cases, case.id)
+  reaching = ways.keys()[1..].sorted_by(id => position_of(cases, id))
+  text += period_sections(review.office, case, reaching, ways)
+  for id in reaching {
+    if linked_case(cases, id).is_open(review.today) {
+      text += section("Needed by open case {id}", link_lines(id, ways))
+    }
+  }
+
+  if not review.protected.has(case.id) { return text }
   for hold in review.office.holds {
     if hold.is_in_force(review.today) and ways.has(hold.case) {
       text += section("Hold", hold_lines(hold, ways))
@@ -73,21 +82,43 @@ fn appeal_lines(review: Review, case: Case) -> List<Text> {
   })
 }
 
-fn period_lines(terms: [Term]) -> List<Text> {
-  latest = disposal_after(terms)?.keep_until
+// The folder's own periods, and then those of each case that lends it any.
+fn period_sections(office: Office, folder: Case, reaching: [CaseId], ways: Ways) -> Text {
+  own = office.terms(folder)
+  borrowed = reaching.flat_map(id => office.lent_terms(linked_case(office.cases, id)))
+  latest = if own.size + borrowed.size > 1 {
+    disposal_after(own + borrowed)?.keep_until
+  } else {
+    none
+  }
+
+  var text = section("Periods", period_lines(own, folder, latest))
+  for terms in borrowed.chunks_by(term => term.case) {
+    lender = terms[0].case
+    text += section(
+      "Borrowed from {lender}",
+      period_lines(terms, folder, latest) + link_lines(lender, ways),
+    )
+  }
+
+  text
+}
+
+fn period_lines(terms: [Term], folder: Case, latest: Date?) -> List<Text> {
   terms.map(term => {
     ending = if term.last_day() is some(day) {
-      if terms.size > 1 and latest == day { "; ends {day}, the latest" } else { "; ends {day}" }
+      if latest == day { "; ends {day}, the latest" } else { "; ends {day}" }
     } else {
       ""
     }
 
-    "{term.rule.id} ({term.rule.action.name}): {wording.period_of(term)}{ending}"
+    name = wording.name_of(term, folder)
+    "{name} ({term.rule.action.name}): {wording.period_of(term)}{ending}"
   })
 }
 
 // For each case from which reliance leads to a target, the next case on the shortest way there. The
-// target itself has none.
+// target itself comes first, and has none.
 type Ways = Map<CaseId, CaseId?>
 
 fn ways_to(cases: Cases, target: CaseId) -> Ways {
@@ -108,8 +139,12 @@ fn ways_to(cases: Cases, target: CaseId) -> Ways {
 // Describes the hold, and then each link from the held case to the target.
 fn hold_lines(hold: Hold, ways: Ways) -> List<Text> {
   release = if hold.released is some(day) { ", in force through {day}" } else { "" }
-  var lines: List<Text> = ["{hold.id} on {hold.case}, placed {hold.placed}{release}: {hold.reason}"]
-  var current = copy hold.case
+  heading: List<Text> = ["{hold.id} on {hold.case}, placed {hold.placed}{release}: {hold.reason}"]
+  heading + link_lines(hold.case, ways)
+}
+
+fn link_lines(from: CaseId, ways: Ways) -> List<Text> {
+  var lines = List<Text>(), current = copy from
   while ways[current] is some(next) {
     lines.push("{current} relies on {next}")
     current = next

@@ -150,6 +150,34 @@ test "an explanation shows every hold, and not just the nearest" with scenarios 
   })
 }
 
+test "an explanation follows the links from each lender and each open case" with scenarios {
+  with_example(() => {
+    add_row("schedule.csv", "NAME-2,names,closure,9 years,transfer_with_references")
+    add_row("schedule.csv", "NAME-3,names,year_end,1 year,destroy_with_references")
+    add_row("links.csv", "N-201,relies_on,C-302")
+    expect run_command("explain office M-101") == CommandResult {
+      stdout: """
+        M-101  Move to Harbour Street
+          Decision on 2027-03-01
+            keep: open case A-402 relies on it
+          Events
+            2015-03-04 closed
+          Periods
+            MOVE-1 (destroy): 5 years from 2015-12-31, the end of the year it was closed; ends 2020-12-31
+          Borrowed from N-201
+            NAME-2 of N-201 (transfer): 9 years from 2013-11-20, when it was closed; ends 2022-11-20, the latest
+            NAME-3 of N-201 (destroy): 1 year from 2013-12-31, the end of the year it was closed; ends 2014-12-31
+            N-201 relies on C-302
+            C-302 relies on A-402
+            A-402 relies on M-101
+          Needed by open case A-402
+            A-402 relies on M-101
+
+        """,
+    }
+  })
+}
+
 test "an unknown case can't be explained" with scenarios {
   with_office(() => {
     expect run_command("explain office M-101 X")

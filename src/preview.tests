@@ -293,6 +293,17 @@ fn World.has_link(self, from: Str, to: Str) -> Bool {
   })
 }
 
+fn World.expect_chain(self, from: Str, lines: [Str], to: Id) {
+  var reached = from
+  for line in lines {
+    next = line.last_bytes(1)
+    expect line.trim() == "{reached} relies on {next}" and @has_link(reached, next)
+    reached = next
+  }
+
+  expect reached == to.name
+}
+
 test "an explanation has each hold that protects its case, and links that lead from it" (
   world: World,
 ) {
@@ -309,17 +320,37 @@ test "an explanation has each hold that protects its case, and links that lead f
     for section in text.split_text("  Hold\n").list()[1..] {
       heading = section.cut(',').0.trim()
       shown.push(heading)
-
-      var reached = heading.last_bytes(1)
-      for line in section.lines()[1..] {
-        next = line.last_bytes(1)
-        expect line.trim() == "{reached} relies on {next}" and world.has_link(reached, next)
-        reached = next
-      }
-
-      expect reached == id.name
+      world.expect_chain(heading.last_bytes(1), section.lines()[1..], id)
     }
 
     expect shown == expected
+  }
+}
+
+test "an explanation has each borrowed period and each open case, and links that lead from them" (
+  linked: LinkedWorld,
+) {
+  world = linked.world()
+  today = 20230630
+  review = Review(intake.parse(world.files()), date(written(today)))
+  for id in Id.all {
+    text = explanation.of_case(review, Register(), Set(), review.office.cases[CaseId(id.name)])
+    var borrowed = List<Text>(), open = List<Text>()
+    for section in text.replace("\n    ", "\t").lines() {
+      lines = section.trim().split('\t').list()
+      if lines[0].strip_prefix("Borrowed from ") is some(lender) {
+        periods = lines.filter(line => line.contains("):"))
+        borrowed.append(periods.map(line => copy line.cut('(').0.trim()))
+        world.expect_chain(lender, lines[1 + periods.size..], id)
+      } else if lines[0].strip_prefix("Needed by open case ") is some(other) {
+        open.push(other)
+        world.expect_chain(other, lines[1..], id)
+      }
+    }
+
+    expect borrowed == world.borrowed_periods(id).map(period => period.name)
+    expect open == world.reaching(id)
+      .filter(other => world.is_open(other, today))
+      .map(other => copy other.name)
   }
 }

@@ -7,6 +7,7 @@ import time { Date }
 import zone
 import ./approvals
 import ./audit
+import ./blockers
 import ./cases { CaseId }
 import ./disposal
 import ./explanation
@@ -53,6 +54,7 @@ claim before disposal.dispose(_, approved, day) {
 type Command =
   | preview(office: cli.File, Forecast)  // list what to keep, transfer or destroy
   | explain(office: cli.File, cases: CaseIds, Forecast)  // show every date and hold of these cases
+  | blockers(office: cli.File, Forecast)  // list the cases that keep other folders waiting
   | propose(office: cli.File)  // print a sheet of the folders that are due, for approval
   | dispose(office: cli.File, sheet: cli.File)  // process and register the approved folders
   | audit(office: cli.File)  // compare the register with the folders
@@ -79,6 +81,13 @@ fn print_preview(office: Path, day: Date) -> u8 {
   (review, register, _) = read_records(office, day)
   warn(wording.schedule_warnings(review.office))
   print(preview.table_of(review, register))
+  0
+}
+
+fn print_blockers(office: Path, day: Date) -> u8 {
+  (review, register, _) = read_records(office, day)
+  warn(wording.schedule_warnings(review.office))
+  print(blockers.table_of(review, register))
   0
 }
 
@@ -148,6 +157,7 @@ fn run(command: Command) -> u8 {
   match command {
     :preview(office, forecast) => print_preview(office.path(), forecast.on else today())
     :explain(office, ids, forecast) => explain(office.path(), ids, forecast.on else today())
+    :blockers(office, forecast) => print_blockers(office.path(), forecast.on else today())
     :propose(office) => propose(office.path())
     :dispose(office, sheet) =>
       dispose(office.path(), approvals.parse(sheet.text(), io.read_text(sheet.path())))

@@ -86,14 +86,15 @@ test "the preview names the rule that makes a folder permanent" with scenarios {
 
 test "a mistake or a missing file stops the command" with scenarios {
   with_office(() => {
+    command = "{each("preview", "blockers")} office"
     add_row("holds.csv", "H-3,M-1O1,2026-01-01,,Typo")
-    expect run_command("preview office") == CommandResult {
+    expect run_command(command) == CommandResult {
       exit_code: 2,
       stderr: "disposal: holds.csv, line 4: case M-1O1 isn't in cases.csv\n",
     }
 
     remove_file("office/holds.csv")
-    expect run_command("preview office") == CommandResult {
+    expect run_command(command) == CommandResult {
       exit_code: 2,
       stderr: "disposal: \"office/holds.csv\": no such file or folder\n",
     }
@@ -410,6 +411,7 @@ test "each rule that applies to no case gets one warning, and changes nothing el
     expect run_command("dispose office sheet.csv").exit_code == 0
     commands = [
       ("preview office", true),
+      ("blockers office", true),
       ("propose office", true),
       ("dispose office sheet.csv", true),
       ("explain office C-301", false),
@@ -500,6 +502,18 @@ test "an open case keeps each due folder that it reaches" with scenarios {
         M-112  destroy   2020-12-31  MOVE-1: 5 years from 2015-12-31, the end of the year it was closed
 
         On 2027-01-07: 2 to destroy, 0 to transfer, 11 to keep.
+
+        """,
+    }
+
+    expect run_command("blockers office --on 2027-01-07") == CommandResult {
+      stdout: """
+        Case   Folders  Why
+        M-109  3        the case is open
+        M-107  3        an event's date is missing
+        A-401  1        the case is open
+
+        On 2027-01-07: 5 folders blocked.
 
         """,
     }
@@ -623,6 +637,18 @@ test "a borrowed period that hasn't started keeps the folder" with scenarios {
         M-104  keep      -           NAME-1 of N-201 hasn't started
 
         On 2027-01-07: 0 to destroy, 0 to transfer, 8 to keep.
+
+        """,
+    }
+
+    expect run_command("blockers office --on 2027-01-07") == CommandResult {
+      stdout: """
+        Case   Folders  Why
+        N-201  2        the case is open
+        M-109  1        the case is open
+        C-301  1        neither an appeal nor no_appeal is recorded
+
+        On 2027-01-07: 3 folders blocked.
 
         """,
     }

@@ -1,6 +1,7 @@
 // Compares the path from the office's files to the preview with a plain model of the rules. The
 // model works in whole years on dates written as numbers, and calls nothing of the program's.
 import arrays
+import ./blockers
 import ./cases { CaseId }
 import ./explanation
 import ./intake
@@ -284,6 +285,42 @@ fn LinkedWorld.world(self) -> World {
 
 test "the preview agrees with the model where many cases are linked" (linked: LinkedWorld) {
   expect_agreement(linked.world())
+}
+
+fn World.blocks(self, blocker: Id, id: Id, today: Int) -> Bool {
+  (@is_open(blocker, today) or @lent_periods(blocker).any(period => period.end is none))
+    and @reaching(id).has(blocker)
+    and not @is_kept_undated(id, today)
+    and @own_periods(id).all(period => period.end is some(end) and end < today)
+}
+
+fn expect_blockers(world: World) {
+  office = intake.parse(world.files())
+  for today in days {
+    review = Review(office, date(written(today)))
+    reasons =
+      table_of(review, Register()).lines()[1..=4].map(row => row.words().list()[3..].join(" "))
+    var expected = ["Case Folders Why"].map(line => copy line)
+    for count in reverse 1..4 {
+      for blocker in Id.all {
+        if Id.all.count(id => world.blocks(blocker, id, today)) == count {
+          expected.push("{blocker.name} {count} {reasons[Int(blocker)]}")
+        }
+      }
+    }
+
+    total = Id.all.count(id => Id.all.any(blocker => world.blocks(blocker, id, today)))
+    expect blockers.table_of(review, Register())
+        .lines()
+        .map(line => line.words().list().join(" "))
+        .join("\n")
+      == "{expected.join("\n")}\n\nOn {written(today)}: {total} folder{if total == 1 { "" } else { "s" }} blocked."
+  }
+}
+
+test "the blockers agree with the model" (world: World, linked: LinkedWorld) {
+  expect_blockers(world)
+  expect_blockers(linked.world())
 }
 
 fn World.has_link(self, from: Str, to: Str) -> Bool {

@@ -140,14 +140,14 @@ fn Office.appeal_of(self, case: Case) -> appeals.Outcome {
 }
 
 // Whether nothing is left that keeps the case's folder.
-spec fn Review.is_free(self, case: Case, terms: [Term]) -> Bool {
+spec fn Review.is_free(self, case: Case, own: [Term], borrowed: [Term]) -> Bool {
   not @protected.has(case.id)
     and not @needed.has(case.id)
     and (case.closure() is some(closed) and closed <= @today)
     and (every series in case.series {
-      any term in terms { term.case == case.id and term.rule.series == series }
+      any term in own { term.rule.series == series }
     })
-    and (every term in terms { term.last_day() is some(day) and day < @today })
+    and (every term in own + borrowed { term.last_day() is some(day) and day < @today })
 }
 
 spec fn has_every_date(case: Case) -> Bool {
@@ -159,7 +159,7 @@ spec fn Office.has_appeal_period(self, case: Case) -> Bool {
 }
 
 pub fn Review.verdict(self, case: Case) -> Verdict {
-  claim (result is :due(_)) == @is_free(case, @terms(case))
+  claim (result is :due(_)) == @is_free(case, @office.terms(case), @loans.borrowed_by(case.id))
   claim if result is :due(disposal) { disposal_after(@terms(case)) == disposal }
 
   // Nothing that the schedule marks as permanent is destroyed.
@@ -177,26 +177,37 @@ pub fn Review.verdict(self, case: Case) -> Verdict {
     }
   }
 
+  verdict = @verdict_by(case, @loans.borrowed_by(case.id))
+  if verdict is :due(_) and @needed.get(case.id) is some(first) {
+    return :keep(:needed(@open_cases[first]))
+  }
+
+  verdict
+}
+
+// Whether the case would be due if it borrowed nothing, and no open case reached it.
+pub fn Review.is_due_alone(self, case: Case) -> Bool { @verdict_by(case, []) is :due(_) }
+
+fn Review.verdict_by(self, case: Case, borrowed: [Term]) -> Verdict {
   if @protected.get(case.id) is some(hold) { return :keep(:held(hold)) }
   if case.has_undated_event() { return :keep(:undated) }
   if case.is_open(@today) { return :keep(:open) }
 
-  terms = @terms(case)
+  own = @office.terms(case)
   for series in case.series {
-    if not terms.any(term => term.case == case.id and term.rule.series == series) {
-      return :keep(:unscheduled(series))
-    }
+    if not own.any(term => term.rule.series == series) { return :keep(:unscheduled(series)) }
   }
 
-  for term in terms {
-    :missing(event) = term.start else continue
-    return :keep(if term.case == case.id { :waiting(event) } else { :waiting_for_lender(term) })
+  for term in own {
+    if term.start is :missing(event) { return :keep(:waiting(event)) }
   }
 
-  disposal = disposal_after(terms) else return :keep(:endless)
-  if disposal.keep_until >= @today { return :keep(:running(disposal)) }
-  if @needed.get(case.id) is some(first) { return :keep(:needed(@open_cases[first])) }
-  :due(disposal)
+  for term in borrowed {
+    if term.start is :missing(_) { return :keep(:waiting_for_lender(term)) }
+  }
+
+  disposal = disposal_after(own + borrowed) else return :keep(:endless)
+  if disposal.keep_until < @today { :due(disposal) } else { :keep(:running(disposal)) }
 }
 
 // Whether a case is due for exactly this disposal.

@@ -42,6 +42,11 @@ pub fn Case.relies_on(self) -> List<CaseId> {
   @references + @appeals + @contests
 }
 
+// Whether the case relies on another, by a reference or an appeal.
+pub fn Case.reaches_any(self) -> Bool {
+  not (@references.is_empty() and @appeals.is_empty() and @contests.is_empty())
+}
+
 pub fn Case.relied_on_by(self) -> List<CaseId> { @referrers + @appeals + @contests }
 
 pub type Cases = Map<CaseId, Case>

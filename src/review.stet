@@ -4,7 +4,7 @@ import ./appeals
 import ./cases { Case, CaseId, Cases }
 import ./holds { Hold, Protected }
 import ./loans { Loans }
-import ./reach { Firsts, first_to_reach }
+import ./reach { Firsts, first_to_reach, is_chain }
 import ./schedule { Rule }
 import ./terms { Disposal, Missing, Term, disposal_after, start_of }
 
@@ -57,6 +57,20 @@ pub type Review {
 }
   claim holds.covers_holds(@protected, @office.holds, @today)
   claim holds.covers_reliance(@protected, @office.cases)
+  claim has_every_open_case(@open_cases, @office.cases, @today)
+  claim reach.covers(@needed, @office.cases, @open_cases)
+  claim @loans.covers(@office.cases)
+  claim every _, case in @office.cases {
+    if case.reaches_any() {
+      every term in @office.lent_terms(case) { @loans.has(term) }
+    }
+  }
+
+spec fn has_every_open_case(ids: [CaseId], cases: Cases, today: Date) -> Bool {
+  every id, case in cases {
+    ids.has(id) or (case.closure() is some(closed) and closed <= today)
+  }
+}
 
 pub fn Review.new(take office: Office, today: Date) -> Review {
   claim identical(result.office, old office) and result.today == today
@@ -69,6 +83,8 @@ pub fn Review.new(take office: Office, today: Date) -> Review {
 }
 
 fn open_cases_of(cases: Cases, today: Date) -> List<CaseId> {
+  claim has_every_open_case(result, cases, today)
+
   var open_cases = List<CaseId>()
   for id, case in cases {
     if case.is_open(today) { open_cases.push(id) }
@@ -105,10 +121,16 @@ pub fn Office.lent_terms(self, case: Case) -> List<Term> {
 
 // They are in the order of cases.csv, and then of the schedule.
 fn Office.all_lent_terms(self) -> List<Term> {
+  claim every _, case in @cases {
+    if case.reaches_any() {
+      every term in @lent_terms(case) { result.has(term) }
+    }
+  }
+
   lending = @schedule.filter(rule => rule.covers_references)
   var lent = List<Term>()
   for _, case in @cases {
-    if lending.any(rule => case.series.has(rule.series)) and not case.relies_on().is_empty() {
+    if lending.any(rule => case.series.has(rule.series)) and case.reaches_any() {
       lent.append(@lent_terms(case))
     }
   }
@@ -139,10 +161,9 @@ fn Office.appeal_of(self, case: Case) -> appeals.Outcome {
   appeals.outcome_of(@cases, appeals.all_appeals(@cases, case))
 }
 
-// Whether nothing is left that keeps the case's folder.
+// Whether nothing is left that keeps the case's folder, unless an open case does.
 spec fn Review.is_free(self, case: Case, own: [Term], borrowed: [Term]) -> Bool {
   not @protected.has(case.id)
-    and not @needed.has(case.id)
     and (case.closure() is some(closed) and closed <= @today)
     and (every series in case.series {
       any term in own { term.rule.series == series }
@@ -158,9 +179,24 @@ spec fn Office.has_appeal_period(self, case: Case) -> Bool {
   any rule in @schedule { case.series.has(rule.series) and rule.trigger == :appeal_end }
 }
 
+spec fn Office.has_dated_appeals(self, case: Case) -> Bool {
+  every id in appeals.all_appeals(@cases, case) {
+    @cases.get(id) is some(appeal) and has_every_date(appeal)
+  }
+}
+
 pub fn Review.verdict(self, case: Case) -> Verdict {
-  claim (result is :due(_)) == @is_free(case, @office.terms(case), @loans.borrowed_by(case.id))
+  claim (result is :due(_))
+    == (@is_free(case, @office.terms(case), @loans.borrowed_by(case.id))
+      and not @needed.has(case.id))
   claim if result is :due(disposal) { disposal_after(@terms(case)) == disposal }
+
+  // Nothing that a folder borrows makes it due sooner than its own periods allow.
+  claim if result is :due(disposal) {
+    disposal.keep_until < @today and every term in @office.terms(case) {
+      term.last_day() is some(day) and day <= disposal.keep_until
+    }
+  }
 
   // Nothing that the schedule marks as permanent is destroyed.
   claim if result is :due(disposal) and disposal.action == :destroy {
@@ -171,11 +207,7 @@ pub fn Review.verdict(self, case: Case) -> Verdict {
 
   // Nothing goes while a date is missing from its events, or from an appeal that it waits for.
   claim if result is :due(_) { has_every_date(case) }
-  claim if result is :due(_) and @office.has_appeal_period(case) {
-    every id in appeals.all_appeals(@office.cases, case) {
-      @office.cases.get(id) is some(appeal) and has_every_date(appeal)
-    }
-  }
+  claim if result is :due(_) and @office.has_appeal_period(case) { @office.has_dated_appeals(case) }
 
   verdict = @verdict_by(case, @loans.borrowed_by(case.id))
   if verdict is :due(_) and @needed.get(case.id) is some(first) {
@@ -189,6 +221,10 @@ pub fn Review.verdict(self, case: Case) -> Verdict {
 pub fn Review.is_due_alone(self, case: Case) -> Bool { @verdict_by(case, []) is :due(_) }
 
 fn Review.verdict_by(self, case: Case, borrowed: [Term]) -> Verdict {
+  claim (result is :due(_)) == @is_free(case, @office.terms(case), borrowed)
+  claim if result is :due(disposal) { disposal_after(@office.terms(case) + borrowed) == disposal }
+  claim if result is :due(_) and @office.has_appeal_period(case) { @office.has_dated_appeals(case) }
+
   if @protected.get(case.id) is some(hold) { return :keep(:held(hold)) }
   if case.has_undated_event() { return :keep(:undated) }
   if case.is_open(@today) { return :keep(:open) }
@@ -198,10 +234,16 @@ fn Review.verdict_by(self, case: Case, borrowed: [Term]) -> Verdict {
     if not own.any(term => term.rule.series == series) { return :keep(:unscheduled(series)) }
   }
 
+  prove every series in case.series {
+    any term in own { term.rule.series == series }
+  }
+
   for term in own {
     if term.start is :missing(event) { return :keep(:waiting(event)) }
   }
 
+  prove if @office.has_appeal_period(case) { @office.appeal_of(case) is not :pending(_) }
+  prove if @office.has_appeal_period(case) { @office.has_dated_appeals(case) }
   for term in borrowed {
     if term.start is :missing(_) { return :keep(:waiting_for_lender(term)) }
   }
@@ -230,4 +272,53 @@ pub proof fn holds_reach_any_distance(review: Review, hold: Hold, chain: [CaseId
   claim every disposal: Disposal {
     if review.is_due(case.id, disposal) returns is_due { not is_due }
   }
+}
+
+// Follow any chain of reliance from an open case, and the case at its end is kept.
+pub proof fn open_cases_reach_any_distance(
+  review: Review,
+  open: Case,
+  chain: [CaseId],
+  case: Case,
+) {
+  require review.office.cases.get(open.id) == open
+  require not (open.closure() is some(closed) and closed <= review.today)
+  require is_chain(review.office.cases, chain, open.id, case.id)
+  claim if review.verdict(case) returns verdict { verdict is :keep(_) }
+
+  // No approval can get it disposed of.
+  claim every disposal: Disposal {
+    if review.is_due(case.id, disposal) returns is_due { not is_due }
+  }
+
+  if review.open_cases.find(open.id) is some(at) {
+    reach.covers_any_chain(
+      review.needed, review.office.cases, review.open_cases, at, chain, case.id,
+    )
+  }
+}
+
+// Follow any chain of reliance from a case with a rule that covers references. The case at its end
+// goes only after that rule's period has ended, and isn't destroyed if the rule says to transfer.
+pub proof fn loans_reach_any_distance(
+  review: Review,
+  lender: Case,
+  lent: Term,
+  chain: [CaseId],
+  id: CaseId,
+  disposal: Disposal,
+) {
+  require review.office.cases.get(lender.id) == lender
+  require review.office.terms(lender).has(lent) and lent.rule.covers_references
+  require is_chain(review.office.cases, chain, lender.id, id)
+  claim if review.is_due(id, disposal) returns true {
+    lent.last_day() is some(day)
+      and day <= disposal.keep_until < review.today
+      and if lent.rule.action == :transfer { disposal.action == :transfer }
+  }
+
+  prove lender.reaches_any()
+  prove review.office.lent_terms(lender).has(lent)
+
+  loans.no_loan_is_lost(review.loans, review.office.cases, lent, chain, id)
 }

@@ -1,6 +1,6 @@
 // Decides, for one day, which folders are kept and which are due.
 import time { Date }
-import ./appeals
+import ./appeals { Outcome }
 import ./cases { Case, CaseId, Cases }
 import ./holds { Hold, Protected }
 import ./loans { Loans }
@@ -108,10 +108,15 @@ pub fn Office.terms(self, case: Case) -> List<Term> {
       and term.start == start_of(term.rule.trigger, case, @appeal_of(case))
   }
 
-  appeal = @appeal_of(case)
-  @schedule
-    .filter(rule => case.series.has(rule.series))
-    .map(rule => Term { case: case.id, rule, start: start_of(rule.trigger, case, appeal) })
+  // Following a long chain of appeals is slow, so it is done only for a rule that waits for them.
+  rules = @schedule.filter(rule => case.series.has(rule.series))
+  appeal = if rules.any(rule => rule.trigger == :appeal_end) {
+    @appeal_of(case)
+  } else {
+    Outcome.not_appealed
+  }
+
+  rules.map(rule => Term { case: case.id, rule, start: start_of(rule.trigger, case, appeal) })
 }
 
 // Returns the terms that the case lends to those that it reaches.
@@ -150,7 +155,7 @@ pub fn Office.unused_rules(self) -> List<Rule> {
   @schedule.filter(rule => not used.has(rule.series))
 }
 
-fn Office.appeal_of(self, case: Case) -> appeals.Outcome {
+fn Office.appeal_of(self, case: Case) -> Outcome {
   claim (result is :not_appealed) == case.appeals.is_empty()
   claim if result is :finished(_, end) {
     every id in appeals.all_appeals(@cases, case) {

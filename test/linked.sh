@@ -22,7 +22,7 @@ awk 'BEGIN {
   for (i = 1; i <= 250000; i++) {
     print "K" i ",moves," > "cases.csv"
     print "K" i ",closed,2001-02-03" > "events.csv"
-    if (i < 50000) print "K" i ",relies_on,K" i + 1 > "links.csv"
+    if (i < 50000) print "K" i (i < 25000 ? ",relies_on" : ",appealed_in") ",K" i + 1 > "links.csv"
   }
 
   print "O25000,relies_on,K250000" > "links.csv"

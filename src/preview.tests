@@ -1,6 +1,5 @@
 // Compares the path from the office's files to the preview with a plain model of the rules. The
 // model works in whole years on dates written as numbers, and calls nothing of the program's.
-import arrays
 import ./blockers
 import ./cases { CaseId }
 import ./explanation
@@ -260,6 +259,11 @@ data LinkedWorld {
   appeal: (Id, Id),
 }
 
+fn LinkedWorld.case(self, at: Int) -> ModelCase {
+  (is_first, closed) = @cases[at]
+  ModelCase { filing: if is_first { :first } else { :second }, closed }
+}
+
 fn LinkedWorld.world(self) -> World {
   World {
     rules: (
@@ -267,10 +271,7 @@ fn LinkedWorld.world(self) -> World {
       ModelRule { ..@rules.1, is_first: false, starts: :closure },
       @rules.2,
     ),
-    cases: arrays.map(@cases, ((is_first, closed)) => ModelCase {
-      filing: if is_first { :first } else { :second },
-      closed,
-    }),
+    cases: [@case(0), @case(1), @case(2), @case(3)],
     events: if @reopened is some(case) {
       [ModelEvent { case, kind: :reopened, day: 11 }]
     } else {

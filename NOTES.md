@@ -1,7 +1,13 @@
 # Notes
 
 ## Open questions about the spec
-None.
+1. May staff really delete any leftover row of a removed case? The register has no links, events or
+   holds, so a deleted row stops protecting the folders that the case reaches, and nothing can
+   notice. README.md asks them to wait until those folders have gone.
+2. Should a period that runs from a removed case's closure ever end, once that event is deleted? For
+   now its trigger date is missing, so the folder that waits for it or borrows it is kept.
+3. Can a removed case be open? For now it can, if an event that is left shows that it was reopened
+   after its periods ended, or has no date. Otherwise deleting its row would break rule 10.
 
 ## Rules that must always hold
 1. A hold protects its case and everything that case relies on, however long the chain.
@@ -20,6 +26,8 @@ None.
 11. No folder goes before every period that it borrows has ended, and none that borrows a transfer
     is destroyed.
 12. No folder is due sooner than its own periods allow.
+13. A row that names a case which is in neither cases.csv nor the register stops every command.
+14. The rules on removed cases change no answer for an office that has removed none.
 
 ## Other rules
 - A folder is one directory for each case. An empty directory can stand for a paper folder.
@@ -45,6 +53,18 @@ None.
   cases that have already been disposed of.
 - A case and its appeal rely on each other, so a hold on either protects the other.
 - Every row of cases.csv reaches, lends and blocks, even one that has been disposed of.
+- A case is removed if it has a register entry and isn't in cases.csv, by exactly that id. Its
+  leftover rows count like any others: it is held, reaches and finishes as an appeal by them, and it
+  lends by the series in its entry. Where order matters, removed cases follow those of cases.csv, in
+  the register's order.
+- A removed case's entry shows that it was closed by its `keep_until`. So with no closure that
+  stands, it is open only if it has a reopening on or after that day, or an event with no date.
+- A period that runs from a removed case's deleted closure hasn't started. The reason is the usual
+  `appeal A-401 hasn't finished` or `NAME-1 of N-201 hasn't started`, and `explain` says that the
+  closure is no longer recorded.
+- `blockers` never lists a removed case, and doesn't count a folder that only removed cases block.
+- A removed case is never due, so its folder stays in staging/ until its row is put back. `explain`
+  shows just its entry, and says if that is unfinished.
 - `open case A-402 relies on it` is the reason only for a folder that would otherwise be due, by its
   borrowed periods too. It names the first such case in cases.csv. Closing that case starts no new
   period for the folder.
@@ -64,7 +84,8 @@ None.
 - `explain` shows each hold that protects the case on that day, and the preview names the nearest.
 - A case in a series that the schedule lacks is kept.
 - Each rule that applies to no case gets one warning, in the schedule's order. Every row of
-  cases.csv counts, even one that has been disposed of. `explain` and `audit` don't warn.
+  cases.csv counts, even one that has been disposed of. A removed case counts only for a rule that
+  it lends along a link. `explain` and `audit` don't warn.
 - The schedule is refused if two of its series differ only in capitals, in spacing or in characters
   that can't be seen.
 - A missing file, an invalid row, or a row that names an unknown case stops every command. Extra
@@ -84,6 +105,9 @@ None.
 - A transfer never replaces anything, and transferred/ has to be on the same disk as folders/.
 - A register with fewer entries than register.count says stops every command but `audit`, which
   reports it. If the count is missing, the register is taken as it is, until a disposal counts it.
+- If the register is refused and the five files have a mistake, the mistake is reported, unless it
+  is an unknown case that the register's file mentions, or that file can't be opened. `audit`
+  reports a damaged register first. A case whose entry has been lost is unknown, and not removed.
 - A case in the register is never disposed of again, even if its folder is restored.
 - `dispose` reads the records once more after it has saved the entries. If a hold or another change
   has arrived by then, the folder stays in staging/ and is reported by each run, until it is due

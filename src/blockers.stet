@@ -26,7 +26,7 @@ pub fn table_of(review: Review, register: Register) -> Text {
 }
 
 fn can_block(review: Review, case: Case) -> Bool {
-  if not case.reaches_any() { return false }
+  if case.is_removed() or not case.reaches_any() { return false }
   case.is_open(review.today)
     or review.office.lent_terms(case).any(term => term.start is :missing(_))
 }

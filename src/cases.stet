@@ -22,16 +22,23 @@ pub data Event { kind: EventKind, date: Date? }
 // The series of the schedule under which a case is filed.
 pub type Series = List<Text> where it.size > 0
 
+// A case is removed if it has a register entry and is no longer in cases.csv. The date is its
+// entry's.
+pub type Listing = listed | removed(keep_until: Date)
+
 pub data Case {
   id: CaseId,
   title: Text = "",
   series: Series,
+  listing: Listing = :listed,
   events: List<Event> = [],       // in any order
   appeals: List<CaseId> = [],     // the cases in which this one was appealed
   contests: List<CaseId> = [],    // the cases of which this one is an appeal
   references: List<CaseId> = [],  // the other cases that this one relies on
   referrers: List<CaseId> = [],   // the cases that have this one among their references
 }
+
+pub fn Case.is_removed(self) -> Bool { @listing is :removed(_) }
 
 // A case and its appeal rely on each other, since neither can be judged alone.
 pub fn Case.relies_on(self) -> List<CaseId> {
@@ -55,7 +62,7 @@ pub fn linked_case(cases: Cases, id: CaseId) -> read Case {
   cases.get(id) else panic("a link to an unknown case is refused when it is read")
 }
 
-// Where the case comes in cases.csv.
+// Where the case comes in cases.csv. The removed cases come last, in the register's order.
 pub fn position_of(cases: Cases, id: CaseId) -> Int {
   cases.position(id) else panic("a link to an unknown case is refused when it is read")
 }

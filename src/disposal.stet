@@ -81,9 +81,9 @@ pub fn dispose(storage: Storage, approvals: [Approval], today: Date) -> Report {
     }
   }
 
-  review = Review(storage.read_office(), today)
+  (office, register) = storage.read_records()
+  review = Review(office, today)
   cases = review.office.cases
-  register = storage.read_register()
   storage.make_areas()
   storage.sync_areas()
 
@@ -272,7 +272,7 @@ fn finish(storage: Storage, staged: [CaseId], today: Date, edit report: Report) 
   register = storage.read_register()
   storage.save_count(register)
   stamp = storage.stamp_office()
-  review = Review(storage.read_office(), today)
+  review = Review(storage.read_office(register), today)
   for id in staged {
     // The loop goes on only while every stamp matches the first.
     invariant every Storage.stamp_office(_) returned earlier { earlier == stamp }

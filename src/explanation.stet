@@ -14,7 +14,7 @@ pub fn of_case(review: Review, register: Register, staged: Set<CaseId>, case: Ca
   var text = line("{case.id}  {case.title}".trim_end())
   if register.entries.get(case.id) is some(entry) {
     text += entry_section(entry, staged.has(case.id))
-    if not staged.has(case.id) { return text }
+    if case.is_removed() or not staged.has(case.id) { return text }
   }
 
   verdict = review.verdict(case)

@@ -5,6 +5,7 @@ import time { Date }
 import unicode
 import ./cases { Case, CaseId, Cases, Event, EventKind, Series }
 import ./holds { Hold, relies_on }
+import ./register { Entry, Register }
 import ./review { Office }
 import ./schedule { Action, Period, Rule, Trigger }
 import ./sheets { BadRow, each_row }
@@ -126,7 +127,7 @@ spec fn has_no_early_release(holds: [Hold]) -> Bool {
   }
 }
 
-pub fn parse(files: Files) -> Office {
+pub fn parse(files: Files, entered: Register = Register()) -> Office {
   // Each file is read to its end, and only a row of cases.csv can take several lines.
   claim if succeeds {
     each_row<RuleRow>(text: files.schedule, allow_line_breaks: false) returned _
@@ -148,6 +149,7 @@ pub fn parse(files: Files) -> Office {
 
   schedule = parse_schedule(files.schedule)
   var cases = parse_cases(files.cases)
+  add_removed(edit cases, entered)
   add_events(edit cases, files.events)
   add_links(edit cases, files.links)
   holds = parse_holds(cases, files.holds)
@@ -220,6 +222,22 @@ fn parse_cases(text: Str) -> Cases {
   })
 
   cases
+}
+
+// A removed case stays in the office, since its leftover rows may be what keeps another folder.
+fn add_removed(edit cases: Cases, entered: Register) {
+  for id, entry in entered.entries {
+    if not cases.has(id) { cases[id] = removed_case(id, entry) }
+  }
+}
+
+fn removed_case(id: CaseId, entry: Entry) -> Case {
+  Case {
+    id,
+    title: entry.title,
+    series: series_in(entry.series),
+    listing: :removed(entry.keep_until),
+  }
 }
 
 fn unknown_case(id: CaseId) -> BadRow { BadRow { message: "case {id} isn't in cases.csv" } }

@@ -74,7 +74,8 @@ fn today() -> Date { zone.local(system.time_zone()).to_local(Clock.now()).date }
 // The last part is the cases in staging/, whose disposal is unfinished even if it has an entry.
 fn read_records(office: Path, day: Date) -> (Review, Register, Set<CaseId>) {
   storage = Storage.open_to_read(office)
-  (Review(storage.read_office(), day), storage.read_register(), Set.of(storage.list(:staging)))
+  (records, register) = storage.read_records()
+  (Review(records, day), register, Set.of(storage.list(:staging)))
 }
 
 fn print_preview(office: Path, day: Date) -> u8 {
@@ -124,7 +125,7 @@ fn dispose(office: Path, approved: [approvals.Approval]) -> u8 {
 fn run_audit(office: Path) -> u8 {
   storage = Storage.open_to_read(office)
   register = storage.read_register_as_found()
-  findings = audit.findings(storage, storage.read_office().cases, register)
+  findings = audit.findings(storage, storage.read_office(register).cases, register)
   if not findings.is_empty() {
     print_lines(findings)
     return 1

@@ -5,9 +5,11 @@ import server/scenarios {
 
 const example: [(Str, [u8])] = embed "../example/"
 
+pub fn with_machine(scene: fn()) { scenarios.run(main, autostart: false, () => scene()) }
+
 // Runs a scene with a copy of the example in the directory "office".
 fn with_example(scene: fn()) {
-  scenarios.run(main, autostart: false, () => {
+  with_machine(() => {
     for (name, contents) in example { write_file("office/{name}", contents) }
     scene()
   })
@@ -25,6 +27,13 @@ pub fn text_of(path: Str) -> Text { read_file(path) else panic("the file exists"
 
 pub fn add_row(file: Str, row: Str) {
   write_file("office/{file}", "{text_of("office/{file}")}{row}\n")
+}
+
+// Deletes each row of the file that begins with these cells.
+pub fn delete_rows(file: Str, cells: Str) {
+  text = text_of("office/{file}")
+  kept = text.lines().filter(line => not "{line},".starts_with("{cells},"))
+  write_file("office/{file}", "{kept.join("\n")}\n")
 }
 
 // Replaces the rows of all five files. By default the office has just M-101, which is due.

@@ -8,7 +8,7 @@ import ./reach { Firsts, first_to_reach, is_chain }
 import ./schedule { Rule }
 import ./terms { Disposal, Missing, Term, disposal_after, start_of }
 
-// All that the office supplies.
+// All that the office supplies, and the cases that it has removed.
 pub type Office {
   pub readonly schedule: List<Rule>,
   pub readonly cases: Cases,
@@ -24,6 +24,7 @@ pub fn Office.new(take schedule: List<Rule>, take cases: Cases, take holds: List
 }
 
 pub type Reason =
+  | removed
   | held(Hold)
   | undated
   | open
@@ -148,11 +149,21 @@ pub fn Review.terms(self, case: Case) -> List<Term> {
   @office.terms(case) + @loans.borrowed_by(case.id)
 }
 
-// Returns the rules whose series no case has, in the schedule's order.
+// Returns the rules whose series no case has, in the schedule's order. A removed case counts only
+// for the rules that it lends.
 pub fn Office.unused_rules(self) -> List<Rule> {
-  var used = Set<Text>()
-  for _, case in @cases { used.extend(case.series) }
-  @schedule.filter(rule => not used.has(rule.series))
+  var used = Set<Text>(), lending = Set<Text>()
+  for _, case in @cases {
+    if not case.is_removed() {
+      used.extend(case.series)
+    } else if case.reaches_any() {
+      lending.extend(case.series)
+    }
+  }
+
+  @schedule.filter(rule => {
+    not (used.has(rule.series) or (rule.covers_references and lending.has(rule.series)))
+  })
 }
 
 fn Office.appeal_of(self, case: Case) -> Outcome {
@@ -168,7 +179,8 @@ fn Office.appeal_of(self, case: Case) -> Outcome {
 
 // Whether nothing is left that keeps the case's folder, unless an open case does.
 spec fn Review.is_free(self, case: Case, own: [Term], borrowed: [Term]) -> Bool {
-  not @protected.has(case.id)
+  not case.is_removed()
+    and not @protected.has(case.id)
     and (case.closure() is some(closed) and closed <= @today)
     and (every series in case.series {
       any term in own { term.rule.series == series }
@@ -230,6 +242,7 @@ fn Review.verdict_by(self, case: Case, borrowed: [Term]) -> Verdict {
   claim if result is :due(disposal) { disposal_after(@office.terms(case) + borrowed) == disposal }
   claim if result is :due(_) and @office.has_appeal_period(case) { @office.has_dated_appeals(case) }
 
+  if case.is_removed() { return :keep(:removed) }
   if @protected.get(case.id) is some(hold) { return :keep(:held(hold)) }
   if case.has_undated_event() { return :keep(:undated) }
   if case.is_open(@today) { return :keep(:open) }

@@ -57,8 +57,9 @@ spec fn was_read(name: Str, text: Str) -> Bool {
   any io.Folder.read_text(_, path, _) returned contents { path == name and contents == text }
 }
 
-pub fn Storage.read_office(self) -> Office {
-  claim before intake.parse(files) {
+// The register says which cases have been removed.
+pub fn Storage.read_office(self, entered: Register) -> Office {
+  claim before intake.parse(files, _) {
     was_read("schedule.csv", files.schedule)
       and was_read("cases.csv", files.cases)
       and was_read("events.csv", files.events)
@@ -70,13 +71,20 @@ pub fn Storage.read_office(self) -> Office {
     last intake.parse returned office and identical(office, result)
   }
 
-  intake.parse(intake.Files {
+  files = intake.Files {
     schedule: @root.read_text("schedule.csv"),
     cases: @root.read_text("cases.csv"),
     events: @root.read_text("events.csv"),
     links: @root.read_text("links.csv"),
     holds: @root.read_text("holds.csv"),
-  })
+  }
+
+  intake.parse(files, entered)
+}
+
+pub fn Storage.read_records(self) -> (Office, Register) {
+  entered = @read_register()
+  (@read_office(entered), entered)
 }
 
 // The size, time and identity of each file that `read_office` reads. It is much quicker than that.

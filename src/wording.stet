@@ -3,10 +3,13 @@ import ./cases { Case, CaseId }
 import ./review { Office, Reason, Review, Verdict }
 import ./terms { Disposal, Missing, Origin, Term }
 
+const not_listed: Str = "it isn't in cases.csv"
+
 pub fn why(review: Review, case: Case, verdict: Verdict) -> Text {
   match verdict {
     :due(disposal) => basis(review, case, disposal)
     :keep(:running(disposal)) => "{basis(review, case, disposal)}; then {disposal.action.name}"
+    :keep(:removed) => not_listed
     :keep(:held(hold)) if hold.case == case.id => "hold {hold.id}"
     :keep(:held(hold)) => "hold {hold.id} on {hold.case}, which relies on it"
     :keep(:undated) => "an event's date is missing"
@@ -21,12 +24,13 @@ pub fn why(review: Review, case: Case, verdict: Verdict) -> Text {
 
 // Says why a case isn't due for the disposal that was approved.
 pub fn why_not_due(review: Review, id: CaseId) -> Text {
-  case = review.office.cases.get(id) else return "it isn't in cases.csv"
+  case = review.office.cases.get(id) else return not_listed
   verdict = review.verdict(case)
   match verdict {
     :due(now) =>
       "the approval doesn't match its records, which say {now.action.name} after {now.keep_until}"
     :keep(:running(now)) => "it must be kept until {now.keep_until}"
+    :keep(:removed) => not_listed
     :keep(_) => "it must be kept ({why(review, case, verdict)})"
   }
 }

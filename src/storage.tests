@@ -1,0 +1,203 @@
+// The five files and the register together: cases that have an entry, and have left cases.csv.
+import server/scenarios { CommandResult, read_file, run_command, write_file }
+import ./main { add_row, delete_rows, text_of, with_machine, with_office, write_records }
+
+const old_entries: Str = """
+  entry,case,title,series,action,keep_until,disposed_on,approved_by,basis
+  1,M-101,Move to Harbour Street,moves,destroy,2020-12-31,2024-02-01,Ann Berg,"MOVE-1: 5 years from 2015-12-31, the end of the year it was closed"
+  2,M-105,Move that was refused,moves,destroy,2017-12-31,2024-02-01,Ann Berg,"MOVE-1: 5 years from 2012-12-31, the end of the year it was closed"
+  3,M-106,Appeal about a move,moves,destroy,2018-12-31,2024-02-01,Ann Berg,"MOVE-1: 5 years from 2013-12-31, the end of the year it was closed"
+
+  """
+
+// Runs a scene in an office that has removed M-101, M-105 and M-106, and left their other rows.
+fn with_removals(scene: fn()) {
+  with_machine(() => {
+    write_records(
+      cases: """
+        M-102,moves,Move abroad
+        M-103,moves,Move of a household
+        M-104,moves,Move to Mill Lane
+        """,
+      events: """
+        M-101,closed,2015-03-04
+        M-102,closed,2016-06-30
+        M-103,closed,2017-09-12
+        M-105,closed,2012-05-02
+        M-106,closed,2013-01-21
+        """,
+      links: "M-102,relies_on,M-101\nM-105,appealed_in,M-106\nM-104,relies_on,M-103",
+      holds: "H-1,M-101,2019-05-02,2021-08-31,Audit",
+    )
+    write_file("office/register.csv", old_entries)
+    write_file("office/register.count", "3\n")
+    for id in ["M-102", "M-103", "M-104"] { write_file("office/folders/{id}/doc.txt", id) }
+    scene()
+  })
+}
+
+fn dispose_of(rows: Str) -> CommandResult {
+  write_file("sheet.csv", "case,action,keep_until,approved,approved_by\n{rows}\n")
+  run_command("dispose office sheet.csv")
+}
+
+// The case's row in the preview, without the padding.
+fn row_of(id: Str) -> Text {
+  preview = run_command("preview office").stdout
+  row = preview.lines().first_where(line => line.starts_with(id)) else return "none"
+  row.words().list()[1..].join(" ")
+}
+
+fn expect_usual_tables() {
+  expect run_command("preview office --on 2027-01-07") == CommandResult {
+    stdout: """
+      Case   Decision  Keep until  Why
+      M-102  destroy   2021-12-31  MOVE-1: 5 years from 2016-12-31, the end of the year it was closed
+      M-103  keep      -           open case M-104 relies on it
+      M-104  keep      -           the case is open
+
+      On 2027-01-07: 1 to destroy, 0 to transfer, 2 to keep.
+
+      """,
+  }
+
+  expect run_command("blockers office --on 2027-01-07") == CommandResult {
+    stdout: """
+      Case   Folders  Why
+      M-104  1        the case is open
+
+      On 2027-01-07: 1 folder blocked.
+
+      """,
+  }
+}
+
+test "a removed case is in no table, count, proposal or finding" with scenarios {
+  with_removals(() => {
+    expect_usual_tables()
+    expect run_command("propose office").stdout.lines()[1..].map(line => line.cut(',').0)
+      == [`"M-102"`]
+    expect run_command("audit office")
+      == CommandResult { stdout: "The folders agree with the register, which has 3 entries.\n" }
+  })
+}
+
+test "a removed case is explained by its entry, under the entry's title" with scenarios {
+  with_removals(() => {
+    expect run_command("explain office M-101 --on 2027-01-07") == CommandResult {
+      stdout: """
+        M-101  Move to Harbour Street
+          Register entry 1
+            destroyed on 2024-02-01, approved by Ann Berg
+            kept until 2020-12-31 by MOVE-1: 5 years from 2015-12-31, the end of the year it was closed
+
+        """,
+    }
+  })
+}
+
+test "a disposal carries on past a removed case" with scenarios {
+  with_removals(() => {
+    expect dispose_of(
+      "M-101,destroy,2020-12-31,yes,Ann Berg\nM-102,destroy,2021-12-31,yes,Ann Berg"
+    )
+      == CommandResult {
+        stdout: "M-101 is already in the register, as entry 1\nM-102 destroyed, entry 4\n",
+      }
+
+    entries = text_of("office/register.csv")
+    expect entries.starts_with("{old_entries}4,M-102,") and entries.lines().size == 5
+    expect Area.all.all(area => read_file("office/{area.name}/M-102/doc.txt") is none)
+  })
+}
+
+table Slip     | file: Str    | row: Str                           | complaint: Str {
+  event        | "events.csv" | "M-110,closed,2015-03-04"          | "7: case M-110 isn't in cases.csv"
+  link_from    | "links.csv"  | "M-110,relies_on,M-101"            | "5: case M-110 isn't in cases.csv"
+  link_to      | "links.csv"  | "M-101,appealed_in,M-110"          | "5: case M-110 isn't in cases.csv"
+  hold         | "holds.csv"  | "H-2,M-110,2026-04-01,,Inquiry"    | "3: case M-110 isn't in cases.csv"
+  capitals     | "holds.csv"  | "H-2,m-101,2026-04-01,,Inquiry"    | "3: case m-101 isn't in cases.csv"
+  event_date   | "events.csv" | "M-101,closed,2021-02-30"          | "7: date: must be a date, such as 2026-01-02"
+  self_link    | "links.csv"  | "M-101,relies_on,M-101"            | "5: case M-101 is linked to itself"
+  release_date | "holds.csv"  | "H-2,M-101,2019-05-02,2021-02-30," | "3: released: must be a date, such as 2026-01-02"
+  backwards    | "holds.csv"  | "H-2,M-101,2019-05-02,2019-05-01," | "3: hold H-2 is released before it was placed"
+}
+
+test "an unknown case, or a leftover row that is invalid, stops every command" with scenarios {
+  with_removals(() => {
+    slip = each(Slip.all)
+    add_row(slip.file, slip.row)
+    refusal = CommandResult {
+      exit_code: 2,
+      stderr: "disposal: {slip.file}, line {slip.complaint}\n",
+    }
+
+    for command in ["preview", "blockers", "propose", "audit"] {
+      expect run_command("{command} office") == refusal
+    }
+
+    expect run_command("explain office M-101") == refusal and dispose_of("") == refusal
+  })
+}
+
+test "a removed case's folder stays in staging until its row is put back" with scenarios {
+  with_removals(() => {
+    write_file("office/staging/M-101/doc.txt", "left by a crash")
+    expect dispose_of("") == CommandResult {
+      exit_code: 1,
+      stderr: "disposal: M-101 has entry 1, but stays in staging/M-101: it isn't in cases.csv\n",
+    }
+
+    expect text_of("office/staging/M-101/doc.txt") == "left by a crash"
+    expect run_command("audit office").stdout
+      == "staging/M-101 is left from an unfinished disposal, so run dispose again\n"
+    expect run_command("explain office M-101").stdout
+      .ends_with("    unfinished: the folder is still in staging/M-101\n")
+
+    add_row("cases.csv", "M-101,moves,")
+    expect dispose_of("") == CommandResult { stdout: "M-101 destroyed, entry 1\n" }
+  })
+}
+
+test "holds and open cases reach through removed cases, and a hold on one protects" with scenarios {
+  with_removals(() => {
+    add_row("links.csv", "M-104,relies_on,M-106\nM-105,relies_on,M-102")
+    expect row_of("M-102") == "keep - open case M-104 relies on it"
+
+    held = each("M-104", "M-105", "M-106")
+    add_row("holds.csv", "H-2,{held},2026-04-01,,Inquiry")
+    expect dispose_of("M-102,destroy,2021-12-31,yes,Ann") == CommandResult {
+      exit_code: 1,
+      stderr: "disposal: M-102 was left alone: it must be kept (hold H-2 on {held}, which relies on it)\n",
+    }
+  })
+}
+
+// Takes N-201 of the example through its transfer, and off the list.
+fn remove_name_change() {
+  expect dispose_of("N-201,transfer,2023-11-20,yes,Bo").exit_code == 0
+  delete_rows("cases.csv", "N-201")
+}
+
+const lending_rule: Str = "NAME-2,names,closure,9 years,transfer_with_references"
+
+test "a removed case lends by the series in its entry" with scenarios {
+  with_office(() => {
+    add_row("schedule.csv", lending_rule)
+    add_row("links.csv", "N-201,relies_on,M-101")
+    remove_name_change()
+    expect row_of("M-101")
+      == "transfer 2022-11-20 NAME-2 of N-201: 9 years from 2013-11-20, when it was closed"
+  })
+}
+
+test "a rule whose cases are all removed gets its warning, unless one lends it" with scenarios {
+  with_office(() => {
+    add_row("schedule.csv", lending_rule)
+    remove_name_change()
+    warnings = [1, 2].map(n => "disposal: warning: rule NAME-{n} applies to no case\n")
+    expect run_command("preview office").stderr == warnings.join("")
+    add_row("links.csv", "N-201,relies_on,M-101")
+    expect run_command("preview office").stderr == warnings[0]
+  })
+}

@@ -109,8 +109,16 @@ pub fn Case.closure(self) -> Date? {
   @since_reopening(:closed)
 }
 
+// Whether a removed case lacks a closure only because events were deleted. Its entry shows that it
+// was closed by `keep_until`, but says nothing of a later reopening, or of an event with no date.
+pub fn Case.has_deleted_closure(self) -> Bool {
+  :removed(keep_until) = @listing else return false
+  is_reopened = @latest(:reopened) is some(day) and day >= keep_until
+  @closure() is none and not is_reopened and not @has_undated_event()
+}
+
 pub fn Case.is_open(self, today: Date) -> Bool {
-  if @closure() is some(closed) { today < closed } else { true }
+  if @closure() is some(closed) { today < closed } else { not @has_deleted_closure() }
 }
 
 pub fn Case.was_closed_before(self, day: Date) -> Bool {

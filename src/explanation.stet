@@ -74,8 +74,11 @@ fn event_lines(case: Case) -> List<Text> {
 
 fn appeal_lines(review: Review, case: Case) -> List<Text> {
   appeals.all_appeals(review.office.cases, case).map(id => {
-    if linked_case(review.office.cases, id).closure() is some(day) {
+    appeal = linked_case(review.office.cases, id)
+    if appeal.closure() is some(day) {
       "{id} finished on {day}"
+    } else if appeal.has_deleted_closure() {
+      "{id} has been removed, and its closure is no longer recorded"
     } else {
       "{id} is open"
     }

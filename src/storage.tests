@@ -201,3 +201,67 @@ test "a rule whose cases are all removed gets its warning, unless one lends it" 
     expect run_command("preview office").stderr == warnings[0]
   })
 }
+
+test "a removed case doesn't become open when its events are deleted" with scenarios {
+  with_removals(() => {
+    delete_rows("events.csv", "M-101")
+    delete_rows("links.csv", "M-102")
+    add_row("links.csv", "M-101,relies_on,M-102")
+    expect_usual_tables()
+  })
+}
+
+test "a removed case is open only by an event that its entry doesn't account for" with scenarios {
+  with_removals(() => {
+    (event, is_open) = each(
+      ("reopened,2020-12-30", false),
+      ("reopened,2020-12-31", true),
+      ("reopened,2026-02-01", true),
+      ("reopened,", true),
+    )
+    if each(false, true) { delete_rows("events.csv", "M-101,closed") }
+    add_row("events.csv", "M-101,{event}")
+    add_row("links.csv", "M-101,relies_on,M-102")
+    expect row_of("M-102")
+      .starts_with(if is_open { "keep - open case M-101 relies on it" } else { "destroy" })
+    expect not run_command("blockers office").stdout.contains("M-101")
+  })
+}
+
+test "a borrowed period keeps the folder once the lender's closure is deleted" with scenarios {
+  with_office(() => {
+    add_row("schedule.csv", lending_rule)
+    add_row("links.csv", "N-201,relies_on,M-101")
+    remove_name_change()
+    delete_rows("events.csv", "N-201")
+    expect row_of("M-101") == "keep - NAME-2 of N-201 hasn't started"
+    expect run_command("explain office M-101").stdout.ends_with("""
+        Borrowed from N-201
+          NAME-2 of N-201 (transfer): 9 years, not started because its closure is no longer recorded
+          N-201 relies on M-101
+
+      """)
+    expect not run_command("blockers office").stdout.contains("N-201")
+  })
+}
+
+test "a removed appeal sets its case's date, and keeps it once that date is deleted"
+    with scenarios {
+  with_office(() => {
+    write_file(
+      "office/schedule.csv",
+      text_of("office/schedule.csv").replace("closure,5", "closure,1"),
+    )
+    expect dispose_of("A-401,destroy,2023-10-03,yes,Ann").exit_code == 0
+    delete_rows("cases.csv", "A-401")
+    add_row("events.csv", "C-301,no_appeal,2016-04-01")
+    expect row_of("C-301")
+      == "destroy 2025-10-03 CORR-2: 3 years from 2022-10-03, when appeal A-401 finished"
+
+    delete_rows("events.csv", "A-401")
+    expect row_of("C-301") == "keep - appeal A-401 hasn't finished"
+    account = run_command("explain office C-301").stdout
+    expect account.contains("    A-401 has been removed, and its closure is no longer recorded\n")
+    expect not account.contains("open")
+  })
+}

@@ -8,7 +8,7 @@ import ./schedule { Action, Rule, Trigger, end_of_year }
 pub type Origin = closure | year_end | appeal(CaseId) | no_appeal | restart
 
 // The event that a term is waiting for.
-pub type Missing = closure | appeal | end_of_appeal(CaseId)
+pub type Missing = closure | deleted_closure | appeal | end_of_appeal(CaseId)
 
 pub type Start = known(date: Date, origin: Origin) | missing(Missing)
 
@@ -62,6 +62,7 @@ pub fn start_of(trigger: Trigger, case: Case, appeal: Outcome) -> Start {
     }
   }
 
+  if case.has_deleted_closure() { return :missing(:deleted_closure) }
   closed = case.closure() else return :missing(:closure)
   match trigger {
     :closure => :known(closed, :closure)

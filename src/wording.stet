@@ -79,6 +79,7 @@ fn origin_of(origin: Origin) -> Text {
 fn awaited(event: Missing) -> Text {
   match event {
     :closure => "the case is open"
+    :deleted_closure => "its closure is no longer recorded"
     :appeal => "neither an appeal nor no_appeal is recorded"
     :end_of_appeal(id) => "appeal {id} hasn't finished"
   }

@@ -240,7 +240,9 @@ fn removed_case(id: CaseId, entry: Entry) -> Case {
   }
 }
 
-fn unknown_case(id: CaseId) -> BadRow { BadRow { message: "case {id} isn't in cases.csv" } }
+fn unknown_case(id: CaseId) -> BadRow {
+  BadRow { message: "case {id} isn't in cases.csv", unknown: id }
+}
 
 // Whether both have the same cases, filed in the same series.
 spec fn is_same_filing(was: Cases, now: Cases) -> Bool {

@@ -4,15 +4,15 @@ import csv
 // Without this at the start of a file, Excel garbles letters that aren't ASCII.
 pub const byte_order_mark: Str = "\u{feff}"
 
-// A mistake in one of the files.
-pub data Mistake { file: Text, line: Int, message: Text }
+// A mistake in one of the files. If it is that a row names an unknown case, `unknown` is the name.
+pub data Mistake { file: Text, line: Int, message: Text, unknown: Text? = none }
 
 pub Mistake is Shown {
   fn text(self) -> Text { "{@file}, line {@line}: {@message}" }
 }
 
 // How a handler of rows refuses one.
-pub data BadRow { message: Text }
+pub data BadRow { message: Text, unknown: Text? = none }
 
 // Passes each row to `handle`. Columns are found by name, and blank rows are skipped.
 //
@@ -53,7 +53,9 @@ pub fn each_row<T: csv.Csv + Owned>(
         fail Mistake { file, line: reader.line, message: "{e.column}: {e.message}{hint}" }
       }
 
-      handle(row) catch e { fail Mistake { file, line: reader.line, message: e.message } }
+      handle(row) catch e {
+        fail Mistake { file, line: reader.line, message: e.message, unknown: e.unknown }
+      }
     }
   } catch mistake {
     // The reader counts lines from the header.

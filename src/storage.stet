@@ -82,9 +82,30 @@ pub fn Storage.read_office(self, entered: Register) -> Office {
   intake.parse(files, entered)
 }
 
+// A mistake in the five files is reported ahead of one in the register.
 pub fn Storage.read_records(self) -> (Office, Register) {
-  entered = @read_register()
+  entered = @read_register() catch refusal {
+    @check_office_alone()
+    fail refusal
+  }
+
   (@read_office(entered), entered)
+}
+
+// Without the register, a removed case looks unknown, and its leftover row would get the blame.
+fn Storage.check_office_alone(self) {
+  _ = @read_office(Register()) catch Mistake(mistake) {
+    if mistake.unknown is some(id) and @register_mentions(id) { return }
+    fail mistake
+  }
+}
+
+const cell_edges = ascii_set(",;\"'")
+
+// Looks for a cell in a register that may be damaged, as it is once a spreadsheet has saved it.
+fn Storage.register_mentions(self, id: Str) -> Bool {
+  contents = @root.read(register.file_name) catch io.Error { reason: :missing, .. } { return false }
+  contents.utf8_lossy().split_in(cell_edges).has(id)
 }
 
 // The size, time and identity of each file that `read_office` reads. It is much quicker than that.

@@ -1,5 +1,5 @@
 // The five files and the register together: cases that have an entry, and have left cases.csv.
-import server/scenarios { CommandResult, read_file, run_command, write_file }
+import server/scenarios { CommandResult, read_file, remove_file, run_command, write_file }
 import ./main { add_row, delete_rows, text_of, with_machine, with_office, write_records }
 
 const old_entries: Str = """
@@ -263,5 +263,40 @@ test "a removed appeal sets its case's date, and keeps it once that date is dele
     account = run_command("explain office C-301").stdout
     expect account.contains("    A-401 has been removed, and its closure is no longer recorded\n")
     expect not account.contains("open")
+  })
+}
+
+test "a damaged register is reported, and not the leftover rows that need it" with scenarios {
+  with_removals(() => {
+    damaged = each(old_entries.replace(",", ";").into_bytes(), concat([old_entries, [0xff]]))
+    write_file("office/register.csv", damaged)
+    for outcome in [run_command("preview office"), run_command("audit office"), dispose_of("")] {
+      expect outcome.exit_code == 2 and outcome.stderr.contains("register.csv")
+    }
+  })
+}
+
+test "a mistake in the five files is reported ahead of one in the register" with scenarios {
+  with_office(() => {
+    (file, text) =
+      each(("register.csv", old_entries[1..]), ("register.count", "1"), ("register.count", "one"))
+    (row, complaint) = each(
+      ("H-3,M-10,2026-01-01,,", "case M-10 isn't in cases.csv"),
+      ("H-3,M-101,2026-02-30,,", "placed: must be a date, such as 2026-01-02"),
+    )
+    write_file("office/{file}", text)
+    add_row("holds.csv", row)
+    refusal = CommandResult { exit_code: 2, stderr: "disposal: holds.csv, line 4: {complaint}\n" }
+    expect run_command("preview office") == refusal and dispose_of("") == refusal
+  })
+}
+
+test "a case whose entry has been lost is unknown" with scenarios {
+  with_removals(() => {
+    remove_file("office/register.csv")
+    expect run_command("{each("preview", "audit")} office") == CommandResult {
+      exit_code: 2,
+      stderr: "disposal: events.csv, line 2: case M-101 isn't in cases.csv\n",
+    }
   })
 }

@@ -33,6 +33,9 @@ data ModelHold { case: Id, released: Day? }
 type Few<T> = List<T> where it.size <= 3
 type Links = List<ModelLink> where it.size <= 5
 
+// For each case that has left cases.csv, the last day for which its entry says that it was kept.
+type Removals = [Day?; 4]
+
 data World {
   rules: (ModelRule, ModelRule, ModelRule),
   cases: [ModelCase; 4],
@@ -40,6 +43,7 @@ data World {
   undated: UndatedEvent?,
   links: Links,
   holds: Few<ModelHold>,
+  removed: Removals,
 }
 
 // Such as 20200630.
@@ -61,6 +65,26 @@ fn World.all_events(self) -> List<ModelEvent> {
   }))
 }
 
+fn World.listed(self) -> List<Id> { Id.all.filter(id => @removed[Int(id)] is none) }
+
+// The world before its cases were removed, and after.
+fn World.stages(self) -> List<World> { [World { ..self, removed: [none; 4] }, self] }
+
+fn World.series(self, id: Id) -> Text {
+  @cases[Int(id)].filing.name.replace("both", "first;second")
+}
+
+fn World.register(self) -> Register {
+  var text = copy Register().text, number = 0
+  for id in Id.all {
+    day = @removed[Int(id)] else continue
+    number += 1
+    text += "{number},{id.name},,{@series(id)},destroy,{written(stamp(day))},2024-01-01,Ann,R\n"
+  }
+
+  Register.parse(text)
+}
+
 fn World.files(self) -> intake.Files {
   var files = intake.Files {
     schedule: "rule,series,starts,period,action\n",
@@ -77,9 +101,7 @@ fn World.files(self) -> intake.Files {
     files.schedule += "R{number},{series},{rule.starts.name},{rule.years} years,{action}{scope}\n"
   }
 
-  for id in Id.all {
-    files.cases += "{id.name},{@cases[Int(id)].filing.name.replace("both", "first;second")},\n"
-  }
+  for id in @listed() { files.cases += "{id.name},{@series(id)},\n" }
 
   for event in @all_events() {
     files.events += "{event.case.name},{event.kind.name},{written(stamp(event.day))}\n"
@@ -114,7 +136,9 @@ fn World.is_closed(self, id: Id) -> Bool {
 }
 
 fn World.is_open(self, id: Id, today: Int) -> Bool {
-  not @is_closed(id) or @last(id, :closed) > today
+  if @is_closed(id) { return @last(id, :closed) > today }
+  kept_until = @removed[Int(id)] else return true
+  @undated?.case == id or @last(id, :reopened) >= stamp(kept_until)
 }
 
 fn World.is_held(self, id: Id, today: Int) -> Bool {
@@ -124,9 +148,10 @@ fn World.is_held(self, id: Id, today: Int) -> Bool {
   })
 }
 
-// The other cases that reach this one, in the order of cases.csv.
+// The other cases that reach this one, in the order of cases.csv and then of the register.
 fn World.reaching(self, id: Id) -> List<Id> {
-  Id.all.filter(other => other != id and @would_protect(other, id))
+  in_order = @listed() + Id.all.filter(other => not @listed().has(other))
+  in_order.filter(other => other != id and @would_protect(other, id))
 }
 
 fn World.would_protect(self, holder: Id, id: Id) -> Bool {
@@ -238,17 +263,21 @@ fn fits(row: Str, pattern: Str) -> Bool {
 const days = [20200630, 20210101, 20221231, 20230630, 20240101, 20300101]
 
 fn expect_agreement(world: World) {
-  office = intake.parse(world.files())
+  register = world.register()
+  office = intake.parse(world.files(), register)
   for today in days {
-    lines = table_of(Review(office, date(written(today))), Register())
-    for id in Id.all {
-      row = lines.lines()[Int(id) + 1].words().list().join(" ")
+    lines = table_of(Review(office, date(written(today))), register)
+    expect lines.lines().size == world.listed().size + 3
+    for at, id in world.listed() {
+      row = lines.lines()[at + 1].words().list().join(" ")
       expect fits(row, "{id.name} {world.expected(id, today)}")
     }
   }
 }
 
-test "the preview agrees with a plain model" (world: World) { expect_agreement(world) }
+test "the preview agrees with a plain model" (world: World) {
+  for stage in world.stages() { expect_agreement(stage) }
+}
 
 // A world with more links, in which few folders are kept for their own sake.
 data LinkedWorld {
@@ -257,6 +286,7 @@ data LinkedWorld {
   reopened: Id?,
   links: [(Id, Id); 4],
   appeal: (Id, Id),
+  removed: Removals,
 }
 
 fn LinkedWorld.case(self, at: Int) -> ModelCase {
@@ -281,37 +311,42 @@ fn LinkedWorld.world(self) -> World {
     links: @links.map(((from, to)) => ModelLink { from, to, is_appeal: false })
       + [ModelLink { from: @appeal.0, to: @appeal.1, is_appeal: true }],
     holds: [],
+    removed: @removed,
   }
 }
 
 test "the preview agrees with the model where many cases are linked" (linked: LinkedWorld) {
-  expect_agreement(linked.world())
+  for stage in linked.world().stages() { expect_agreement(stage) }
 }
 
 fn World.blocks(self, blocker: Id, id: Id, today: Int) -> Bool {
   (@is_open(blocker, today) or @lent_periods(blocker).any(period => period.end is none))
+    and @listed().has(blocker)
+    and @listed().has(id)
     and @reaching(id).has(blocker)
     and not @is_kept_undated(id, today)
     and @own_periods(id).all(period => period.end is some(end) and end < today)
 }
 
 fn expect_blockers(world: World) {
-  office = intake.parse(world.files())
+  register = world.register()
+  office = intake.parse(world.files(), register)
   for today in days {
     review = Review(office, date(written(today)))
-    reasons =
-      table_of(review, Register()).lines()[1..=4].map(row => row.words().list()[3..].join(" "))
+    reasons = table_of(review, register)
+      .lines()[1..=world.listed().size]
+      .map(row => row.words().list()[3..].join(" "))
     var expected = ["Case Folders Why"].map(line => copy line)
     for count in reverse 1..4 {
-      for blocker in Id.all {
+      for at, blocker in world.listed() {
         if Id.all.count(id => world.blocks(blocker, id, today)) == count {
-          expected.push("{blocker.name} {count} {reasons[Int(blocker)]}")
+          expected.push("{blocker.name} {count} {reasons[at]}")
         }
       }
     }
 
     total = Id.all.count(id => Id.all.any(blocker => world.blocks(blocker, id, today)))
-    expect blockers.table_of(review, Register())
+    expect blockers.table_of(review, register)
         .lines()
         .map(line => line.words().list().join(" "))
         .join("\n")
@@ -320,8 +355,7 @@ fn expect_blockers(world: World) {
 }
 
 test "the blockers agree with the model" (world: World, linked: LinkedWorld) {
-  expect_blockers(world)
-  expect_blockers(linked.world())
+  for stage in world.stages() + linked.world().stages() { expect_blockers(stage) }
 }
 
 fn World.has_link(self, from: Str, to: Str) -> Bool {
@@ -342,19 +376,18 @@ fn World.expect_chain(self, from: Str, lines: [Str], to: Id) {
   expect reached == to.name
 }
 
-test "an explanation has each hold that protects its case, and links that lead from it" (
-  world: World,
-) {
+fn expect_holds_explained(world: World) {
   today = 20210101
-  review = Review(intake.parse(world.files()), date(written(today)))
-  for id in Id.all {
+  review = Review(intake.parse(world.files(), world.register()), date(written(today)))
+  for id in world.listed() {
     var expected = List<Text>(), shown = List<Text>()
     for number, hold in world.holds {
       alone = World { ..world, holds: [hold] }
       if alone.is_held(id, today) { expected.push("H{number} on {hold.case.name}") }
     }
 
-    text = explanation.of_case(review, Register(), Set(), review.office.cases[CaseId(id.name)])
+    text =
+      explanation.of_case(review, world.register(), Set(), review.office.cases[CaseId(id.name)])
     for section in text.split_text("  Hold\n").list()[1..] {
       heading = section.cut(',').0.trim()
       shown.push(heading)
@@ -365,14 +398,18 @@ test "an explanation has each hold that protects its case, and links that lead f
   }
 }
 
-test "an explanation has each borrowed period and each open case, and links that lead from them" (
-  linked: LinkedWorld,
+test "an explanation has each hold that protects its case, and links that lead from it" (
+  world: World,
 ) {
-  world = linked.world()
+  for stage in world.stages() { expect_holds_explained(stage) }
+}
+
+fn expect_reach_explained(world: World) {
   today = 20230630
-  review = Review(intake.parse(world.files()), date(written(today)))
-  for id in Id.all {
-    text = explanation.of_case(review, Register(), Set(), review.office.cases[CaseId(id.name)])
+  review = Review(intake.parse(world.files(), world.register()), date(written(today)))
+  for id in world.listed() {
+    text =
+      explanation.of_case(review, world.register(), Set(), review.office.cases[CaseId(id.name)])
     var borrowed = List<Text>(), open = List<Text>()
     for section in text.replace("\n    ", "\t").lines() {
       lines = section.trim().split('\t').list()
@@ -391,4 +428,10 @@ test "an explanation has each borrowed period and each open case, and links that
       .filter(other => world.is_open(other, today))
       .map(other => copy other.name)
   }
+}
+
+test "an explanation has each borrowed period and each open case, and links that lead from them" (
+  linked: LinkedWorld,
+) {
+  for stage in linked.world().stages() { expect_reach_explained(stage) }
 }

@@ -43,3 +43,21 @@ run blockers 2027-01-07
 test "$(sed -n 2p out)" = 'O25000  50001    the case is open'
 test "$(grep -c '^O[0-9]* *50000 ' out)" = 24999
 test "$(tail -n 1 out)" = 'On 2027-01-07: 50001 folders blocked.'
+
+# Every lender is removed, and so is the whole chain but its last case, which still hears from them.
+awk -F, 'BEGIN { print "entry,case,title,series,action,keep_until,disposed_on,approved_by,basis" }
+  NR == 1 || /^O/ || $1 == "K50000" { print > "listed"; next }
+  { print ++entries "," $1 ",," $2 ",transfer,2009-02-03,2010-01-01,Ann,N" }
+' office/cases.csv > office/register.csv
+mv listed office/cases.csv
+
+run preview 2027-01-07
+grep -q '^K50000 .* open case O1 relies on it$' out
+test "$(tail -n 1 out)" = 'On 2027-01-07: 0 to destroy, 0 to transfer, 25001 to keep.'
+
+run preview 2008-01-01
+grep -q '^K50000 .* 2009-02-03  N of N49: .*; then transfer$' out
+
+run blockers 2027-01-07
+test "$(grep -c '^O[0-9]* *1 ' out)" = 25000
+test "$(tail -n 1 out)" = 'On 2027-01-07: 1 folder blocked.'

@@ -117,7 +117,20 @@ pub fn Case.has_deleted_closure(self) -> Bool {
   @closure() is none and not is_reopened and not @has_undated_event()
 }
 
+// Whether the case has been removed, and none of its leftover events casts doubt on its entry.
+spec fn Case.is_closed_by_entry(self) -> Bool {
+  @listing is :removed(keep_until) and every event in @events {
+    event.date is some(day) and if event.kind == :reopened { day < keep_until }
+  }
+}
+
+pub spec fn Case.is_closed_on(self, today: Date) -> Bool {
+  if @closure() is some(closed) { closed <= today } else { @is_closed_by_entry() }
+}
+
 pub fn Case.is_open(self, today: Date) -> Bool {
+  claim result != @is_closed_on(today)
+
   if @closure() is some(closed) { today < closed } else { not @has_deleted_closure() }
 }
 

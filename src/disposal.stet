@@ -255,7 +255,9 @@ fn finish(storage: Storage, staged: [CaseId], today: Date, edit report: Report) 
 
   // The register is durable before it is read, and the records are read after that.
   claim before Storage.read_register { Storage.sync_register returned _ }
-  claim before Storage.read_office { Storage.read_register returned _ }
+  claim before Storage.read_office(_, entered) {
+    last Storage.read_register returned saved and identical(saved, entered)
+  }
 
   // The files are stamped before they are read and again for each folder, and no stamp differs.
   claim before Storage.read_office { Storage.stamp_office returned _ }

@@ -60,8 +60,25 @@ spec fn has_every_rule(schedule: [Rule]) -> Bool {
 
 spec fn has_every_case(cases: Cases) -> Bool {
   every Reader.decode<CaseRow>(_, _) returned row {
-    cases.get(row.case) is some(case) and case.series == series_in(row.series)
+    cases.get(row.case) is some(case)
+      and case.series == series_in(row.series)
+      and case.listing == :listed
   }
+}
+
+spec fn is_listed(id: CaseId) -> Bool {
+  any Reader.decode<CaseRow>(_, _) returned row { row.case == id }
+}
+
+spec fn is_as_entered(case: Case, entered: Register) -> Bool {
+  entered.entries.get(case.id) is some(entry)
+    and case.series == series_in(entry.series)
+    and case.listing == :removed(entry.keep_until)
+}
+
+// Each event, link and hold is of one of these, so a row that names any other case is refused.
+spec fn has_no_other_case(cases: Cases, entered: Register) -> Bool {
+  every id, case in cases { is_listed(id) or is_as_entered(case, entered) }
 }
 
 spec fn event_in(row: EventRow) -> Event {
@@ -140,12 +157,20 @@ pub fn parse(files: Files, entered: Register = Register()) -> Office {
   // Every row reaches the office.
   claim if succeeds { has_every_rule(result.schedule) }
   claim if succeeds { has_every_case(result.cases) }
+  claim if succeeds { has_no_other_case(result.cases, entered) }
   claim if succeeds { has_every_event(result.cases) }
   claim if succeeds { has_no_other_event(result.cases) }
   claim if succeeds { has_every_link(result.cases) }
   claim if succeeds { has_no_other_appeal(result.cases) }
   claim if succeeds { has_every_hold(result.holds) }
   claim if succeeds { has_no_early_release(result.holds) }
+  claim if succeeds {
+    every hold in result.holds { result.cases.has(hold.case) }
+  }
+
+  claim if succeeds {
+    every id, _ in entered.entries { result.cases.has(id) }
+  }
 
   schedule = parse_schedule(files.schedule)
   var cases = parse_cases(files.cases)
@@ -204,7 +229,7 @@ fn parse_cases(text: Str) -> Cases {
   claim if succeeds { has_every_case(result) }
   claim if succeeds {
     every id, case in result {
-      case.id == id and case.events.is_empty() and case.appeals.is_empty()
+      is_listed(id) and case.id == id and case.events.is_empty() and case.appeals.is_empty()
     }
   }
 
@@ -226,6 +251,16 @@ fn parse_cases(text: Str) -> Cases {
 
 // A removed case stays in the office, since its leftover rows may be what keeps another folder.
 fn add_removed(edit cases: Cases, entered: Register) {
+  claim every id, case in old cases { cases.get(id) == case }
+  claim every id, _ in entered.entries { cases.has(id) }
+  claim every id, case in cases {
+    (old cases).has(id)
+      or (case.id == id
+        and is_as_entered(case, entered)
+        and case.events.is_empty()
+        and case.appeals.is_empty())
+  }
+
   for id, entry in entered.entries {
     if not cases.has(id) { cases[id] = removed_case(id, entry) }
   }
@@ -244,10 +279,12 @@ fn unknown_case(id: CaseId) -> BadRow {
   BadRow { message: "case {id} isn't in cases.csv", unknown: id }
 }
 
-// Whether both have the same cases, filed in the same series.
+// Whether both have the same cases, filed in the same series, and have removed the same ones.
 spec fn is_same_filing(was: Cases, now: Cases) -> Bool {
   every id: CaseId {
-    now.get(id)?.id == was.get(id)?.id and now.get(id)?.series == was.get(id)?.series
+    now.get(id)?.id == was.get(id)?.id
+      and now.get(id)?.series == was.get(id)?.series
+      and now.get(id)?.listing == was.get(id)?.listing
   }
 }
 
@@ -309,6 +346,9 @@ fn add_link(edit cases: Cases, row: LinkRow) {
 fn parse_holds(cases: Cases, text: Str) -> List<Hold> {
   claim if succeeds { has_every_hold(result) }
   claim if succeeds { has_no_early_release(result) }
+  claim if succeeds {
+    every hold in result { cases.has(hold.case) }
+  }
 
   var holds = List<Hold>()
   each_row<HoldRow>("holds.csv", text, row => {

@@ -68,9 +68,7 @@ pub type Review {
   }
 
 spec fn has_every_open_case(ids: [CaseId], cases: Cases, today: Date) -> Bool {
-  every id, case in cases {
-    ids.has(id) or (case.closure() is some(closed) and closed <= today)
-  }
+  every id, case in cases { ids.has(id) or case.is_closed_on(today) }
 }
 
 pub fn Review.new(take office: Office, today: Date) -> Review {
@@ -274,6 +272,7 @@ fn Review.verdict_by(self, case: Case, borrowed: [Term]) -> Verdict {
 pub fn Review.is_due(self, id: CaseId, disposal: Disposal) -> Bool {
   claim result == (@office.cases.get(id) is some(case) and @verdict(case) == :due(disposal))
   claim if result { not @protected.has(id) }
+  claim if result { @office.cases.get(id)?.listing == :listed }
 
   case = @office.cases.get(id) else return false
   @verdict(case) == :due(disposal)
@@ -300,7 +299,7 @@ pub proof fn open_cases_reach_any_distance(
   case: Case,
 ) {
   require review.office.cases.get(open.id) == open
-  require not (open.closure() is some(closed) and closed <= review.today)
+  require not open.is_closed_on(review.today)
   require is_chain(review.office.cases, chain, open.id, case.id)
   claim if review.verdict(case) returns verdict { verdict is :keep(_) }
 

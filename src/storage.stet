@@ -67,6 +67,7 @@ pub fn Storage.read_office(self, entered: Register) -> Office {
       and was_read("holds.csv", files.holds)
   }
 
+  claim before intake.parse(_, given) { identical(given, entered) }
   claim if succeeds {
     last intake.parse returned office and identical(office, result)
   }
@@ -84,6 +85,14 @@ pub fn Storage.read_office(self, entered: Register) -> Office {
 
 // A mistake in the five files is reported ahead of one in the register.
 pub fn Storage.read_records(self) -> (Office, Register) {
+  claim if succeeds {
+    last Storage.read_register returned saved
+      and identical(saved, result.1)
+      and last Storage.read_office returned office
+      and identical(office, result.0)
+      and every Storage.read_office(_, given) returned _ { identical(given, saved) }
+  }
+
   entered = @read_register() catch refusal {
     @check_office_alone()
     fail refusal

@@ -90,3 +90,98 @@ Each was tried, and could hurt. README.md or NOTES.md already named 4 to 8.
   and a sheet kept inside the folder that it approves.
 - 300,000 cases with 2,000 rules, a chain of 100,000 links, or 100,000 cases in one appeal: under 3
   seconds a command. A chain of 5,000 appeals took 2 seconds, and disposing of 19,000 folders took 5.
+
+## 2027-01-08, a second review, at e90554e
+
+This one looked where the first didn't: at the layout of the CSV files, permissions, odd names on the
+disk, and other changes during a run. It found one bug that costs a folder, and three minor ones. The
+code hasn't changed since the first, so its bugs stand. Inputs start as they do above.
+
+### Bugs, worst first
+
+**1. Two ditto marks in cases.csv give a case the next one's series, and a permanent folder is
+destroyed.**
+
+- Input: put the columns of cases.csv in the order `case,title,series`, which the program accepts.
+  Add these rows, each with a folder, and the event `N-202,closed,2020-01-10`. M-104 is a new case,
+  so it has no events yet. Dispose of N-202.
+
+      N-202,",names
+      M-104,",moves
+
+- Right answer: exit code 2, or else `N-202  keep  2030-01-10  NAME-1: …; then transfer`, as with an
+  ordinary title. Its row says `names`, and NOTES.md's rule 4 says that such a folder is never destroyed.
+- What it did: `N-202  destroy  2025-12-31  MOVE-1: …`, and then `N-202 destroyed, entry 1`, with exit
+  code 0 and no warning. The entry's series is `moves`. The only signs are a garbled title, and that
+  `audit` says `folders/M-104 belongs to no case`. With the example's order of columns, N-202 is kept.
+
+**2. `audit` overlooks a folder whose name ends in a space or has a backslash.** Minor.
+
+- Input: copy folders/C-301 to `folders/C-301 `, with a space at the end. Make the directories
+  `folders/2019\114` and `staging/M-103 `. Dispose of C-301, and run `audit`.
+- Right answer: exit code 1, and a finding for each, as for any other folder that belongs to no case.
+  NOTES.md excepts only names that begin with a dot.
+- What it did: `The folders agree with the register`, with exit code 0. All three are still there, so
+  a copy of a destroyed folder survives unreported.
+
+**3. A blank row or an extra column can stop every command.** Minor.
+
+- Input: add a line with just a space to the end of any of the five files. Or add `,,` to holds.csv.
+  Or give holds.csv two extra columns with one heading, as in `hold,case,placed,by,released,by,reason`.
+- Right answer: the usual preview. NOTES.md says "Extra columns and blank rows are ignored", and both
+  of those blank rows are ignored above the header.
+- What it did: exit code 2, with `a row has a different number of cells than the header`, or with
+  `two columns have the same name`.
+
+**4. A valid cases.csv with semicolons is refused if its first heading has two lines.** Minor.
+
+- Input: separate the cells of cases.csv with semicolons. Add a first column whose quoted heading is
+  `Case`, a line break, and `officer`.
+- Right answer: the usual preview, which the same cells get with commas. README.md allows line breaks
+  in cases.csv, and NOTES.md allows extra columns and either separator.
+- What it did: exit code 2, with `cases.csv, line 2: there's text after a cell's closing quote`.
+
+### For the owner to decide
+
+Each was tried, and could hurt. README.md or NOTES.md already named 7 to 9, and parts of 2 and 5.
+
+1. **Should what the program creates be as private as folders/?** With folders/ at mode 700, the five
+   files at 600 and the usual umask, staging/ and transferred/ get 755, and register.csv gets 644. So
+   a transferred folder and the titles lose that protection.
+2. **Should permissions be checked before a folder is entered?** After `chmod -R a-w folders/C-301`,
+   the whole batch is put back on every run. If just C-301/scans is read-only, C-301 gets its entry
+   and is half destroyed. After a hold, `explain` then says that `the folder is still in
+   staging/C-301`, though decision.txt has gone.
+3. **Should Ctrl-C let an approval be taken back?** A batch of 2,000 was stopped just after its
+   entries were saved, with every folder intact, and it printed nothing. A second run, whose sheet
+   said `no` to them all, destroyed them all.
+4. **Should `dispose` notice that register.csv changes during a run?** An older copy was saved over it
+   just after 4,000 entries were made. All 4,000 folders were then destroyed, with exit code 0.
+   `audit` reported the lost entries afterwards.
+5. **How does a folder get back into use once it has an entry?** A case that was reopened during a
+   batch, before its folder was moved, still got its entry. `audit` says `run dispose again`, which
+   can't help. Move the folder back, as NOTES.md allows, and `explain` says `destroyed on 2027-01-08`.
+   The open case is in no preview, and only `audit` shows that its folder exists.
+6. **Should a hold on a case that has gone be reported?** Transfer N-201, and then place a hold on it
+   while it is still in transferred/. Neither `explain N-201` nor `audit` mentions the hold, so
+   nothing tells staff to stop the archive from collecting it.
+7. **Should the register be guarded further?** With an entry's approver and day edited, `audit` finds
+   nothing. With register.csv and register.count both deleted, `dispose` starts again at entry 1.
+8. **Should 1970-01-01 count as a placeholder?** With `C-301,reopened,1970-01-01`, C-301 is destroyed.
+9. **Should `blockers` show a folder that waits for a removed case?** Dispose of A-401 with a period of
+   1 year, and delete its row and its closure. C-301 is still kept in 2200, and `blockers` omits it.
+
+### Tried, with nothing found
+
+- A folder 3,000 levels deep, one with 200,000 files, and one with a pipe, a name that isn't UTF-8,
+  and hard and symbolic links into a held folder.
+- Links in place of staging/, register.csv and register.count. A read-only office, register or
+  transferred/. A limit on file size while the register is saved. A register with CR LF endings. The
+  register keeps its group and mode.
+- SIGINT, SIGTERM and SIGHUP, before and after the register is saved, and then a second run. Closed
+  standard streams, and a full standard error. A folder that is created again during its disposal.
+- Periods from 0 days to beyond any calendar, and malformed ones. `--on` in the years 0 and 9999.
+  Swapped arguments, unknown options, and ditto marks for the approver in a proposed sheet.
+- A million cases, a third of them linked: `preview` took 4 seconds and `blockers` 9. A batch of
+  100,000 folders took 37. A preview with 200,000 holds took 1, and one with 10,000 cases in an appeal
+  that has 2,000 appeals of its own took 2.

@@ -44,6 +44,7 @@ data World {
   links: Links,
   holds: Few<ModelHold>,
   removed: Removals,
+  mistyped: Few<Id>,  // the cases that also have a series for which there is never a rule
 }
 
 // Such as 20200630.
@@ -67,11 +68,15 @@ fn World.all_events(self) -> List<ModelEvent> {
 
 fn World.listed(self) -> List<Id> { Id.all.filter(id => @removed[Int(id)] is none) }
 
-// The world before its cases were removed, and after.
-fn World.stages(self) -> List<World> { [World { ..self, removed: [none; 4] }, self] }
+// The world before its cases were removed, after that, and then with its slips.
+fn World.stages(self) -> List<World> {
+  tidy = World { ..self, mistyped: [] }
+  [World { ..tidy, removed: [none; 4] }, tidy, self]
+}
 
 fn World.series(self, id: Id) -> Text {
   @cases[Int(id)].filing.name.replace("both", "first;second")
+    + if @mistyped.has(id) { ";typo" } else { "" }
 }
 
 fn World.register(self) -> Register {
@@ -217,13 +222,17 @@ fn World.borrowed_periods(self, id: Id) -> List<ModelPeriod> {
   @reaching(id).flat_map(lender => @lent_periods(lender))
 }
 
+// The first of the case's series that has no rule.
+fn World.lacking(self, id: Id) -> Text? {
+  scheduled = @all_rules().map(rule => if rule.is_first { "first" } else { "second" })
+  @series(id).split(';').first_where(name => not scheduled.has(name)).map(name => copy name)
+}
+
 // Whether the folder is kept with no date, whatever other cases need or lend.
 fn World.is_kept_undated(self, id: Id, today: Int) -> Bool {
   @is_held(id, today)
     or @is_open(id, today)
-    or [true, false].any(is_first => {
-      @is_filed(id, is_first) and not @all_rules().any(rule => rule.is_first == is_first)
-    })
+    or @lacking(id) is not none
     or @own_periods(id).any(period => period.end is none)
 }
 
@@ -250,6 +259,11 @@ fn World.expected(self, id: Id, today: Int) -> Text {
     return "keep - open case {other.name} relies on it"
   }
 
+  for other in @reaching(id) {
+    series = @lacking(other) else continue
+    return "keep - the schedule has no rule for the series \"{series}\" of {other.name}"
+  }
+
   "{action} {written(end)} {why}"
 }
 
@@ -257,7 +271,7 @@ fn World.expected(self, id: Id, today: Int) -> Text {
 fn fits(row: Str, pattern: Str) -> Bool {
   (start, some(end)) = pattern.cut_text("…") else return row == pattern
   words = row.strip_prefix(start)?.strip_suffix(end) else return false
-  not [";", "open case", "hasn't started"].any(part => words.contains(part))
+  not [";", "open case", "hasn't started", "\" of "].any(part => words.contains(part))
 }
 
 const days = [20200630, 20210101, 20221231, 20230630, 20240101, 20300101]
@@ -287,6 +301,7 @@ data LinkedWorld {
   links: [(Id, Id); 4],
   appeal: (Id, Id),
   removed: Removals,
+  mistyped: Few<Id>,
 }
 
 fn LinkedWorld.case(self, at: Int) -> ModelCase {
@@ -312,6 +327,7 @@ fn LinkedWorld.world(self) -> World {
       + [ModelLink { from: @appeal.0, to: @appeal.1, is_appeal: true }],
     holds: [],
     removed: @removed,
+    mistyped: @mistyped,
   }
 }
 
@@ -320,7 +336,9 @@ test "the preview agrees with the model where many cases are linked" (linked: Li
 }
 
 fn World.blocks(self, blocker: Id, id: Id, today: Int) -> Bool {
-  (@is_open(blocker, today) or @lent_periods(blocker).any(period => period.end is none))
+  (@is_open(blocker, today)
+      or @lacking(blocker) is not none
+      or @lent_periods(blocker).any(period => period.end is none))
     and @listed().has(blocker)
     and @listed().has(id)
     and @reaching(id).has(blocker)
@@ -410,7 +428,7 @@ fn expect_reach_explained(world: World) {
   for id in world.listed() {
     text =
       explanation.of_case(review, world.register(), Set(), review.office.cases[CaseId(id.name)])
-    var borrowed = List<Text>(), open = List<Text>()
+    var borrowed = List<Text>(), open = List<Text>(), unscheduled = List<Text>()
     for section in text.replace("\n    ", "\t").lines() {
       lines = section.trim().split('\t').list()
       if lines[0].strip_prefix("Borrowed from ") is some(lender) {
@@ -420,6 +438,9 @@ fn expect_reach_explained(world: World) {
       } else if lines[0].strip_prefix("Needed by open case ") is some(other) {
         open.push(other)
         world.expect_chain(other, lines[1..], id)
+      } else if lines[0].strip_prefix("Needed by ") is some(heading) {
+        unscheduled.push(heading)
+        world.expect_chain(heading.first_bytes(1), lines[1..], id)
       }
     }
 
@@ -427,10 +448,13 @@ fn expect_reach_explained(world: World) {
     expect open == world.reaching(id)
       .filter(other => world.is_open(other, today))
       .map(other => copy other.name)
+    expect unscheduled == world.reaching(id).filter_map(other => {
+      "{other.name}, whose series \"{try world.lacking(other)}\" has no rule"
+    })
   }
 }
 
-test "an explanation has each borrowed period and each open case, and links that lead from them" (
+test "an explanation has each borrowed period and each case that needs it, and links from them" (
   linked: LinkedWorld,
 ) {
   for stage in linked.world().stages() { expect_reach_explained(stage) }

@@ -315,6 +315,22 @@ pub proof fn open_cases_reach_any_distance(
   }
 }
 
+// Follow any chain of reliance from a case, listed or removed, with a series that has no rule.
+// Nobody can tell what it would lend, so no approval can get the case at the end disposed of.
+pub proof fn unscheduled_cases_reach_any_distance(
+  review: Review,
+  source: Case,
+  series: Text,
+  chain: [CaseId],
+  id: CaseId,
+  disposal: Disposal,
+) {
+  require review.office.cases.get(source.id) == source and source.series.has(series)
+  require every rule in review.office.schedule { rule.series != series }
+  require is_chain(review.office.cases, chain, source.id, id)
+  claim if review.is_due(id, disposal) returns is_due { not is_due }
+}
+
 // Follow any chain of reliance from a case with a rule that covers references. The case at its end
 // goes only after that rule's period has ended, and isn't destroyed if the rule says to transfer.
 pub proof fn loans_reach_any_distance(

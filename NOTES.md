@@ -28,6 +28,7 @@
 12. No folder is due sooner than its own periods allow.
 13. A row that names a case which is in neither cases.csv nor the register stops every command.
 14. The rules on removed cases change no answer for an office that has removed none.
+15. No folder is disposed of while a case whose series has no rule reaches it.
 
 ## Other rules
 - A folder is one directory for each case. An empty directory can stand for a paper folder.
@@ -68,6 +69,8 @@
 - `open case A-402 relies on it` is the reason only for a folder that would otherwise be due, by its
   borrowed periods too. It names the first such case in cases.csv. Closing that case starts no new
   period for the folder.
+- A series that the schedule lacks is another folder's reason only if that folder would otherwise be
+  due, and no open case reaches it. It names the first such case, and that case's first such series.
 - A case lends the period of each of its `_with_references` rules to every case that it reaches,
   whatever keeps the lender itself. It never stands in for a missing rule of the folder's own series.
 - A borrowed period that hasn't started keeps the folder with no date. That reason ranks just after
@@ -76,10 +79,11 @@
   day already has its dates, and is lent with them.
 - Where several periods could be named, the folder's own come first, then the order of cases.csv,
   then that of the schedule. One that ends after the year 9999 isn't named, borrowed or not.
-- `explain` shows each borrowed period and each open case that reaches the folder, in the order of
-  cases.csv, with a shortest chain of links. In a circle, a case isn't listed for itself.
-- `blockers` counts a folder if it has no register entry, and would be due but for open cases and
-  borrowed periods. So a held folder isn't counted, and one with a borrowed period still running is.
+- `explain` shows each borrowed period, and each case that reaches the folder and is open or has a
+  series with no rule, in the order of cases.csv, with a shortest chain of links. In a circle, a case
+  isn't listed for itself.
+- `blockers` counts a folder if it has no register entry, and would be due but for the cases that
+  reach it. So a held folder isn't counted, and one with a borrowed period still running is.
   Most folders come first, then the order of cases.csv.
 - `explain` shows each hold that protects the case on that day, and the preview names the nearest.
 - A case in a series that the schedule lacks is kept.

@@ -28,5 +28,6 @@ pub fn table_of(review: Review, register: Register) -> Text {
 fn can_block(review: Review, case: Case) -> Bool {
   if case.is_removed() or not case.reaches_any() { return false }
   case.is_open(review.today)
+    or review.office.unscheduled_series(case) is not none
     or review.office.lent_terms(case).any(term => term.start is :missing(_))
 }

@@ -29,8 +29,13 @@ pub fn of_case(review: Review, register: Register, staged: Set<CaseId>, case: Ca
   reaching = ways.keys()[1..].sorted_by(id => position_of(cases, id))
   text += period_sections(review.office, case, reaching, ways)
   for id in reaching {
-    if linked_case(cases, id).is_open(review.today) {
+    other = linked_case(cases, id)
+    if other.is_open(review.today) {
       text += section("Needed by open case {id}", link_lines(id, ways))
+    }
+
+    if review.office.unscheduled_series(other) is some(series) {
+      text += section("Needed by {id}, whose series \"{series}\" has no rule", link_lines(id, ways))
     }
   }
 

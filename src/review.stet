@@ -1,7 +1,7 @@
 // Decides, for one day, which folders are kept and which are due.
 import time { Date }
 import ./appeals { Outcome }
-import ./cases { Case, CaseId, Cases }
+import ./cases { Case, CaseId, Cases, linked_case }
 import ./holds { Hold, Protected }
 import ./loans { Loans }
 import ./reach { Firsts, first_to_reach, is_chain }
@@ -13,14 +13,24 @@ pub type Office {
   pub readonly schedule: List<Rule>,
   pub readonly cases: Cases,
   pub readonly holds: List<Hold>,
+  scheduled: Set<Text>,  // the series that have a rule
 }
   // A hold reaches a case by its key, and a verdict looks for it by the case's id.
   claim every id, case in @cases { case.id == id }
+  claim every series in @scheduled {
+    any rule in @schedule { rule.series == series }
+  }
 
 pub fn Office.new(take schedule: List<Rule>, take cases: Cases, take holds: List<Hold>) -> Office {
   proved require every id, case in cases { case.id == id }
 
-  Office { schedule, cases, holds }
+  scheduled = Set.of(schedule.map(rule => rule.series))
+  Office { schedule, cases, holds, scheduled }
+}
+
+// Returns the first of the case's series that has no rule.
+pub fn Office.unscheduled_series(self, case: Case) -> read Text? {
+  case.series.first_where(series => not @scheduled.has(series))
 }
 
 pub type Reason =
@@ -34,6 +44,7 @@ pub type Reason =
   | running(Disposal)
   | endless
   | needed(by: CaseId)
+  | needed_by_unscheduled(by: CaseId, series: Text)
 
 pub type Verdict = keep(Reason) | due(Disposal)
 
@@ -53,13 +64,14 @@ pub type Review {
   pub readonly today: Date,
   pub readonly protected: Protected,
   pub readonly loans: Loans,
-  open_cases: List<CaseId>,
-  needed: Firsts,  // what the open cases reach
+  keepers: List<CaseId>,  // the open cases, and then those with a series that has no rule
+  needed: Firsts,         // what the keepers reach
 }
   claim holds.covers_holds(@protected, @office.holds, @today)
   claim holds.covers_reliance(@protected, @office.cases)
-  claim has_every_open_case(@open_cases, @office.cases, @today)
-  claim reach.covers(@needed, @office.cases, @open_cases)
+  claim has_every_open_case(@keepers, @office.cases, @today)
+  claim has_every_unscheduled_case(@keepers, @office)
+  claim reach.covers(@needed, @office.cases, @keepers)
   claim @loans.covers(@office.cases)
   claim every _, case in @office.cases {
     if case.reaches_any() {
@@ -71,14 +83,20 @@ spec fn has_every_open_case(ids: [CaseId], cases: Cases, today: Date) -> Bool {
   every id, case in cases { ids.has(id) or case.is_closed_on(today) }
 }
 
+spec fn has_every_unscheduled_case(ids: [CaseId], office: Office) -> Bool {
+  every id, case in office.cases {
+    ids.has(id) or every series in case.series { office.scheduled.has(series) }
+  }
+}
+
 pub fn Review.new(take office: Office, today: Date) -> Review {
   claim identical(result.office, old office) and result.today == today
 
   protected = holds.protected_cases(office.cases, office.holds, today)
   loans = Loans(office.cases, office.all_lent_terms())
-  open_cases = open_cases_of(office.cases, today)
-  needed = first_to_reach(office.cases, open_cases)
-  Review { office, today, protected, loans, open_cases, needed }
+  keepers = open_cases_of(office.cases, today) + office.unscheduled_cases()
+  needed = first_to_reach(office.cases, keepers)
+  Review { office, today, protected, loans, keepers, needed }
 }
 
 fn open_cases_of(cases: Cases, today: Date) -> List<CaseId> {
@@ -90,6 +108,18 @@ fn open_cases_of(cases: Cases, today: Date) -> List<CaseId> {
   }
 
   open_cases
+}
+
+// Nobody can tell what such a case would lend, so it keeps all that it reaches.
+fn Office.unscheduled_cases(self) -> List<CaseId> {
+  claim has_every_unscheduled_case(result, self)
+
+  var unscheduled = List<CaseId>()
+  for id, case in @cases {
+    if @unscheduled_series(case) is not none { unscheduled.push(id) }
+  }
+
+  unscheduled
 }
 
 // Returns a term for each rule of each of the case's series.
@@ -175,7 +205,7 @@ fn Office.appeal_of(self, case: Case) -> Outcome {
   appeals.outcome_of(@cases, appeals.all_appeals(@cases, case))
 }
 
-// Whether nothing is left that keeps the case's folder, unless an open case does.
+// Whether nothing is left that keeps the case's folder, unless a keeper reaches it.
 spec fn Review.is_free(self, case: Case, own: [Term], borrowed: [Term]) -> Bool {
   not case.is_removed()
     and not @protected.has(case.id)
@@ -226,13 +256,22 @@ pub fn Review.verdict(self, case: Case) -> Verdict {
 
   verdict = @verdict_by(case, @loans.borrowed_by(case.id))
   if verdict is :due(_) and @needed.get(case.id) is some(first) {
-    return :keep(:needed(@open_cases[first]))
+    return :keep(@need_of(@keepers[first]))
   }
 
   verdict
 }
 
-// Whether the case would be due if it borrowed nothing, and no open case reached it.
+fn Review.need_of(self, keeper: CaseId) -> Reason {
+  case = linked_case(@office.cases, keeper)
+  if not case.is_open(@today) and @office.unscheduled_series(case) is some(series) {
+    return :needed_by_unscheduled(keeper, series)
+  }
+
+  :needed(keeper)
+}
+
+// Whether the case would be due if it borrowed nothing, and no other case needed it.
 pub fn Review.is_due_alone(self, case: Case) -> Bool { @verdict_by(case, []) is :due(_) }
 
 fn Review.verdict_by(self, case: Case, borrowed: [Term]) -> Verdict {
@@ -308,10 +347,8 @@ pub proof fn open_cases_reach_any_distance(
     if review.is_due(case.id, disposal) returns is_due { not is_due }
   }
 
-  if review.open_cases.find(open.id) is some(at) {
-    reach.covers_any_chain(
-      review.needed, review.office.cases, review.open_cases, at, chain, case.id,
-    )
+  if review.keepers.find(open.id) is some(at) {
+    reach.covers_any_chain(review.needed, review.office.cases, review.keepers, at, chain, case.id)
   }
 }
 
@@ -329,6 +366,10 @@ pub proof fn unscheduled_cases_reach_any_distance(
   require every rule in review.office.schedule { rule.series != series }
   require is_chain(review.office.cases, chain, source.id, id)
   claim if review.is_due(id, disposal) returns is_due { not is_due }
+
+  if review.keepers.find(source.id) is some(at) {
+    reach.covers_any_chain(review.needed, review.office.cases, review.keepers, at, chain, id)
+  }
 }
 
 // Follow any chain of reliance from a case with a rule that covers references. The case at its end

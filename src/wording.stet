@@ -14,13 +14,16 @@ pub fn why(review: Review, case: Case, verdict: Verdict) -> Text {
     :keep(:held(hold)) => "hold {hold.id} on {hold.case}, which relies on it"
     :keep(:undated) => "an event's date is missing"
     :keep(:open) => "the case is open"
-    :keep(:unscheduled(series)) => "the schedule has no rule for the series \"{series}\""
+    :keep(:unscheduled(series)) => no_rule_for(series)
     :keep(:waiting(event)) => awaited(event)
     :keep(:waiting_for_lender(term)) => "{name_of(term, case)} hasn't started"
     :keep(:endless) => "a period ends after the year 9999"
     :keep(:needed(id)) => "open case {id} relies on it"
+    :keep(:needed_by_unscheduled(id, series)) => "{no_rule_for(series)} of {id}"
   }
 }
+
+fn no_rule_for(series: Str) -> Text { "the schedule has no rule for the series \"{series}\"" }
 
 // Says why a case isn't due for the disposal that was approved.
 pub fn why_not_due(review: Review, id: CaseId) -> Text {

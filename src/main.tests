@@ -262,6 +262,29 @@ test "two ditto marks don't swallow the hold between them" with scenarios {
   })
 }
 
+test "two ditto marks don't give a case the next one's series" with scenarios {
+  with_machine(() => {
+    write_records(
+      schedule: "MOVE-1,moves,year_end,5 years,destroy\nNAME-1,names,closure,10 years,transfer",
+      events: "N-202,closed,2020-01-10",
+    )
+    write_file(
+      "office/cases.csv",
+      """
+        case,title,series
+        N-201,A name,names
+        N-202,",names
+        M-104,",moves
+
+        """,
+    )
+    expect run_command("preview office --on 2027-01-07") == CommandResult {
+      exit_code: 2,
+      stderr: "disposal: cases.csv, line 3: a cell has a line break, perhaps from a stray quote\n",
+    }
+  })
+}
+
 test "a note in an extra column doesn't swallow a reopening" with scenarios {
   with_office(() => {
     write_records()

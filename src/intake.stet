@@ -145,10 +145,10 @@ spec fn has_no_early_release(holds: [Hold]) -> Bool {
 }
 
 pub fn parse(files: Files, entered: Register = Register()) -> Office {
-  // Each file is read to its end, and only a row of cases.csv can take several lines.
+  // Each file is read to its end, and no row takes several lines.
   claim if succeeds {
     each_row<RuleRow>(text: files.schedule, allow_line_breaks: false) returned _
-      and each_row<CaseRow>(text: files.cases) returned _
+      and each_row<CaseRow>(text: files.cases, allow_line_breaks: false) returned _
       and each_row<EventRow>(text: files.events, allow_line_breaks: false) returned _
       and each_row<LinkRow>(text: files.links, allow_line_breaks: false) returned _
       and each_row<HoldRow>(text: files.holds, allow_line_breaks: false) returned _

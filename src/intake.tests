@@ -184,12 +184,12 @@ test "a quote that is left open is a mistake, and doesn't swallow the holds afte
     == "holds.csv, line 3: a quote isn't closed"
 }
 
-// The files in which a line that is lost can cost a folder.
-type Record = schedule | events | links | holds
+type Record = schedule | cases | events | links | holds
 
 fn Files.text_of(self, record: Record) -> edit Text {
   match record {
     :schedule => @schedule
+    :cases => @cases
     :events => @events
     :links => @links
     :holds => @holds
@@ -199,6 +199,7 @@ fn Files.text_of(self, record: Record) -> edit Text {
 fn rows_in(office: Office, record: Record) -> Int {
   match record {
     :schedule => office.schedule.size
+    :cases => office.cases.size
     :events => office.cases["A"].events.size
     :links => office.cases["A"].appeals.size
     :holds => office.holds.size
@@ -209,7 +210,9 @@ test "wherever two quotes stand, each line is a row or the first quote's line is
   record = each(Record.all)
   var files = valid()
   [header, row, ..] = files.text_of(record).lines() else panic("each file has a row")
-  grid = [header, row, row, row].map(line => "{line},note".split(',').map(cell => copy cell))
+  rows = if record == :cases { ["A,s,", "B,s,", "C,s,"] } else { [row, row, row] }
+  grid =
+    [header, rows[0], rows[1], rows[2]].map(line => "{line},note".split(',').map(cell => copy cell))
   width = grid[0].size
   for first in 0..4 * width {
     for last in first..4 * width {

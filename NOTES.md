@@ -17,7 +17,7 @@
 5. Nothing is disposed of unless somebody approved it, and it is still due as they approved it.
 6. Every folder disposed of has exactly one register entry, even after a crash, and no entry is ever
    changed or lost.
-7. No line of the schedule, events, links or holds is ever swallowed by another row.
+7. No line of the five files is ever swallowed by another row.
 8. A case with a missing event date is never disposed of, nor is a case whose period waits for it as
    an appeal.
 9. No period starts before its case's closure.

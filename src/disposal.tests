@@ -831,11 +831,12 @@ test "after any kill, a case is explained as disposed of only if its folder has 
   })
 }
 
-test "a title of several lines passes through the sheet and the register" with scenarios {
+test "a cell of several lines passes through the sheet and the register" with scenarios {
   with_office(() => {
-    write_records(cases: "M-101,moves,\"A\nmove\"")
-    write_file("sheet.csv", run_command("propose office").stdout.replace(`"",""`, "yes,Ann"))
+    write_records()
+    sheet = run_command("propose office").stdout.replace("A move", "A\nmove")
+    write_file("sheet.csv", sheet.replace(`"",""`, "yes,\"Ann\nBerg\""))
     expect run_command(dispose_command) == CommandResult { stdout: "M-101 destroyed, entry 1\n" }
-    expect register_text().contains("\"A\nmove\"")
+    expect register_text().contains("\"Ann\nBerg\"")
   })
 }

@@ -234,7 +234,7 @@ fn parse_cases(text: Str) -> Cases {
   }
 
   var cases = Cases(), folder_names = Set<Text>()
-  each_row<CaseRow>("cases.csv", text, allow_line_breaks: true, row => {
+  each_row<CaseRow>("cases.csv", text, row => {
     invariant every id, _ in cases { folder_names.has(unicode.name_key(id)) }
 
     // Some disks would give "a-1" and "A-1" the same folder.

@@ -229,7 +229,8 @@ test "wherever two quotes stand, each line is a row or the first quote's line is
   }
 }
 
-test "a case's title may have several lines" {
+test "a case's title can't have several lines" {
   cases = valid().cases + "C,s,\"Berg\nAnn\"\n"
-  expect parse(Files { ..valid(), cases }).cases["C"].title == "Berg\nAnn"
+  expect mistake_in(Files { ..valid(), cases })
+    == "cases.csv, line 4: a cell has a line break, perhaps from a stray quote"
 }

@@ -1,6 +1,11 @@
 // Folders that have been dragged into another case's folder.
-import server/scenarios { CommandResult, read_file, run_command, write_file }
-import ./main { text_of, with_machine, write_records }
+import file_details
+import sim
+import system
+import server/scenarios { CommandResult, main_host, read_file, run_command, write_file }
+import ./main { add_row, text_of, with_machine, write_records }
+import ./register { Register }
+import ./schedule { Action }
 
 fn dispose_of(rows: Str) -> CommandResult {
   write_file("sheet.csv", "case,action,keep_until,approved,approved_by\n{rows}\n")
@@ -14,17 +19,12 @@ fn registered() -> List<Text> {
     .map(id => copy id.trim_chars("\""))
 }
 
-const schedule: Str = """
-  MOVE-1,moves,year_end,5 years,destroy
-  NAME-1,names,closure,10 years,transfer
-  """
-
 test "a folder that contains a missing case's folder is left alone, and the others go"
     with scenarios {
   with_machine(() => {
     moves = List.filled_by(6, n => "M-{101 + n}")
     write_records(
-      schedule,
+      schedule: "MOVE-1,moves,year_end,5 years,destroy\nNAME-1,names,closure,10 years,transfer",
       cases: moves.map(id => "{id},moves,A move\n").join("") + "N-201,names,A name",
       events: moves.map(id => "{id},closed,2015-03-04\n").join("") + "N-201,closed,2013-11-20",
       holds: "H-1,M-103,2022-11-14,,Inquiry",
@@ -56,5 +56,134 @@ test "a folder that contains a missing case's folder is left alone, and the othe
     expect registered() == ["M-102", "M-104"]
     for path in kept { expect text_of("office/folders/{path}") == "Decided.\n" }
     for path in gone { expect read_file("office/folders/{path}") is none }
+  })
+}
+
+// The other cases, in the order of cases.csv, which isn't the disk's.
+type Other = c | a | b
+
+// What the office has of a case, apart from anything in folder F.
+type Home = nothing | file | link | folder | staged | entry | removed
+
+type Kind = directory | file | link
+type Level = scans | hidden | named_b
+type Few<T> = List<T> where it.size <= 3
+
+// Something in folder F that is named for another case.
+data Item { below: Few<Level>, case: Other, kind: Kind }
+
+fn Item.path(self, at: Int) -> Text {
+  levels = @below.map(level => level.name.replace("hidden", ".old").replace("named_b", "B"))
+  "{at}/{levels.map(level => "{level}/").join("")}{@case.name}"
+}
+
+// The link leads to a directory that has a folder for every case.
+fn place(kind: Kind, path: Str) {
+  match kind {
+    :directory => write_file("{path}/doc.txt", "Decided.\n")
+    :file => write_file(path, "Decided.\n")
+    :link => {
+      write_file("{path}.txt", "")
+      for other in Other.all { write_file("office/copies/{other.name}/doc.txt", "") }
+      target = "{"../".repeat(path.count("/") - 1)}copies"
+      main_host().run_function(
+        () => file_details.make_symlink(system.any_path(target), system.any_path(path))
+      )
+    }
+  }
+}
+
+// Writes an office in which F is due, and returns the row that approves it.
+fn write_office(homes: [Home; 3], action: Action = :destroy) -> Text {
+  write_records(
+    schedule: "R,moves,year_end,5 years,{action.name}",
+    cases: "F,moves,",
+    events: "F,closed,2015-03-04",
+  )
+  write_file("office/folders/F/doc.txt", "Decided.\n")
+  write_file("office/register.csv", Register().text)
+  for other in Other.all {
+    home = homes[Int(other)]
+    if home != :removed { add_row("cases.csv", "{other.name},moves,") }
+    match home {
+      :nothing => {}
+      :file => place(:file, "office/folders/{other.name}")
+      :link => place(:link, "office/folders/{other.name}")
+      :folder => place(:directory, "office/folders/{other.name}")
+      :staged => place(:directory, "office/staging/{other.name}")
+      :entry | :removed => add_row(
+        "register.csv",
+        "{registered().size + 1},{other.name},,moves,destroy,2020-12-31,2024-02-01,Ann,R",
+      )
+    }
+  }
+
+  "F,{action.name},2020-12-31,yes,Ann"
+}
+
+test "a folder goes unless it has the only directory of a listed case with no entry" (
+  homes: [Home; 3],
+  items: Few<Item>,
+  action: Action,
+) with scenarios {
+  set_time_limit(120s)
+  with_machine(() => {
+    approval = write_office(homes, action)
+    for at, item in items { place(item.kind, "office/folders/F/{item.path(at)}") }
+    misfiled = Other.all.first_where(other => {
+      homes[Int(other)] is :nothing | :file | :link
+        and items.any(item => item.case == other and item.kind == :directory)
+    })
+
+    outcome = dispose_of(approval)
+    expect (outcome.exit_code, outcome.stderr)
+      == if misfiled is some(other) {
+        (1, "disposal: F was left alone: it contains the folder of {other.name}\n")
+      } else {
+        (0, "")
+      }
+
+    expect registered().has("F") == (misfiled is none)
+    expect (read_file("office/folders/F/doc.txt") is none) == (misfiled is none)
+  })
+}
+
+test "a folder that was misfiled in staging after a crash isn't lost by the next run"
+    with scenarios {
+  with_machine(() => {
+    action = each(Action.all)
+    _ = write_office([:nothing; 3], action)
+    add_row("register.csv", "1,F,,moves,{action.name},2020-12-31,2027-02-01,Ann,R")
+    place(:directory, "office/staging/F/scans/a")
+    expect dispose_of("") == CommandResult {
+      exit_code: 1,
+      stderr: "disposal: F has entry 1, but stays in staging/F: it contains the folder of a\n",
+    }
+
+    place(:directory, "office/folders/a")
+    expect dispose_of("").exit_code == 0
+  })
+}
+
+test "whenever in a run a folder is dragged into another, it isn't destroyed" with scenarios {
+  set_time_limit(120s)
+  with_machine(() => {
+    approval = write_office([:nothing; 3])
+    operation = each(1..=100)
+    (_, pause) = sim.pause_at_file_operation(
+      operation,
+      1m,
+      () => dispose_of(approval),
+      _ => {
+        is_in_place = read_file("office/folders/F/doc.txt") is not none
+        if is_in_place { place(:directory, "office/folders/F/a") }
+        is_in_place
+      },
+    )
+
+    if operation == 100 { expect pause is none }  // So no operation was left out.
+    if pause == true {
+      expect ["folders", "staging"].any(area => read_file("office/{area}/F/a/doc.txt") is not none)
+    }
   })
 }

@@ -29,6 +29,7 @@
 13. A row that names a case which is in neither cases.csv nor the register stops every command.
 14. The rules on removed cases change no answer for an office that has removed none.
 15. No folder is disposed of while a case whose series has no rule reaches it.
+16. No folder gets an entry while it contains a missing case's folder.
 
 ## Other rules
 - A folder is one directory for each case. An empty directory can stand for a paper folder.
@@ -105,6 +106,10 @@
   folder doesn't stop the others, but a disk error before the register is saved stops the whole batch.
 - A folder that is missing, or is a symbolic link, is refused and gets no entry. No link inside the
   office's directory is followed.
+- Of several missing cases' folders inside one, the first in cases.csv is named. A symbolic link is
+  no directory, either there or as a case's own. Hidden directories are searched too.
+- A folder with a directory that the user may not read is refused, since it can't be searched.
+- A folder that already has its entry stays in staging/ while it contains a missing case's folder.
 - A case whose id is too long for the disk is refused as one whose folder is missing.
 - A transfer never replaces anything, and transferred/ has to be on the same disk as folders/.
 - A register with fewer entries than register.count says stops every command but `audit`, which

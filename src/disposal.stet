@@ -10,6 +10,7 @@
 import time { Date }
 import ./approvals { Approval }
 import ./cases { CaseId, Cases, linked_case }
+import ./misfiled
 import ./register { Entry, Register }
 import ./review { Review }
 import ./schedule { Action }
@@ -44,6 +45,11 @@ spec fn is_read_since_saving() -> Bool {
     and (after Storage.save_register failed {
       Storage.read_register returned _ and Storage.read_office returned _
     })
+}
+
+// Whether the last search of this folder for a missing case's folder found none.
+spec fn has_nothing_misfiled(area: Area, id: CaseId) -> Bool {
+  last misfiled.problem_in(area: area, id: id) returned none
 }
 
 pub spec fn has_changed_nothing() -> Bool {
@@ -135,6 +141,8 @@ fn enter_all(
       and any approval in approvals { approval.case == id and review.is_due(id, approval.disposal) }
   }
 
+  claim before Storage.move(_, id, _, _) { has_nothing_misfiled(:folders, id) }
+
   // The register only grows, and each new entry is as it was approved.
   claim before Storage.save_register(_, now) { only_adds(before, now, approvals) }
 
@@ -196,6 +204,12 @@ fn enter(
     (old register).entries.get(other) == entry or is_justified(review, other, entry)
   }
 
+  claim every other, entry in (old register).entries { register.entries.get(other) == entry }
+  claim every other, entry in register.entries {
+    (old register).entries.has(other)
+      or approval == Approval { case: other, disposal: entry.disposal(), by: entry.approved_by }
+  }
+
   // An approval that is due gets its entry, unless something on the disk is in the way.
   claim if succeeds and review.is_due(approval.case, approval.disposal) {
     register.entries.has(approval.case) or obstacle returned some(_)
@@ -210,12 +224,13 @@ fn enter(
     return report.problems.push("{id} was left alone: {wording.why_not_due(review, id)}")
   }
 
-  if obstacle(storage, id, approval.disposal.action) is some(problem) {
+  cases = review.office.cases
+  if obstacle(storage, id, approval.disposal.action, cases, register) is some(problem) {
     return report.problems.push("{id} was left alone: {problem}")
   }
 
   storage.move(id, :folders, :staging)
-  case = linked_case(review.office.cases, id)
+  case = linked_case(cases, id)
   register.add(Entry {
     number: register.next_number(),
     case: id,
@@ -230,15 +245,29 @@ fn enter(
 }
 
 // What would stop the last step is looked for first, since an entry can't be taken back.
-fn obstacle(storage: Storage, id: CaseId, action: Action) -> Text? {
+fn obstacle(
+  storage: Storage,
+  id: CaseId,
+  action: Action,
+  cases: Cases,
+  register: Register,
+) -> Text? {
   if not storage.has_folder(:folders, id) { return "{Area.folders.path(id)} isn't a directory" }
-  if action == :destroy { return none }
-  if storage.look(:transferred, id) is not none {
-    return "{Area.transferred.path(id)} already exists"
+  if action == :transfer {
+    if storage.look(:transferred, id) is not none {
+      return "{Area.transferred.path(id)} already exists"
+    }
+
+    if not storage.are_on_one_disk(:staging, :transferred) {
+      return "transferred is on another disk"
+    }
   }
 
-  if not storage.are_on_one_disk(:staging, :transferred) { return "transferred is on another disk" }
-  none
+  // What can't be searched may have another case's folder in it, but it is no fault of the disk.
+  misfiled.problem_in(storage, :folders, id, cases, register) catch e {
+    if e.reason != :denied { fail e }
+    return "it can't be searched: {e}"
+  }
 }
 
 spec fn is_stamped_afresh() -> Bool {
@@ -252,6 +281,7 @@ spec fn is_stamped_afresh() -> Bool {
 fn finish(storage: Storage, staged: [CaseId], today: Date, edit report: Report) {
   claim before carry_out(_, id, action) { may_go(id, action, today) }
   claim before carry_out { Storage.save_count returned _ }
+  claim before carry_out(_, id, _) { has_nothing_misfiled(:staging, id) }
 
   // The register is durable before it is read, and the records are read after that.
   claim before Storage.read_register { Storage.sync_register returned _ }
@@ -283,6 +313,16 @@ fn finish(storage: Storage, staged: [CaseId], today: Date, edit report: Report) 
     unfinished = "{id} has entry {entry.number}, but stays in {Area.staging.path(id)}"
     if not review.is_due(id, entry.disposal()) {
       report.problems.push("{unfinished}: {wording.why_not_due(review, id)}")
+      continue
+    }
+
+    // Another case's folder may have been put in it since its entry was made.
+    problem = misfiled.problem_in(storage, :staging, id, review.office.cases, register) catch e {
+      some("it can't be searched: {e}")
+    }
+
+    if problem is some(reason) {
+      report.problems.push("{unfinished}: {reason}")
       continue
     }
 

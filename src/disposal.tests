@@ -567,7 +567,7 @@ table Due  | id: Str | sheet_row: Str                     | holder: Str | series
 }
 
 // More than a run makes, so that some runs finish.
-const max_operations = 200
+pub const max_operations = 200
 
 test "a hold that arrives when one folder of a batch has gone protects the last" with scenarios {
   set_time_limit(120s)

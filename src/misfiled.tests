@@ -3,6 +3,7 @@ import file_details
 import sim
 import system
 import server/scenarios { CommandResult, main_host, read_file, run_command, write_file }
+import ./disposal { max_operations }
 import ./main { add_row, text_of, with_machine, write_records }
 import ./register { Register }
 import ./schedule { Action }
@@ -169,7 +170,7 @@ test "whenever in a run a folder is dragged into another, it isn't destroyed" wi
   set_time_limit(120s)
   with_machine(() => {
     approval = write_office([:nothing; 3])
-    operation = each(1..=100)
+    operation = each(1..=max_operations)
     (_, pause) = sim.pause_at_file_operation(
       operation,
       1m,
@@ -181,9 +182,22 @@ test "whenever in a run a folder is dragged into another, it isn't destroyed" wi
       },
     )
 
-    if operation == 100 { expect pause is none }  // So no operation was left out.
+    if operation == max_operations { expect pause is none }  // So no operation was left out.
     if pause == true {
       expect ["folders", "staging"].any(area => read_file("office/{area}/F/a/doc.txt") is not none)
     }
+  })
+}
+
+test "a folder that can't be searched is left alone, and the others go" with scenarios {
+  with_machine(() => {
+    approval = write_office([:nothing, :folder, :nothing], each(Action.all))
+    add_row("events.csv", "a,closed,2015-03-04")
+    place(:directory, "office/folders/F/locked/b")
+    main_host().edit_disk(disk => disk.denied = ["office/folders/F/locked"])
+    outcome = dispose_of("{approval}\n{approval.replace("F", "a")}")
+    expect outcome.exit_code == 1 and registered() == ["a"]
+    expect outcome.stderr
+      == "disposal: F was left alone: it can't be searched: \"locked\": access is denied\n"
   })
 }

@@ -1,4 +1,5 @@
 // The office's directory on disk.
+import file_trees
 import io
 import system
 import ./cases { CaseId, Cases }
@@ -225,6 +226,25 @@ pub fn Storage.has_folder(self, area: Area, id: CaseId) -> Bool { @look(area, id
 pub fn Storage.list(self, area: Area) -> List<CaseId> {
   names = @root.list_names(area.name) catch io.Error { reason: :missing, .. } { return [] }
   names.filter_map(name => CaseId.of(name))
+}
+
+// Returns the names that could be cases' ids, of the directories at any depth in a case's folder.
+// No link is followed.
+pub fn Storage.directory_names_in(self, area: Area, id: CaseId) -> List<CaseId> {
+  if not @has_folder(area, id) { return [] }
+
+  var names = List<CaseId>()
+  file_trees.walk_in(@root.subfolder(area.path(id)), entry => {
+    if entry.event is :failed(reason) { fail file_trees.error_at(entry, reason) }
+    if entry.event is :found(:folder)
+        and CaseId.of(system.decode_file_name(entry.name)) is some(name) {
+      names.push(name)
+    }
+
+    :enter
+  })
+
+  names
 }
 
 // Whether a name in staging/ is a plain file that belongs to no case, such as Thumbs.db.

@@ -69,3 +69,24 @@ code=0
 test "$code" = 1
 echo 'short destroyed, entry 4' | diff - out
 echo "disposal: $long was left alone: folders/$long isn't a directory" | diff - err
+
+# A misfiled folder is found at a depth that no path can name, even if a link stands in for it.
+levels=$(printf '%0100d/' 1 2 3 4 5 6 7 8 9 10)
+mkdir -p "office/folders/deep/$levels/kept"
+rmdir office/folders/kept
+ln -s deep office/folders/kept
+for _ in 1 2 3 4 5; do
+  mkdir -p "outer/$levels"
+  mv office/folders/deep "outer/$levels"
+  mv outer office/folders/deep
+done
+echo deep,d, >> office/cases.csv
+echo deep,closed,2001-01-01 >> office/events.csv
+printf '%s\n' case,action,keep_until,approved,approved_by deep,destroy,2002-12-31,yes,Ann > sheet.csv
+code=0
+"$PROGRAM" dispose office sheet.csv 2> err || code=$?
+test "$code" = 1
+echo 'disposal: deep was left alone: it contains the folder of kept' | diff - err
+rm office/folders/kept
+mkdir office/folders/kept
+test "$("$PROGRAM" dispose office sheet.csv)" = 'deep destroyed, entry 5'

@@ -259,7 +259,7 @@ test "a removed appeal sets its case's date, and keeps it once that date is dele
       == "destroy 2025-10-03 CORR-2: 3 years from 2022-10-03, when appeal A-401 finished"
 
     delete_rows("events.csv", "A-401")
-    expect row_of("C-301") == "keep - appeal A-401 hasn't finished"
+    expect row_of("C-301") == "keep - the closure of appeal A-401 is no longer recorded"
     account = run_command("explain office C-301").stdout
     expect account.contains("    A-401 has been removed, and its closure is no longer recorded\n")
     expect not account.contains("open")
@@ -407,5 +407,64 @@ test "a renamed series keeps what a removed case lent to, until it has its rule 
 
     expect dispose_of("M-101,transfer,2023-11-20,yes,Ann")
       == CommandResult { stdout: "M-101 transferred, entry 2\n" }
+  })
+}
+
+test "a closure that is earlier than its entry's isn't believed" with scenarios {
+  with_machine(() => {
+    write_records(
+      schedule: """
+        CORR-2,corrections,appeal_end,3 years,destroy
+        APP-1,appeals,closure,1 year,destroy
+        APP-2,complaints,year_end,1 year,destroy
+        NAME-1,names,closure,1 year,destroy_with_references
+        """,
+      cases: List.filled_by(6, n => "C-{301 + n},corrections,A correction\n").join("")
+        + "A-407,appeals,An appeal\nA-408,complaints,A complaint\nN-201,names,A name",
+      events: List.filled_by(6, n => "C-{301 + n},closed,2016-02-29\n").join("") + """
+        A-401,closed,2017-01-10
+        A-402,closed,2017-01-10
+        A-402,closed,2025-06-01
+        A-403,closed,2023-12-31
+        A-404,closed,2024-01-01
+        A-405,closed,2017-01-10
+        N-201,closed,2025-06-01
+        """,
+      links: List.filled_by(6, n => "C-{301 + n},appealed_in,A-{401 + n}\n").join("")
+        + "N-201,relies_on,A-405",
+    )
+    write_register("""
+      1,A-401,An appeal,appeals,destroy,2026-06-01,2026-12-01,Ann Berg,"APP-1: 1 year from 2025-06-01, when it was closed"
+      2,A-402,An appeal,appeals,destroy,2026-06-01,2026-12-01,Ann Berg,"APP-1: 1 year from 2025-06-01, when it was closed"
+      3,A-403,An appeal,complaints,destroy,2025-12-31,2026-12-01,Ann Berg,"APP-2: 1 year from 2024-12-31, the end of the year it was closed"
+      4,A-404,An appeal,complaints,destroy,2025-12-31,2026-12-01,Ann Berg,"APP-2: 1 year from 2024-12-31, the end of the year it was closed"
+      5,A-405,An appeal,appeals,destroy,2026-06-01,2026-12-01,Ann Berg,"NAME-1 of N-201: 1 year from 2025-06-01, when it was closed"
+      6,A-406,An appeal,appeals,destroy,2026-06-01,2026-12-01,Ann Berg,"APP-1: 1 year from 2025-06-01, when it was closed"
+      """)
+    expect run_command("preview office --on 2027-01-07") == CommandResult {
+      stdout: """
+        Case   Decision  Keep until  Why
+        C-301  keep      -           the closure of appeal A-401 is no longer recorded
+        C-302  keep      2028-06-01  CORR-2: 3 years from 2025-06-01, when appeal A-402 finished; then destroy
+        C-303  keep      -           the closure of appeal A-403 is no longer recorded
+        C-304  destroy   2027-01-01  CORR-2: 3 years from 2024-01-01, when appeal A-404 finished
+        C-305  destroy   2026-06-01  NAME-1 of N-201: 1 year from 2025-06-01, when it was closed
+        C-306  keep      -           the closure of appeal A-406 is no longer recorded
+        A-407  keep      -           the case is open
+        A-408  keep      -           the case is open
+        N-201  destroy   2026-06-01  NAME-1: 1 year from 2025-06-01, when it was closed
+
+        On 2027-01-07: 3 to destroy, 0 to transfer, 6 to keep.
+
+        """,
+    }
+
+    expect run_command("explain office C-301").stdout.ends_with("""
+        Appeals
+          A-401 has been removed, and its closure is no longer recorded
+        Periods
+          CORR-2 (destroy): 3 years, not started because the closure of appeal A-401 is no longer recorded
+
+      """)
   })
 }

@@ -36,6 +36,18 @@ type Links = List<ModelLink> where it.size <= 5
 // For each case that has left cases.csv, the last day for which its entry says that it was kept.
 type Removals = [Day?; 4]
 
+// What an entry says of the period that set its date.
+table Basis | rule: Str | origin: Str {
+  closure   | "R0"      | "when it was closed"
+  again     | "R0"      | "when it was closed again"
+  year_end  | "R0"      | "the end of the year it was closed"
+  appeal    | "R0"      | "when appeal a finished"
+  no_appeal | "R0"      | "when it was found to have no appeal"
+  borrowed  | "R0 of a" | "when it was closed"
+}
+
+type Bases = [(Basis, Day)?; 4]
+
 data World {
   rules: (ModelRule, ModelRule, ModelRule),
   cases: [ModelCase; 4],
@@ -45,6 +57,7 @@ data World {
   holds: Few<ModelHold>,
   removed: Removals,
   mistyped: Few<Id>,  // the cases that also have a series for which there is never a rule
+  bases: Bases,
 }
 
 // Such as 20200630.
@@ -70,8 +83,8 @@ fn World.listed(self) -> List<Id> { Id.all.filter(id => @removed[Int(id)] is non
 
 // The world before its cases were removed, after that, and then with its slips.
 fn World.stages(self) -> List<World> {
-  tidy = World { ..self, mistyped: [] }
-  [World { ..tidy, removed: [none; 4] }, tidy, self]
+  tidy = World { ..self, mistyped: [], bases: [none; 4] }
+  [World { ..tidy, removed: [none; 4] }, tidy, World { ..self, mistyped: [] }, self]
 }
 
 fn World.series(self, id: Id) -> Text {
@@ -79,12 +92,18 @@ fn World.series(self, id: Id) -> Text {
     + if @mistyped.has(id) { ";typo" } else { "" }
 }
 
+fn World.basis(self, id: Id) -> Text {
+  some((basis, day)) = @bases[Int(id)] else return "R"
+  start = if basis == :year_end { stamp(day) / 10_000 * 10_000 + 1231 } else { stamp(day) }
+  "\"{basis.rule}: 1 year from {written(start)}, {basis.origin}\""
+}
+
 fn World.register(self) -> Register {
   var text = copy Register().text, number = 0
   for id in Id.all {
     day = @removed[Int(id)] else continue
     number += 1
-    text += "{number},{id.name},,{@series(id)},destroy,{written(stamp(day))},2024-01-01,Ann,R\n"
+    text += "{number},{id.name},,{@series(id)},destroy,{written(stamp(day))},2024-01-01,Ann,{@basis(id)}\n"
   }
 
   Register.parse(text)
@@ -136,8 +155,19 @@ fn World.last(self, id: Id, kind: Kind) -> Int {
     else 0
 }
 
+// Whether a removed case's entry tells of a later closure than any that is left.
+fn World.has_lost_closure(self, id: Id) -> Bool {
+  if @listed().has(id) { return false }
+  some((basis, day)) = @bases[Int(id)] else return false
+  match basis {
+    :closure | :again => @last(id, :closed) < stamp(day)
+    :year_end => @last(id, :closed) / 10_000 < stamp(day) / 10_000
+    :appeal | :no_appeal | :borrowed => false
+  }
+}
+
 fn World.is_closed(self, id: Id) -> Bool {
-  @undated?.case != id and @last(id, :closed) > @last(id, :reopened)
+  @undated?.case != id and @last(id, :closed) > @last(id, :reopened) and not @has_lost_closure(id)
 }
 
 fn World.is_open(self, id: Id, today: Int) -> Bool {
@@ -302,6 +332,7 @@ data LinkedWorld {
   appeal: (Id, Id),
   removed: Removals,
   mistyped: Few<Id>,
+  bases: Bases,
 }
 
 fn LinkedWorld.case(self, at: Int) -> ModelCase {
@@ -328,6 +359,7 @@ fn LinkedWorld.world(self) -> World {
     holds: [],
     removed: @removed,
     mistyped: @mistyped,
+    bases: @bases,
   }
 }
 

@@ -1,6 +1,7 @@
 // The five files and the register together: cases that have an entry, and have left cases.csv.
 import server/scenarios { CommandResult, read_file, remove_file, run_command, write_file }
 import ./main { add_row, delete_rows, text_of, with_machine, with_office, write_records }
+import ./schedule { Action }
 
 const old_entries: Str = """
   entry,case,title,series,action,keep_until,disposed_on,approved_by,basis
@@ -466,5 +467,35 @@ test "a closure that is earlier than its entry's isn't believed" with scenarios 
           CORR-2 (destroy): 3 years, not started because the closure of appeal A-401 is no longer recorded
 
       """)
+  })
+}
+
+// The entry is one that the program wrote, so this fails if its wording can no longer be read.
+test "whatever an appeal's own rule, deleting its last closure makes no folder due" with scenarios {
+  set_time_limit(120s)
+  with_machine(() => {
+    rule = each("APP-1", "Act of 1990", "APP-2 of C-301", "Sec. 5: 1 year; or more")
+    (starts, keep_until) =
+      each(("closure", "2025-06-02"), ("year_end", "2026-01-01"), ("appeal_end", "2025-06-02"))
+    action = each(Action.all).name
+    others = "CORR-2,corrections,appeal_end,3 years,destroy\nAPP-2,appeals,closure,0 days,{action}"
+    write_records(
+      schedule: "{others}\n{rule},appeals,{starts},1 day,destroy",
+      cases: "C-301,corrections,\nA-401,appeals,",
+      events: """
+        C-301,closed,2016-02-29
+        A-401,closed,2017-01-10
+        A-401,no_appeal,2017-02-10
+        A-401,closed,2025-06-01
+        """,
+      links: "C-301,appealed_in,A-401",
+    )
+    write_file("office/folders/A-401/doc.txt", "")
+    expect dispose_of("A-401,{action},{keep_until},yes,Ann").exit_code == 0
+    delete_rows("cases.csv", "A-401")
+    expect row_of("C-301").starts_with("keep 2028-06-01 ")
+
+    delete_rows("events.csv", "A-401,closed,2025-06-01")
+    expect row_of("C-301") == "keep - the closure of appeal A-401 is no longer recorded"
   })
 }

@@ -61,9 +61,13 @@
   the register's order.
 - A removed case's entry shows that it was closed by its `keep_until`. So with no closure that
   stands, it is open only if it has a reopening on or after that day, or an event with no date.
-- A period that runs from a removed case's deleted closure hasn't started. The reason is the usual
-  `appeal A-401 hasn't finished` or `NAME-1 of N-201 hasn't started`, and `explain` says that the
-  closure is no longer recorded.
+- A period that runs from a removed case's deleted closure hasn't started. The reason is `the closure
+  of appeal A-401 is no longer recorded` or `NAME-1 of N-201 hasn't started`, and `explain` says that
+  the closure is no longer recorded.
+- If a removed case's last closure is earlier than its entry shows, all its closures count as
+  deleted. `when it was closed again` shows the day as `when it was closed` does.
+- An entry's period is borrowed if it is named `X of Y`, where Y is a case or X is a rule that lends,
+  and no rule has that whole name. Any other name is the case's own, even if that rule has gone.
 - `blockers` never lists a removed case, and doesn't count a folder that only removed cases block.
 - A removed case is never due, so its folder stays in staging/ until its row is put back. `explain`
   shows just its entry, and says if that is unfinished.

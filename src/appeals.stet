@@ -3,7 +3,12 @@ import graph
 import time { Date }
 import ./cases { Case, CaseId, Cases, linked_case }
 
-pub type Outcome = not_appealed | pending(CaseId) | finished(last: CaseId, date: Date)
+// :unrecorded is an appeal that has been removed, and whose closure has been deleted.
+pub type Outcome =
+  | not_appealed
+  | pending(CaseId)
+  | unrecorded(CaseId)
+  | finished(last: CaseId, date: Date)
 
 // Returns the case's appeals, their appeals, and so on.
 pub fn all_appeals(cases: Cases, case: Case) -> List<CaseId> {
@@ -21,7 +26,7 @@ pub fn all_appeals(cases: Cases, case: Case) -> List<CaseId> {
 pub fn outcome_of(cases: Cases, appeals: [CaseId]) -> Outcome {
   claim match result {
     :not_appealed => appeals.is_empty()
-    :pending(id) => appeals.has(id) and closure_of(cases, id) is none
+    :pending(id) | :unrecorded(id) => appeals.has(id) and closure_of(cases, id) is none
     :finished(last, end) => appeals.has(last)
       and closure_of(cases, last) == end
       and every id in appeals { closure_of(cases, id) is some(closed) and closed <= end }
@@ -29,7 +34,9 @@ pub fn outcome_of(cases: Cases, appeals: [CaseId]) -> Outcome {
 
   var outcome = Outcome.not_appealed
   for id in appeals {
-    closed = linked_case(cases, id).closure() else return :pending(id)
+    appeal = linked_case(cases, id)
+    if appeal.has_deleted_closure() { return :unrecorded(id) }
+    closed = appeal.closure() else return :pending(id)
     if outcome is :finished(_, end) and end >= closed { continue }
     outcome = :finished(id, closed)
   }

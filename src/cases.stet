@@ -22,9 +22,9 @@ pub data Event { kind: EventKind, date: Date? }
 // The series of the schedule under which a case is filed.
 pub type Series = List<Text> where it.size > 0
 
-// A case is removed if it has a register entry and is no longer in cases.csv. The date is its
-// entry's.
-pub type Listing = listed | removed(keep_until: Date)
+// A case is removed if it has a register entry and is no longer in cases.csv. The dates are its
+// entry's, which may show that the case's last closure was no earlier than some day.
+pub type Listing = listed | removed(keep_until: Date, earliest_closure: Date?)
 
 pub data Case {
   id: CaseId,
@@ -38,7 +38,7 @@ pub data Case {
   referrers: List<CaseId> = [],   // the cases that have this one among their references
 }
 
-pub fn Case.is_removed(self) -> Bool { @listing is :removed(_) }
+pub fn Case.is_removed(self) -> Bool { @listing is :removed(_, _) }
 
 // A case and its appeal rely on each other, since neither can be judged alone.
 pub fn Case.relies_on(self) -> List<CaseId> {
@@ -92,8 +92,10 @@ pub fn Case.latest(self, kind: EventKind) -> Date? {
 // Whether the case was closed on `date`, and nothing has closed it again or reopened it since.
 // Dates can't tell which of two events on one day came first, so a reopening on that day counts.
 // Nor can they place an event that has no date, so any such event leaves the case open.
+// A removed case's entry may tell of a later closure, whose event has been deleted.
 pub spec fn Case.is_closed_since(self, date: Date) -> Bool {
   (any event in @events { event.kind == :closed and event.date == date })
+    and (if @listing is :removed(_, some(earliest)) { earliest <= date })
     and (every event in @events {
       event.date is some(day)
         and (if event.kind == :closed { day <= date })
@@ -101,25 +103,27 @@ pub spec fn Case.is_closed_since(self, date: Date) -> Bool {
     })
 }
 
-// Returns the date of the closure that stands, or none if the case is open.
+// Returns the date of the closure that stands, or none if the case is open or that was deleted.
 pub fn Case.closure(self) -> Date? {
   claim every date: Date { (result == date) == @is_closed_since(date) }
 
   if @has_undated_event() { return none }
-  @since_reopening(:closed)
+  closed = try @since_reopening(:closed)
+  if @listing is :removed(_, some(earliest)) and closed < earliest { return none }
+  closed
 }
 
 // Whether a removed case lacks a closure only because events were deleted. Its entry shows that it
 // was closed by `keep_until`, but says nothing of a later reopening, or of an event with no date.
 pub fn Case.has_deleted_closure(self) -> Bool {
-  :removed(keep_until) = @listing else return false
+  :removed(keep_until, _) = @listing else return false
   is_reopened = @latest(:reopened) is some(day) and day >= keep_until
   @closure() is none and not is_reopened and not @has_undated_event()
 }
 
 // Whether the case has been removed, and none of its leftover events casts doubt on its entry.
 spec fn Case.is_closed_by_entry(self) -> Bool {
-  @listing is :removed(keep_until) and every event in @events {
+  @listing is :removed(keep_until, _) and every event in @events {
     event.date is some(day) and if event.kind == :reopened { day < keep_until }
   }
 }

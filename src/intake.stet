@@ -3,6 +3,7 @@
 import csv { Csv, Reader }
 import time { Date }
 import unicode
+import ./basis
 import ./cases { Case, CaseId, Cases, Event, EventKind, Series }
 import ./holds { Hold, relies_on }
 import ./register { Entry, Register }
@@ -73,7 +74,8 @@ spec fn is_listed(id: CaseId) -> Bool {
 spec fn is_as_entered(case: Case, entered: Register) -> Bool {
   entered.entries.get(case.id) is some(entry)
     and case.series == series_in(entry.series)
-    and case.listing == :removed(entry.keep_until)
+    and case.listing is :removed(keep_until, _)
+    and keep_until == entry.keep_until
 }
 
 // Each event, link and hold is of one of these, so a row that names any other case is refused.
@@ -174,7 +176,7 @@ pub fn parse(files: Files, entered: Register = Register()) -> Office {
 
   schedule = parse_schedule(files.schedule)
   var cases = parse_cases(files.cases)
-  add_removed(edit cases, entered)
+  add_removed(edit cases, entered, schedule)
   add_events(edit cases, files.events)
   add_links(edit cases, files.links)
   holds = parse_holds(cases, files.holds)
@@ -250,7 +252,7 @@ fn parse_cases(text: Str) -> Cases {
 }
 
 // A removed case stays in the office, since its leftover rows may be what keeps another folder.
-fn add_removed(edit cases: Cases, entered: Register) {
+fn add_removed(edit cases: Cases, entered: Register, schedule: [Rule]) {
   claim every id, case in old cases { cases.get(id) == case }
   claim every id, _ in entered.entries { cases.has(id) }
   claim every id, case in cases {
@@ -262,16 +264,22 @@ fn add_removed(edit cases: Cases, entered: Register) {
   }
 
   for id, entry in entered.entries {
-    if not cases.has(id) { cases[id] = removed_case(id, entry) }
+    if cases.has(id) { continue }
+    closed = basis.earliest_closure(
+      entry.basis,
+      schedule,
+      name => cases.has(name) or entered.entries.has(name),
+    )
+    cases[id] = removed_case(id, entry, closed)
   }
 }
 
-fn removed_case(id: CaseId, entry: Entry) -> Case {
+fn removed_case(id: CaseId, entry: Entry, earliest_closure: Date?) -> Case {
   Case {
     id,
     title: entry.title,
     series: series_in(entry.series),
-    listing: :removed(entry.keep_until),
+    listing: :removed(entry.keep_until, earliest_closure),
   }
 }
 

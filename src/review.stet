@@ -297,7 +297,10 @@ fn Review.verdict_by(self, case: Case, borrowed: [Term]) -> Verdict {
     if term.start is :missing(event) { return :keep(:waiting(event)) }
   }
 
-  prove if @office.has_appeal_period(case) { @office.appeal_of(case) is not :pending(_) }
+  prove if @office.has_appeal_period(case) {
+    @office.appeal_of(case) is :not_appealed | :finished(_, _)
+  }
+
   prove if @office.has_appeal_period(case) { @office.has_dated_appeals(case) }
   for term in borrowed {
     if term.start is :missing(_) { return :keep(:waiting_for_lender(term)) }

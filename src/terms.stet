@@ -8,7 +8,12 @@ import ./schedule { Action, Rule, Trigger, end_of_year }
 pub type Origin = closure | year_end | appeal(CaseId) | no_appeal | restart
 
 // The event that a term is waiting for.
-pub type Missing = closure | deleted_closure | appeal | end_of_appeal(CaseId)
+pub type Missing =
+  | closure
+  | deleted_closure
+  | appeal
+  | end_of_appeal(CaseId)
+  | deleted_end_of_appeal(CaseId)
 
 pub type Start = known(date: Date, origin: Origin) | missing(Missing)
 
@@ -20,7 +25,7 @@ pub data Disposal { action: Action, keep_until: Date }
 // Whether every appeal has finished, or the office has found that there was none.
 spec fn are_appeals_over(case: Case, appeal: Outcome) -> Bool {
   match appeal {
-    :pending(_) => false
+    :pending(_) | :unrecorded(_) => false
     :finished(_, _) => true
     :not_appealed => any event in case.events { case.is_standing_no_appeal(event) }
   }
@@ -82,6 +87,7 @@ pub fn start_of(trigger: Trigger, case: Case, appeal: Outcome) -> Start {
 fn end_of_appeals(case: Case, appeal: Outcome) -> Start {
   match appeal {
     :pending(id) => :missing(:end_of_appeal(id))
+    :unrecorded(id) => :missing(:deleted_end_of_appeal(id))
     :finished(id, end) => if case.found_unappealed() is some(day) and day > end {
       :known(day, :no_appeal)
     } else {

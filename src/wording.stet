@@ -85,5 +85,6 @@ fn awaited(event: Missing) -> Text {
     :deleted_closure => "its closure is no longer recorded"
     :appeal => "neither an appeal nor no_appeal is recorded"
     :end_of_appeal(id) => "appeal {id} hasn't finished"
+    :deleted_end_of_appeal(id) => "the closure of appeal {id} is no longer recorded"
   }
 }

@@ -499,3 +499,25 @@ test "whatever an appeal's own rule, deleting its last closure makes no folder d
     expect row_of("C-301") == "keep - the closure of appeal A-401 is no longer recorded"
   })
 }
+
+test "a new case can't have a removed case's id in other capitals" with scenarios {
+  with_machine(() => {
+    write_records(
+      schedule: "MOVE-1,moves,year_end,5 years,destroy\nNAME-1,names,closure,10 years,transfer",
+      cases: "N-202,names,A name\nn-201,moves,A move",
+      events: "N-201,closed,2013-11-20\nn-201,closed,2010-01-01",
+      holds: "H-9,N-201,2026-01-01,,Inquiry",
+    )
+    write_register(name_entry)
+    refusal = CommandResult {
+      exit_code: 2,
+      stderr: "disposal: cases.csv, line 3: case n-201 differs only in capitals from N-201, which has been removed\n",
+    }
+
+    for command in ["preview", "blockers", "propose", "audit"] {
+      expect run_command("{command} office") == refusal
+    }
+
+    expect run_command("explain office N-202") == refusal and dispose_of("") == refusal
+  })
+}

@@ -83,6 +83,15 @@ spec fn has_no_other_case(cases: Cases, entered: Register) -> Bool {
   every id, case in cases { is_listed(id) or is_as_entered(case, entered) }
 }
 
+// Whether no row that is meant for a case with no entry can go to another by a slip in capitals.
+spec fn has_no_twins(cases: Cases, entered: Register) -> Bool {
+  every id: CaseId, other: CaseId {
+    if cases.has(id) and cases.has(other) and not entered.entries.has(id) and other != id {
+      unicode.name_key(id) != unicode.name_key(other)
+    }
+  }
+}
+
 spec fn event_in(row: EventRow) -> Event {
   is_missing = row.date is none or (row.date is some(day) and day.year <= 1900)
   Event { kind: row.event, date: if is_missing { none } else { row.date } }
@@ -160,6 +169,7 @@ pub fn parse(files: Files, entered: Register = Register()) -> Office {
   claim if succeeds { has_every_rule(result.schedule) }
   claim if succeeds { has_every_case(result.cases) }
   claim if succeeds { has_no_other_case(result.cases, entered) }
+  claim if succeeds { has_no_twins(result.cases, entered) }
   claim if succeeds { has_every_event(result.cases) }
   claim if succeeds { has_no_other_event(result.cases) }
   claim if succeeds { has_every_link(result.cases) }

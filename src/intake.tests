@@ -11,8 +11,8 @@ fn valid() -> Files {
   }
 }
 
-fn mistake_in(files: Files) -> Text {
-  _ = parse(files) catch mistake { return "{mistake}" }
+fn mistake_in(files: Files, entered: Register = Register()) -> Text {
+  _ = parse(files, entered) catch mistake { return "{mistake}" }
   "none"
 }
 
@@ -233,4 +233,36 @@ test "a case's title can't have several lines" {
   cases = valid().cases + "C,s,\"Berg\nAnn\"\n"
   expect mistake_in(Files { ..valid(), cases })
     == "cases.csv, line 4: a cell has a line break, perhaps from a stray quote"
+}
+
+type Place = nowhere | listed | removed | listed_with_entry
+
+test "an id is refused just if it is listed twice, or has no entry and a removed twin" {
+  ids = each(["ä-1", "Ä-1", "c"], ["Ab", "aB", "AB"])
+  places = ids.map(_ => each(Place.all))
+  var cases = copy valid().cases, entries = copy Register().text, expected = "none", line = 3
+  var listed = Set<Text>(), first_twin: Text? = none
+  for at, id in ids {
+    if places[at] is :removed | :listed_with_entry {
+      entries += "{entries.count("\n")},{id},,s,destroy,2020-12-31,2024-02-01,Ann,R\n"
+    }
+
+    if places[at] is :nowhere | :removed { continue }
+    cases += "{id},s,\n"
+    line += 1
+    start = "cases.csv, line {line}: case {id}"
+    if not listed.add(unicode.lower(id)) and expected == "none" {
+      expected = "{start} is listed twice"
+    }
+
+    for other_at, other in ids {
+      is_twin = places[other_at] == :removed and unicode.lower(other) == unicode.lower(id)
+      if is_twin and places[at] == :listed and first_twin is none {
+        first_twin = "{start} differs only in capitals from {other}, which has been removed"
+      }
+    }
+  }
+
+  if expected == "none" and first_twin is some(message) { expected = message }
+  expect mistake_in(Files { ..valid(), cases }, Register.parse(entries)) == expected
 }

@@ -105,7 +105,7 @@
 - A row of empty cells is ignored above the header too, in the five files and the approval sheet,
   whichever separator it has. Line numbers in messages count it.
 - A case's id is its folder's name, so it can't begin with a dot or contain a slash, and two ids
-  can't differ only in capitals.
+  can't differ only in capitals. That goes for a removed case's too, unless both have entries.
 - An approval lapses if its case's action or date has changed, even by a borrowed period. One refused
   folder doesn't stop the others, but a disk error before the register is saved stops the whole batch.
 - A folder that is missing, or is a symbolic link, is refused and gets no entry. No link inside the

@@ -186,6 +186,7 @@ pub fn parse(files: Files, entered: Register = Register()) -> Office {
 
   schedule = parse_schedule(files.schedule)
   var cases = parse_cases(files.cases)
+  refuse_twins(cases, entered, files.cases)
   add_removed(edit cases, entered, schedule)
   add_events(edit cases, files.events)
   add_links(edit cases, files.links)
@@ -245,6 +246,14 @@ fn parse_cases(text: Str) -> Cases {
     }
   }
 
+  claim if succeeds {
+    every id: CaseId, other: CaseId {
+      if result.has(id) and result.has(other) and other != id {
+        unicode.name_key(id) != unicode.name_key(other)
+      }
+    }
+  }
+
   var cases = Cases(), folder_names = Set<Text>()
   each_row<CaseRow>("cases.csv", text, row => {
     invariant every id, _ in cases { folder_names.has(unicode.name_key(id)) }
@@ -259,6 +268,55 @@ fn parse_cases(text: Str) -> Cases {
   })
 
   cases
+}
+
+// A hold for a new case, if it was typed in other capitals, would go to the removed one.
+fn refuse_twins(listed: Cases, entered: Register, text: Str) {
+  claim if succeeds {
+    every id: CaseId, other: CaseId {
+      if listed.has(id)
+          and not entered.entries.has(id)
+          and entered.entries.has(other)
+          and not listed.has(other) {
+        unicode.name_key(id) != unicode.name_key(other)
+      }
+    }
+  }
+
+  var removed = Map<Text, CaseId>()
+  for id, _ in entered.entries {
+    invariant every done, _ in entered.entries {
+      _rest.has(done) or listed.has(done) or removed.has(unicode.name_key(done))
+    }
+
+    if not listed.has(id) { _ = removed.get_or_insert(unicode.name_key(id), id) }
+  }
+
+  if removed.is_empty() { return }
+  for id, _ in listed {
+    invariant every done, _ in listed {
+      _rest.has(done) or entered.entries.has(done) or not removed.has(unicode.name_key(done))
+    }
+
+    if not entered.entries.has(id) and removed.get(unicode.name_key(id)) is some(twin) {
+      refuse_case(
+        text,
+        id,
+        "case {id} differs only in capitals from {twin}, which has been removed",
+      )
+    }
+  }
+}
+
+// Which cases are removed is known only after the last row, so this reads again to find the line.
+fn refuse_case(text: Str, id: CaseId, message: Str) {
+  claim fails
+
+  each_row<CaseRow>("cases.csv", text, row => {
+    if row.case == id { fail BadRow { message } }
+  })
+
+  panic("a listed case has a row")
 }
 
 // A removed case stays in the office, since its leftover rows may be what keeps another folder.

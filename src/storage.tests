@@ -287,17 +287,39 @@ test "a mistake in the five files is reported ahead of one in the register" with
     )
     write_file("office/{file}", text)
     add_row("holds.csv", row)
-    refusal = CommandResult { exit_code: 2, stderr: "disposal: holds.csv, line 4: {complaint}\n" }
+    loss = if text == "1" and complaint.starts_with("case") { loss_of("1 entry") } else { "" }
+    refusal = CommandResult {
+      exit_code: 2,
+      stderr: "disposal: holds.csv, line 4: {complaint}\n{loss}",
+    }
+
     expect run_command("preview office") == refusal and dispose_of("") == refusal
   })
 }
 
-test "a case whose entry has been lost is unknown" with scenarios {
+fn loss_of(entries: Str) -> Text {
+  "disposal: register.csv has lost {entries}: restore it, or remove register.count to accept that\n"
+}
+
+test "a case whose entry has been lost is unknown, and the loss is reported too" with scenarios {
   with_removals(() => {
     remove_file("office/register.csv")
     expect run_command("{each("preview", "audit")} office") == CommandResult {
       exit_code: 2,
-      stderr: "disposal: events.csv, line 2: case M-101 isn't in cases.csv\n",
+      stderr: "disposal: events.csv, line 2: case M-101 isn't in cases.csv\n"
+        + loss_of("3 entries"),
+    }
+  })
+}
+
+test "an audit names a deleted register as the cause of an unknown case" with scenarios {
+  with_machine(() => {
+    write_records(events: "M-101,closed,2015-03-04\nN-201,closed,2013-11-20")
+    write_file("office/register.count", "1\n")
+    write_file("office/folders/M-101/doc.txt", "Decided.\n")
+    expect run_command("audit office") == CommandResult {
+      exit_code: 2,
+      stderr: "disposal: events.csv, line 3: case N-201 isn't in cases.csv\n" + loss_of("1 entry"),
     }
   })
 }

@@ -312,6 +312,35 @@ test "a case whose entry has been lost is unknown, and the loss is reported too"
   })
 }
 
+test "no command blames an unknown case without giving the loss that the count shows"
+    with scenarios {
+  set_time_limit(120s)
+  with_removals(() => {
+    lines = each(0..=4)
+    write_file("office/register.csv", old_entries.lines()[..lines].join("\n"))
+    if lines == 0 { remove_file("office/register.csv") }
+    count = each(0, 2, 3)
+    write_file("office/register.count", "{count}\n")
+    if each(false, true) { add_row(Slip.hold.file, Slip.hold.row) }
+
+    lost = count - max(lines - 1, 0)
+    loss = if lost > 0 { loss_of(lost.with_noun("entry", "entries")) } else { "" }
+    commands = [
+      "preview office",
+      "blockers office",
+      "propose office",
+      "explain office M-102",
+      "audit office",
+    ]
+    for outcome in commands.map(command => run_command(command)) + [dispose_of("")] {
+      (first, rest) = outcome.stderr.cut('\n')
+      expect (outcome.exit_code == 2) == not first.is_empty()
+      expect (if first.ends_with("isn't in cases.csv") { rest else "" } else { outcome.stderr })
+        == loss
+    }
+  })
+}
+
 test "an audit names a deleted register as the cause of an unknown case" with scenarios {
   with_machine(() => {
     write_records(events: "M-101,closed,2015-03-04\nN-201,closed,2013-11-20")

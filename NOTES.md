@@ -121,6 +121,8 @@
 - If the register is refused and the five files have a mistake, the mistake is reported, unless it
   is an unknown case that the register's file mentions, or that file can't be opened. `audit`
   reports a damaged register first. A case whose entry has been lost is unknown, and not removed.
+- If register.count shows a loss, that is reported after any unknown case, even by `audit`. A
+  register or a count that can't be read shows none.
 - A case in the register is never disposed of again, even if its folder is restored.
 - `dispose` reads the records once more after it has saved the entries. If a hold or another change
   has arrived by then, the folder stays in staging/ and is reported by each run, until it is due

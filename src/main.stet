@@ -14,7 +14,8 @@ import ./explanation
 import ./preview
 import ./register { Register }
 import ./review { Review }
-import ./storage { Storage }
+import ./sheets { Mistake }
+import ./storage { Storage, UnknownAfterLoss }
 import ./wording
 
 // The claims in disposal.stet cover the only ways to move or destroy a folder, or to write the
@@ -125,7 +126,8 @@ fn dispose(office: Path, approved: [approvals.Approval]) -> u8 {
 fn run_audit(office: Path) -> u8 {
   storage = Storage.open_to_read(office)
   register = storage.read_register_as_found()
-  findings = audit.findings(storage, storage.read_office(register).cases, register)
+  records = storage.read_office(register) catch Mistake(mistake) { storage.refuse(mistake) }
+  findings = audit.findings(storage, records.cases, register)
   if not findings.is_empty() {
     print_lines(findings)
     return 1
@@ -181,5 +183,13 @@ fn main() -> u8 {
   claim if result == 2 { disposal.has_changed_nothing() }
 
   command = cli.read<Command>("disposal") catch e { return cli.report(e) }
-  run(command) catch e { complain(2, "{e}") }
+  run(command) catch e {
+    match e {
+      UnknownAfterLoss(both) => {
+        _ = complain(2, "{both.mistake}")
+        complain(2, "{both.loss}")
+      }
+      else => complain(2, "{e}")
+    }
+  }
 }

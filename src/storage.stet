@@ -20,6 +20,9 @@ pub LostEntries is Shown {
   }
 }
 
+// A row names an unknown case, which may be one whose entry has been lost.
+pub data UnknownAfterLoss { mistake: Mistake, loss: LostEntries }
+
 // The directories in which a case's folder can be.
 pub type Area = folders | staging | transferred
 
@@ -106,8 +109,17 @@ pub fn Storage.read_records(self) -> (Office, Register) {
 fn Storage.check_office_alone(self) {
   _ = @read_office(Register()) catch Mistake(mistake) {
     if mistake.unknown is some(id) and @register_mentions(id) { return }
-    fail mistake
+    @refuse(mistake)
   }
+}
+
+// Fails with the mistake, and with any loss of entries that could be its cause.
+pub fn Storage.refuse(self, take mistake: Mistake) -> never {
+  if mistake.unknown is none { fail mistake }
+
+  // A register or a count that can't be read shows no loss, and the mistake comes ahead of theirs.
+  loss = @loss_from(@read_register_as_found()) catch _ { none }
+  fail UnknownAfterLoss { loss: loss else fail mistake, mistake }
 }
 
 const cell_edges = ascii_set(",;\"'")

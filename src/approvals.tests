@@ -35,3 +35,10 @@ test "a sheet may have a row of empty cells above its header" {
   sheet = "{columns}A,destroy,2020-12-31,yes,Bo"
   expect parse("sheet", "{each(",,,,", ";;;;")}\n{sheet}") == parse("sheet", sheet)
 }
+
+test "a sheet may have blank rows below its header, but keeps the blank lines of a cell" {
+  blank = each(" ", ",,", ";;;;", `"",""`)
+  sheet = "{columns}{blank}\nA,destroy,2020-12-31,yes,\"Bo\n{blank}\nAl\"\n{blank}"
+  expect parse("sheet", sheet).map(approval => approval.by)
+    == ["Bo\n{blank.replace(`""`, `"`)}\nAl"]
+}

@@ -285,6 +285,28 @@ test "two ditto marks don't give a case the next one's series" with scenarios {
   })
 }
 
+test "a blank row of any width doesn't stop the command" with scenarios {
+  with_machine(() => {
+    write_records(
+      schedule: "MOVE-1,moves,year_end,5 years,destroy\n ",
+      cases: "M-101,moves,A move\n,,,,,\nM-102,moves,A move",
+      events: "M-101,closed,2015-03-04\n,\n;;\nM-102,closed,2015-03-04",
+      links: " ",
+      holds: ",,\nH-1,M-102,2020-01-01,,Court",
+    )
+    expect run_command("preview office --on 2027-01-07") == CommandResult {
+      stdout: """
+        Case   Decision  Keep until  Why
+        M-101  destroy   2020-12-31  MOVE-1: 5 years from 2015-12-31, the end of the year it was closed
+        M-102  keep      -           hold H-1
+
+        On 2027-01-07: 1 to destroy, 0 to transfer, 1 to keep.
+
+        """,
+    }
+  })
+}
+
 test "a note in an extra column doesn't swallow a reopening" with scenarios {
   with_office(() => {
     write_records()

@@ -52,6 +52,7 @@ test "a register that has been tampered with is refused" {
   text = register_of(["A", "B"]).text
   expect Register.parse("") fails Mistake { line: 1, .. }
   expect Register.parse(text.replace("title,series", "series,title")) fails Mistake { line: 1, .. }
+  expect Register.parse(text.replace("\n2,B", "\n,,\n2,B")) fails Mistake { line: 3, .. }
   expect Register.parse(text.replace("\n2,B", "\n3,B")) fails Mistake {
     line: 3,
     message: "expected entry 2",

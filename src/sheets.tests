@@ -46,6 +46,25 @@ test "blank rows above the header change nothing but the line numbers" (rows: Fe
   }
 }
 
+test "a blank row below the header is the same as an empty line" (row: BlankRow) {
+  separator = each(",", ";")
+  for sample in [
+    "name,count\n|a,1\n|b,2\n|",
+    "name,count\n\"a\"\"\",1\n||b,2",
+    "name,count\n|a,1\n|b,two\n",
+    "name,count\n|a\n",
+    "name,count\n|\"a\nb\",1\n|",
+  ] {
+    text = sample.replace(",", separator)
+    expect reading_of(text.replace("|", row.written())) == reading_of(text.replace("|", "\n"))
+  }
+}
+
+test "a later row that has anything in a cell isn't passed over" {
+  row = each("a", ",,x", `",",`, `"""",`, `",`, ",\r,")
+  expect reading_of("name,count\n{row}\na,1\n") is :refused(Mistake { line: 2, .. })
+}
+
 test "a first row that has anything in a cell isn't passed over" {
   row = each("a,1", ",x", `",",`, `"""",`, `",`)
   expect reading_of("{row}\nname,count\na,1\n") is :refused(Mistake { line: 1, .. })

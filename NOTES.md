@@ -102,8 +102,9 @@
   An apostrophe that guards a cell from a spreadsheet, as in `'007`, is dropped.
 - A line break that is refused is reported at the line where its row begins. Headings, extra columns
   and blank rows are checked too. The approval sheet and the register may have line breaks.
-- A row of empty cells is ignored above the header too, in the five files and the approval sheet,
-  whichever separator it has. Line numbers in messages count it.
+- A row of blank cells is ignored above and below the header, in the five files and the approval
+  sheet, whatever its width and its separator. Line numbers in messages count it. A line inside a
+  quoted cell is no row.
 - A case's id is its folder's name, so it can't begin with a dot or contain a slash, and two ids
   can't differ only in capitals. That goes for a removed case's too, unless both have entries.
 - An approval lapses if its case's action or date has changed, even by a borrowed period. One refused

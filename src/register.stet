@@ -76,6 +76,7 @@ fn parse_entries(text: Str) -> Map<CaseId, Entry> {
     text,
     trim_cells: false,
     allow_line_breaks: true,
+    check_blank_rows: true,
     row => add_row(edit entries, row),
   )
   entries

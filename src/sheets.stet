@@ -14,7 +14,8 @@ pub Mistake is Shown {
 // How a handler of rows refuses one.
 pub data BadRow { message: Text, unknown: Text? = none }
 
-// Passes each row to `handle`. Columns are found by name, and blank rows are skipped.
+// Passes each row to `handle`. Columns are found by name, and blank rows are skipped. With
+// `check_blank_rows`, one that is below the header must still have as many cells as that.
 //
 // Two stray quotes make one cell of all the lines between them, so allow line breaks only in a file
 // from which a lost row can't cost a folder.
@@ -23,10 +24,11 @@ pub fn each_row<T: csv.Csv + Owned>(
   text: Str,
   trim_cells: Bool = true,
   allow_line_breaks: Bool = false,
+  check_blank_rows: Bool = false,
   handle: fn(T) fails BadRow,
 ) fails Mistake {
   // It reads this text to its end, and decodes every row that isn't blank.
-  claim before csv.named_reader(source, _, _) { source == from_header(text).1 }
+  claim before csv.named_reader(source, _, _) { source == from_header(text, check_blank_rows).1 }
   claim if succeeds { last csv.Reader.next returned false }
   claim before csv.Reader.next(current) {
     csv.Reader.next never called
@@ -42,7 +44,7 @@ pub fn each_row<T: csv.Csv + Owned>(
     }
   }
 
-  (lines_above, body) = from_header(text)
+  (lines_above, body) = from_header(text, check_blank_rows)
   {
     var reader = read_header(file, body, csv.column_names<T>(), allow_line_breaks)
     options = csv.RecordOptions { trim_cells, unescape_formulas: true }
@@ -98,13 +100,34 @@ fn has_line_break(text: Str) -> Bool { text.has('\n') or text.has('\r') }
 fn lines_of(text: Str) -> List<Str> { text.trim_prefix(byte_order_mark).split('\n').list() }
 
 // Returns how many lines are above the header, and the rest. A text with no header is left whole.
-fn from_header(text: Str) -> (Size, Text) {
+fn from_header(text: Str, check_blank_rows: Bool) -> (Size, Text) {
   claim every line in lines_of(text)[..result.0] { is_blank_row(line) }
-  claim result.1 == lines_of(text)[result.0..].join("\n")
+  claim if check_blank_rows {
+    result.1 == lines_of(text)[result.0..].join("\n")
+  } else {
+    result.1 == with_blank_rows_emptied(lines_of(text)[result.0..]).join("\n")
+  }
 
   lines = lines_of(text)
   header = lines.find_where(line => not is_blank_row(line)) else 0
-  (header, lines[header..].join("\n"))
+  if check_blank_rows { return (header, lines[header..].join("\n")) }
+  (header, with_blank_rows_emptied(lines[header..]).join("\n"))
+}
+
+// The reader refuses a row of the wrong width, but passes over an empty line, and counts it.
+fn with_blank_rows_emptied(lines: [Str]) -> List<Str> {
+  claim result.size == lines.size
+  claim every at, line in lines {
+    result[at] == line or (result[at] == "" and is_blank_row(line))
+  }
+
+  var emptied = List<Str>(), is_in_quotes = false
+  for line in lines {
+    emptied.push(if not is_in_quotes and is_blank_row(line) { "" } else { line })
+    if line.count("\"") % 2 == 1 { is_in_quotes = not is_in_quotes }
+  }
+
+  emptied
 }
 
 const separators = ascii_set(",;")

@@ -44,6 +44,13 @@ test "$(sed -n 2p out)" = 'O25000  50001    the case is open'
 test "$(grep -c '^O[0-9]* *50000 ' out)" = 24999
 test "$(tail -n 1 out)" = 'On 2027-01-07: 50001 folders blocked.'
 
+# With their series renamed in the schedule, the lenders block the chain too.
+mv office/schedule.csv schedule.csv
+sed 's/,names,/,name_changes,/' schedule.csv > office/schedule.csv
+run blockers 2027-01-07
+test "$(grep -c '^N[0-9]* *50000 *the schedule has no rule for the series "names"$' out)" = 25000
+mv schedule.csv office/schedule.csv
+
 # Every lender is removed, and so is the whole chain but its last case, which still hears from them.
 awk -F, 'BEGIN { print "entry,case,title,series,action,keep_until,disposed_on,approved_by,basis" }
   NR == 1 || /^O/ || $1 == "K50000" { print > "listed"; next }

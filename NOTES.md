@@ -1,13 +1,10 @@
 # Notes
 
 ## Open questions about the spec
-1. May staff really delete any leftover row of a removed case? The register has no links, events or
-   holds, so a deleted row stops protecting the folders that the case reaches, and nothing can
-   notice. README.md asks them to wait until those folders have gone.
-2. Should a period that runs from a removed case's closure ever end, once that event is deleted? For
-   now its trigger date is missing, so the folder that waits for it or borrows it is kept.
-3. Can a removed case be open? For now it can, if an event that is left shows that it was reopened
-   after its periods ended, or has no date. Otherwise deleting its row would break rule 10.
+1. Should a rule that is kept under a series' old name still get the warning that it applies to no
+   case? For now it does, unless it is lent, though deleting it would keep what a removed case reaches.
+2. Should a register that is empty or damaged count as having lost entries? For now it doesn't, so a
+   leftover row can still get the blame from every command but `audit`, which names the damage.
 
 ## Rules that must always hold
 1. A hold protects its case and everything that case relies on, however long the chain.
@@ -29,7 +26,8 @@
 13. A row that names a case which is in neither cases.csv nor the register stops every command.
 14. The rules on removed cases change no answer for an office that has removed none.
 15. No folder is disposed of while a case whose series has no rule reaches it.
-16. No folder gets an entry while it contains a missing case's folder.
+16. No folder gets an entry while it contains a missing case's folder. A case is missing if it is
+    listed, and has no entry and no directory of its own in folders/ or staging/.
 
 ## Other rules
 - A folder is one directory for each case. An empty directory can stand for a paper folder.
@@ -59,11 +57,12 @@
   leftover rows count like any others: it is held, reaches and finishes as an appeal by them, and it
   lends by the series in its entry. Where order matters, removed cases follow those of cases.csv, in
   the register's order.
+- Any leftover row of a removed case may be deleted. It then protects nothing, and nothing notices.
 - A removed case's entry shows that it was closed by its `keep_until`. So with no closure that
   stands, it is open only if it has a reopening on or after that day, or an event with no date.
-- A period that runs from a removed case's deleted closure hasn't started. The reason is `the closure
-  of appeal A-401 is no longer recorded` or `NAME-1 of N-201 hasn't started`, and `explain` says that
-  the closure is no longer recorded.
+- A period that runs from a removed case's deleted closure hasn't started, however long ago that was.
+  The reason is `the closure of appeal A-401 is no longer recorded` or `NAME-1 of N-201 hasn't
+  started`, and `explain` says that the closure is no longer recorded.
 - If a removed case's last closure is earlier than its entry shows, all its closures count as
   deleted. `when it was closed again` shows the day as `when it was closed` does.
 - An entry's period is borrowed if it is named `X of Y`, where Y is a case or X is a rule that lends,

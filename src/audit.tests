@@ -1,24 +1,12 @@
 import file_details
 import server/scenarios { CommandResult, main_host, run_command, write_file }
-import ./main { add_row, with_office }
-
-fn dispose_of_two() {
-  write_file(
-    "sheet.csv",
-    """
-      case,action,keep_until,approved,approved_by
-      M-101,destroy,2020-12-31,yes,Ann
-      N-201,transfer,2023-11-20,yes,Ann
-      """,
-  )
-  expect run_command("dispose office sheet.csv").exit_code == 0
-}
+import ./machine { add_row, destroy_one, dispose_of, transfer_one, with_office }
 
 test "an office passes its audit before and after a disposal" with scenarios {
   with_office(() => {
     expect run_command("audit office")
       == CommandResult { stdout: "The folders agree with the register, which has 0 entries.\n" }
-    dispose_of_two()
+    expect dispose_of("{destroy_one}\n{transfer_one}").exit_code == 0
     expect run_command("audit office")
       == CommandResult { stdout: "The folders agree with the register, which has 2 entries.\n" }
   })
@@ -26,7 +14,7 @@ test "an office passes its audit before and after a disposal" with scenarios {
 
 test "an audit reports each disagreement" with scenarios {
   with_office(() => {
-    dispose_of_two()
+    expect dispose_of("{destroy_one}\n{transfer_one}").exit_code == 0
     add_row("cases.csv", "lost,moves,")
     for path in ["folders/M-101", "folders/stray", "staging/N-201", "transferred/C-301"] {
       write_file("office/{path}/file", "")
@@ -50,7 +38,7 @@ test "an audit reports each disagreement" with scenarios {
 
 test "an audit names the folders whose entries were lost" with scenarios {
   with_office(() => {
-    dispose_of_two()
+    expect dispose_of("{destroy_one}\n{transfer_one}").exit_code == 0
     write_file("office/register.csv", Register().text)
     expect run_command("audit office") == CommandResult {
       exit_code: 1,

@@ -1,11 +1,10 @@
 import server/scenarios { CommandResult, run_command }
-import ./disposal { write_office_with_entries }
-import ./main { add_row, with_office }
+import ./machine { add_row, dispose_command, with_office, write_office_with_entries }
 
 test "a folder that has an entry isn't blocked, and nor is one that isn't due" with scenarios {
   with_office(() => {
     write_office_with_entries()
-    expect run_command("dispose office sheet.csv").exit_code == 1
+    expect run_command(dispose_command).exit_code == 1
     expect run_command("blockers office --on 2027-01-07") == CommandResult {
       stdout: """
         Case   Folders  Why

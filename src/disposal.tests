@@ -1,26 +1,11 @@
 import sim
 import server/scenarios {
-  CommandResult, check_all_or_nothing, check_concurrent, power_loss, main_host, read_file,
+  CommandResult, check_all_or_nothing, check_concurrent, main_host, power_loss, read_file,
   read_file_bytes, remove_file, run_command, write_file,
 }
-import ./main { add_row, text_of, with_office, write_records }
-
-const dispose_command: Str = "dispose office sheet.csv"
-
-fn write_sheet(rows: Str, path: Str = "sheet.csv") {
-  write_file(path, "case,action,keep_until,approved,approved_by\n{rows}\n")
-}
-
-const destroy_one: Str = "M-101,destroy,2020-12-31,yes,Ann"
-const transfer_one: Str = "N-201,transfer,2023-11-20,yes,Bo"
-
-// The areas in which the case's document is.
-fn places_of(id: Str) -> List<Area> {
-  Area.all.filter(area => read_file("office/{area.name}/{id}/decision.txt") is not none)
-}
-
-fn registered() -> List<CaseId> {
-  Register.parse(read_file("office/register.csv") else return []).entries.keys()
+import ./machine {
+  add_row, destroy_one, dispose_command, dispose_of, places_of, registered, text_of, transfer_one,
+  with_office, write_office_with_entries, write_records, write_sheet,
 }
 
 // Expects that the sheet's one case is refused for this reason, and that nothing has changed.
@@ -33,8 +18,7 @@ fn expect_refusal(id: Str, reason: Str) {
 
 test "approved folders are processed and registered, and the others stay" with scenarios {
   with_office(() => {
-    write_sheet("{destroy_one}\n{transfer_one}\nC-301,destroy,2025-10-03,no,Ann")
-    expect run_command(dispose_command)
+    expect dispose_of("{destroy_one}\n{transfer_one}\nC-301,destroy,2025-10-03,no,Ann")
       == CommandResult { stdout: "M-101 destroyed, entry 1\nN-201 transferred, entry 2\n" }
     expect places_of("M-101").is_empty()
     expect places_of("N-201") == [:transferred] and places_of("C-301") == [:folders]
@@ -49,8 +33,7 @@ test "approved folders are processed and registered, and the others stay" with s
 
 test "a second run adds no entry, and spares a folder that has the old one's name" with scenarios {
   with_office(() => {
-    write_sheet(destroy_one)
-    _ = run_command(dispose_command)
+    _ = dispose_of(destroy_one)
     write_file("office/folders/M-101/decision.txt", "restored")
     expect run_command(dispose_command)
       == CommandResult { stdout: "M-101 is already in the register, as entry 1\n" }
@@ -125,63 +108,6 @@ test "an approval lapses when a borrowed period changes its date or its action" 
   })
 }
 
-// Two cases are in the register: M-101, which an open case relies on, and N-201, which lends.
-pub fn write_office_with_entries() {
-  write_records(
-    schedule: """
-      MOVE-1,moves,year_end,5 years,destroy
-      NAME-1,names,closure,10 years,transfer_with_references
-      """,
-    cases: """
-      M-109,moves,About M-109
-      N-201,names,About N-201
-      M-101,moves,About M-101
-      M-102,moves,About M-102
-      M-103,moves,About M-103
-      M-104,moves,About M-104
-      M-105,moves,About M-105
-      """,
-    events: """
-      N-201,closed,2013-11-20
-      M-101,closed,2015-03-04
-      M-102,closed,2015-03-04
-      M-103,closed,2015-03-04
-      M-104,closed,2015-03-04
-      M-105,closed,2015-03-04
-      """,
-    links: """
-      M-109,relies_on,M-101
-      M-101,relies_on,M-102
-      N-201,relies_on,M-103
-      N-201,relies_on,M-104
-      """,
-  )
-  for id in ["M-109", "M-102", "M-103", "M-104", "M-105"] {
-    write_file("office/folders/{id}/decision.txt", "Decided.\n")
-  }
-
-  write_file(
-    "office/register.csv",
-    """
-      entry,case,title,series,action,keep_until,disposed_on,approved_by,basis
-      1,M-101,About M-101,moves,destroy,2020-12-31,2024-03-01,Ann Berg,"MOVE-1: 5 years from 2015-12-31, the end of the year it was closed"
-      2,N-201,About N-201,names,transfer,2023-11-20,2024-03-01,Ann Berg,"NAME-1: 10 years from 2013-11-20, when it was closed"
-
-      """,
-  )
-  write_file(
-    "sheet.csv",
-    """
-      case,title,action,keep_until,why,approved,approved_by
-      M-102,About M-102,destroy,2020-12-31,,yes,Ann Berg
-      M-103,About M-103,destroy,2020-12-31,,yes,Ann Berg
-      M-104,About M-104,transfer,2023-11-20,,yes,Ann Berg
-      M-105,About M-105,destroy,2020-12-31,,yes,Ann Berg
-
-      """,
-  )
-}
-
 test "cases that have been disposed of still lend, and pass on what is needed" with scenarios {
   with_office(() => {
     write_office_with_entries()
@@ -230,8 +156,7 @@ test "a sheet can't overrule the schedule" with scenarios {
 test "a rule isn't passed over because its series has a capital" with scenarios {
   with_office(() => {
     add_row("schedule.csv", "MOVE-2,Moves,closure,100 years,transfer")
-    write_sheet(destroy_one)
-    outcome = run_command(dispose_command)
+    outcome = dispose_of(destroy_one)
     expect places_of("M-101") == [:folders]
     expect outcome == CommandResult {
       exit_code: 2,
@@ -243,8 +168,7 @@ test "a rule isn't passed over because its series has a capital" with scenarios 
 test "a disposal warns once of a rule that applies to no case" with scenarios {
   with_office(() => {
     add_row("schedule.csv", "MOVE-2,move,closure,100 years,transfer")
-    write_sheet(destroy_one)
-    expect run_command(dispose_command) == CommandResult {
+    expect dispose_of(destroy_one) == CommandResult {
       stdout: "M-101 destroyed, entry 1\n",
       stderr: "disposal: warning: rule MOVE-2 applies to no case\n",
     }
@@ -279,8 +203,7 @@ test "a transfer to another disk is refused before it is registered" with scenar
 
 test "one refusal doesn't stop the other folders" with scenarios {
   with_office(() => {
-    write_sheet("M-103,destroy,2017-12-31,yes,Ann\n{destroy_one}")
-    expect run_command(dispose_command).exit_code == 1
+    expect dispose_of("M-103,destroy,2017-12-31,yes,Ann\n{destroy_one}").exit_code == 1
     expect registered() == ["M-101"] and places_of("M-103") == [:folders]
   })
 }
@@ -300,8 +223,7 @@ fn add_due_case(id: Str, action: Action) -> Text {
 test "an id that is too long for the disk doesn't stop the other folders" with scenarios {
   with_office(() => {
     id = "L".repeat(300)
-    write_sheet("{add_due_case(id, :destroy)}\n{destroy_one}")
-    expect run_command(dispose_command) == CommandResult {
+    expect dispose_of("{add_due_case(id, :destroy)}\n{destroy_one}") == CommandResult {
       exit_code: 1,
       stdout: "M-101 destroyed, entry 1\n",
       stderr: "disposal: {id} was left alone: folders/{id} isn't a directory\n",
@@ -332,8 +254,7 @@ test "however long an id is, only its own folder is refused" with scenarios {
 test "a damaged register stops the command, and is left as it is" with scenarios {
   with_office(() => {
     write_file("office/register.csv", "")
-    write_sheet(destroy_one)
-    expect run_command(dispose_command).exit_code == 2
+    expect dispose_of(destroy_one).exit_code == 2
     expect text_of("office/register.csv") == "" and places_of("M-101") == [:folders]
   })
 }
@@ -342,21 +263,18 @@ test "a register that can't be read isn't taken for an empty one" with scenarios
   with_office(() => {
     damaged = concat([Register().text, [0xff]])
     write_file("office/register.csv", damaged)
-    write_sheet(destroy_one)
-    expect run_command(dispose_command).exit_code == 2
+    expect dispose_of(destroy_one).exit_code == 2
     expect read_file_bytes("office/register.csv") == damaged and places_of("M-101") == [:folders]
   })
 }
 
 test "a register that was deleted isn't started again" with scenarios {
   with_office(() => {
-    write_sheet(destroy_one)
-    _ = run_command(dispose_command)
+    _ = dispose_of(destroy_one)
     write_file("office/staging/M-101/decision.txt", "half destroyed")
     remove_file("office/register.csv")
 
-    write_sheet(transfer_one)
-    expect run_command(dispose_command) == CommandResult {
+    expect dispose_of(transfer_one) == CommandResult {
       exit_code: 2,
       stderr: "disposal: register.csv has lost 1 entry: restore it, or remove register.count to accept that\n",
     }
@@ -369,11 +287,9 @@ test "a register that was deleted isn't started again" with scenarios {
 test "a hold reaches through a case that has been disposed of" with scenarios {
   with_office(() => {
     add_row("links.csv", "M-101,relies_on,N-201")
-    write_sheet(destroy_one)
-    _ = run_command(dispose_command)
+    _ = dispose_of(destroy_one)
     add_row("holds.csv", "H-3,C-302,2027-03-01,,Lawsuit")
-    write_sheet(transfer_one)
-    expect run_command(dispose_command).exit_code == 1
+    expect dispose_of(transfer_one).exit_code == 1
     expect registered() == ["M-101"] and places_of("N-201") == [:folders]
   })
 }
@@ -381,8 +297,7 @@ test "a hold reaches through a case that has been disposed of" with scenarios {
 test "a staged folder with no entry is put back" with scenarios {
   with_office(() => {
     write_file("office/staging/X/decision.txt", "staged")
-    write_sheet("")
-    expect run_command(dispose_command)
+    expect dispose_of("")
       == CommandResult { stdout: "X put back from staging, since it wasn't registered\n" }
     expect places_of("X") == [:folders] and registered().is_empty()
   })
@@ -392,8 +307,7 @@ test "a Thumbs.db in both staging and folders doesn't block a disposal" with sce
   with_office(() => {
     write_file("office/folders/Thumbs.db", "a")
     write_file("office/staging/Thumbs.db", "b")
-    write_sheet(destroy_one)
-    expect run_command(dispose_command) == CommandResult { stdout: "M-101 destroyed, entry 1\n" }
+    expect dispose_of(destroy_one) == CommandResult { stdout: "M-101 destroyed, entry 1\n" }
     expect text_of("office/folders/Thumbs.db") == "a" and text_of("office/staging/Thumbs.db") == "b"
   })
 }
@@ -429,16 +343,14 @@ test "a stray file in staging stays there, and changes nothing about a run" with
 
 test "a file in staging isn't stray if cases.csv or the register has its name" with scenarios {
   with_office(() => {
-    write_sheet(destroy_one)
-    _ = run_command(dispose_command)
+    _ = dispose_of(destroy_one)
     write_records(cases: "X,moves,", events: "")
     for name in ["M-101", "X"] { write_file("office/staging/{name}", "") }
     for name in ["M-101", "X"] {
       expect run_command("audit office").stdout.contains("staging/{name} is left from")
     }
 
-    write_sheet("")
-    expect run_command(dispose_command) == CommandResult {
+    expect dispose_of("") == CommandResult {
       exit_code: 1,
       stdout: "X put back from staging, since it wasn't registered\n",
       stderr: "disposal: M-101 has entry 1, but stays in staging/M-101: it isn't in cases.csv\n",
@@ -477,14 +389,12 @@ test "a hold that arrives while a folder is being staged is seen before it is de
 
 test "a hold protects a folder that has its entry but wasn't destroyed yet" with scenarios {
   with_office(() => {
-    write_sheet(destroy_one)
-    _ = run_command(dispose_command)
+    _ = dispose_of(destroy_one)
     write_file("office/staging/M-101/decision.txt", "left by a crash")
     holds = text_of("office/holds.csv")
     add_row("holds.csv", "H-3,M-101,2027-03-01,,Lawsuit")
 
-    write_sheet("")
-    expect run_command(dispose_command) == CommandResult {
+    expect dispose_of("") == CommandResult {
       exit_code: 1,
       stderr: "disposal: M-101 has entry 1, but stays in staging/M-101: it must be kept (hold H-3)\n",
     }
@@ -499,8 +409,7 @@ test "a hold protects a folder that has its entry but wasn't destroyed yet" with
 
 test "a folder that a hold keeps in staging isn't explained as destroyed" with scenarios {
   with_office(() => {
-    write_sheet(destroy_one)
-    _ = run_command(dispose_command)
+    _ = dispose_of(destroy_one)
     write_file("office/staging/M-101/decision.txt", "left by a crash")
     add_row("holds.csv", "H-3,M-101,2027-03-01,,Lawsuit")
     expect run_command("explain office M-101").stdout == """
@@ -779,8 +688,7 @@ test "after any kill, a power cut undoes nothing once the next run has succeeded
     write_file("office/staging/X/decision.txt", "to be put back")
     write_sheet(each("", destroy_one, transfer_one))
     run_dispose_until(:killed(Operation(each(1..=max_operations))))
-    write_sheet("")
-    expect run_command(dispose_command).exit_code == 0
+    expect dispose_of("").exit_code == 0
 
     ids = ["X", "M-101", "N-201"]
     settled = (register_text(), ids.map(places_of))
@@ -793,8 +701,7 @@ test "nothing is disposed of while the register lacks the entry of a folder that
     with scenarios {
   set_time_limit(120s)
   with_office(() => {
-    write_sheet(destroy_one)
-    _ = run_command(dispose_command)
+    _ = dispose_of(destroy_one)
     write_sheet(transfer_one)
     run_dispose_until(:killed(Operation(each(1..=max_operations))))
 

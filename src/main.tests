@@ -1,54 +1,7 @@
 // These tests run the real main on a simulated machine, where the date is 2027-03-01.
-import server/scenarios {
-  CommandResult, remove_file, run_command, start_command, write_file, read_file,
-}
-
-const example: [(Str, [u8])] = embed "../example/"
-
-pub fn with_machine(scene: fn()) { scenarios.run(main, autostart: false, () => scene()) }
-
-// Runs a scene with a copy of the example in the directory "office".
-fn with_example(scene: fn()) {
-  with_machine(() => {
-    for (name, contents) in example { write_file("office/{name}", contents) }
-    scene()
-  })
-}
-
-// The same, once appeal A-402 has finished, so that M-101 is due.
-pub fn with_office(scene: fn()) {
-  with_example(() => {
-    add_row("events.csv", "A-402,closed,2026-09-01")
-    scene()
-  })
-}
-
-pub fn text_of(path: Str) -> Text { read_file(path) else panic("the file exists") }
-
-pub fn add_row(file: Str, row: Str) {
-  write_file("office/{file}", "{text_of("office/{file}")}{row}\n")
-}
-
-// Deletes each row of the file that begins with these cells.
-pub fn delete_rows(file: Str, cells: Str) {
-  text = text_of("office/{file}")
-  kept = text.lines().filter(line => not "{line},".starts_with("{cells},"))
-  write_file("office/{file}", "{kept.join("\n")}\n")
-}
-
-// Replaces the rows of all five files. By default the office has just M-101, which is due.
-pub fn write_records(
-  schedule: Str = "MOVE-1,moves,year_end,5 years,destroy",
-  cases: Str = "M-101,moves,A move",
-  events: Str = "M-101,closed,2015-03-04",
-  links: Str = "",
-  holds: Str = "",
-) {
-  write_file("office/schedule.csv", "rule,series,starts,period,action\n{schedule}\n")
-  write_file("office/cases.csv", "case,series,title\n{cases}\n")
-  write_file("office/events.csv", "case,event,date\n{events}\n")
-  write_file("office/links.csv", "case,link,other\n{links}\n")
-  write_file("office/holds.csv", "hold,case,placed,released,reason\n{holds}\n")
+import server/scenarios { CommandResult, remove_file, run_command, start_command, write_file }
+import ./machine {
+  add_row, dispose_of, transfer_one, with_example, with_machine, with_office, write_records,
 }
 
 test "the preview gives each case's decision and date, and says why" with scenarios {
@@ -458,11 +411,7 @@ test "each rule that applies to no case gets one warning, and changes nothing el
   set_time_limit(120s)
   with_office(() => {
     add_row("cases.csv", "X,moves; extra,")
-    write_file(
-      "sheet.csv",
-      "case,action,keep_until,approved,approved_by\nN-201,transfer,2023-11-20,yes,Bo\n",
-    )
-    expect run_command("dispose office sheet.csv").exit_code == 0
+    expect dispose_of(transfer_one).exit_code == 0
     commands = [
       ("preview office", true),
       ("blockers office", true),

@@ -2,23 +2,11 @@
 import file_details
 import sim
 import system
-import server/scenarios { CommandResult, main_host, read_file, run_command, write_file }
+import server/scenarios { CommandResult, main_host, read_file, write_file }
 import ./disposal { max_operations }
-import ./main { add_row, text_of, with_machine, write_records }
+import ./machine { add_row, dispose_of, registered, text_of, with_machine, write_records }
 import ./register { Register }
 import ./schedule { Action }
-
-fn dispose_of(rows: Str) -> CommandResult {
-  write_file("sheet.csv", "case,action,keep_until,approved,approved_by\n{rows}\n")
-  run_command("dispose office sheet.csv")
-}
-
-fn registered() -> List<Text> {
-  (read_file("office/register.csv") else "").lines()
-    .filter_map(row => row.split(',').get(1))
-    .filter(id => id != "case")
-    .map(id => copy id.trim_chars("\""))
-}
 
 test "a folder that contains a missing case's folder is left alone, and the others go"
     with scenarios {

@@ -1,6 +1,9 @@
 // The five files and the register together: cases that have an entry, and have left cases.csv.
 import server/scenarios { CommandResult, read_file, remove_file, run_command, write_file }
-import ./main { add_row, delete_rows, text_of, with_machine, with_office, write_records }
+import ./machine {
+  add_row, delete_rows, dispose_of, text_of, with_machine, with_office, write_records,
+  write_register,
+}
 import ./schedule { Action }
 
 const old_entries: Str = """
@@ -35,11 +38,6 @@ fn with_removals(scene: fn()) {
     for id in ["M-102", "M-103", "M-104"] { write_file("office/folders/{id}/doc.txt", id) }
     scene()
   })
-}
-
-fn dispose_of(rows: Str) -> CommandResult {
-  write_file("sheet.csv", "case,action,keep_until,approved,approved_by\n{rows}\n")
-  run_command("dispose office sheet.csv")
 }
 
 // The case's row in the preview, without the padding.
@@ -354,11 +352,6 @@ test "an audit names a deleted register as the cause of an unknown case" with sc
 }
 
 const name_entry: Str = `1,N-201,Change of name,names,transfer,2023-11-20,2024-02-01,Ann Berg,"NAME-1: 10 years from 2013-11-20, when it was closed"`
-
-fn write_register(entries: Str) {
-  write_file("office/register.csv", "{Register().text}{entries}\n")
-  write_file("office/register.count", "{entries.lines().size}\n")
-}
 
 // The series `names` has been renamed since N-201 was removed, and N-203 has it mistyped.
 fn write_renamed_series() {

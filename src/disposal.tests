@@ -4,8 +4,9 @@ import server/scenarios {
   read_file_bytes, remove_file, run_command, write_file,
 }
 import ./machine {
-  add_row, destroy_one, dispose_command, dispose_of, places_of, registered, text_of, transfer_one,
-  with_office, write_office_with_entries, write_records, write_sheet,
+  Operation, add_row, destroy_one, dispose_command, dispose_of, dispose_with_pause, each_operation,
+  places_of, registered, text_of, transfer_one, with_office, write_office_with_entries,
+  write_records, write_sheet,
 }
 
 // Expects that the sheet's one case is refused for this reason, and that nothing has changed.
@@ -371,18 +372,11 @@ test "a hold that arrives while a folder is being staged is seen before it is de
     with scenarios {
   with_office(() => {
     write_sheet(destroy_one)
-    operation = each(1..=max_operations)
-    (_, pause) = sim.pause_at_file_operation(
-      operation,
-      1m,
-      () => run_command(dispose_command),
-      _ => {
-        add_row("holds.csv", "H-3,M-101,2027-03-01,,Lawsuit")
-        registered().is_empty()
-      },
-    )
+    (_, pause) = dispose_with_pause(each_operation(), _ => {
+      add_row("holds.csv", "H-3,M-101,2027-03-01,,Lawsuit")
+      registered().is_empty()
+    })
 
-    if operation == max_operations { expect pause is none }  // So no operation was left out.
     if pause == true { expect not places_of("M-101").is_empty() }
   })
 }
@@ -475,22 +469,14 @@ table Due  | id: Str | sheet_row: Str                     | holder: Str | series
   appealed | "C-301" | "C-301,destroy,2025-10-03,yes,Cy"  | "A-401"     | "corrections"
 }
 
-// More than a run makes, so that some runs finish.
-pub const max_operations = 200
-
 test "a hold that arrives when one folder of a batch has gone protects the last" with scenarios {
   set_time_limit(120s)
   with_office(() => {
     write_sheet(Due.all.map(due => due.sheet_row).join("\n"))
-    (_, pause) = sim.pause_at_file_operation(
-      each(1..=max_operations),
-      1m,
-      () => run_command(dispose_command),
-      _ => {
-        add_row("holds.csv", "H-3,N-201,2027-03-01,,Lawsuit")
-        is_gone("C-301") and not is_gone("M-101")
-      },
-    )
+    (_, pause) = dispose_with_pause(each_operation(), _ => {
+      add_row("holds.csv", "H-3,N-201,2027-03-01,,Lawsuit")
+      is_gone("C-301") and not is_gone("M-101")
+    })
 
     if pause == true { expect places_of("N-201") == [:staging] }
   })
@@ -529,15 +515,10 @@ test "once any record keeps the folders, at most the one in progress goes" with 
   with_office(() => {
     write_sheet(Due.all.map(due => due.sheet_row).join("\n"))
     change = each(LateChange.all)
-    (_, pause) = sim.pause_at_file_operation(
-      each(1..=max_operations),
-      1m,
-      () => run_command(dispose_command),
-      _ => {
-        keep_all_by(change)
-        Due.all.count(due => is_gone(due.id))
-      },
-    )
+    (_, pause) = dispose_with_pause(each_operation(), _ => {
+      keep_all_by(change)
+      Due.all.count(due => is_gone(due.id))
+    })
 
     if pause is some(gone) { expect Due.all.count(due => is_gone(due.id)) <= gone + 1 }
   })
@@ -547,12 +528,8 @@ test "a run that a harmless edit stops says so, and the next one finishes it" wi
   set_time_limit(120s)
   with_office(() => {
     write_sheet("{destroy_one}\n{transfer_one}")
-    (first, _) = sim.pause_at_file_operation(
-      each(1..=max_operations),
-      1m,
-      () => run_command(dispose_command),
-      _ => add_row("cases.csv", "M-104,moves,A new case"),
-    )
+    (first, _) =
+      dispose_with_pause(each_operation(), _ => add_row("cases.csv", "M-104,moves,A new case"))
 
     expect first.exit_code == if is_gone("N-201") { 0 } else { 1 }
     if first.exit_code == 1 {
@@ -564,7 +541,6 @@ test "a run that a harmless edit stops says so, and the next one finishes it" wi
   })
 }
 
-type Operation = Int where 1 <= it <= max_operations
 type Ending = finishes | killed(Operation) | loses_power(Operation)
 
 // What is held, and what is approved, for one run.
@@ -578,15 +554,9 @@ fn run_dispose_until(ending: Ending) {
     return
   }
 
-  (result, pause) = sim.pause_at_file_operation(
-    operation,
-    1m,
-    () => run_command(dispose_command),
-    caller => sim.kill(caller),
-  )
+  (result, pause) = dispose_with_pause(operation, caller => sim.kill(caller))
 
   if pause is not none { expect result.exit_code == 137 }
-  if operation == max_operations { expect pause is none }
   if ending is :loses_power(_) { power_loss() }
 }
 
@@ -646,7 +616,7 @@ test "a crash at any point of a later batch loses no earlier entry, and then a h
     with scenarios {
   set_time_limit(120s)
   with_office(() => {
-    operation = Operation(each(1..=max_operations))
+    operation = each_operation()
     expect_rules_through([
       Run { held: none, approved: [true, false, false], ending: :finishes },
       Run {
@@ -663,7 +633,7 @@ test "a held folder that a power cut brings back is destroyed once the hold is l
     with scenarios {
   set_time_limit(120s)
   with_office(() => {
-    operation = Operation(each(1..=max_operations))
+    operation = each_operation()
     expect_rules_through([
       Run { held: none, approved: [true, false, false], ending: :killed(operation) },
       Run { held: :moved, approved: [false; 3], ending: :loses_power(1) },
@@ -675,7 +645,7 @@ test "once a second run has succeeded, a power cut doesn't bring the folder back
   set_time_limit(120s)
   with_office(() => {
     write_sheet(destroy_one)
-    run_dispose_until(:killed(Operation(each(1..=max_operations))))
+    run_dispose_until(:killed(each_operation()))
     expect run_command(dispose_command).exit_code == 0
     power_loss()
     expect places_of("M-101").is_empty()
@@ -687,7 +657,7 @@ test "after any kill, a power cut undoes nothing once the next run has succeeded
   with_office(() => {
     write_file("office/staging/X/decision.txt", "to be put back")
     write_sheet(each("", destroy_one, transfer_one))
-    run_dispose_until(:killed(Operation(each(1..=max_operations))))
+    run_dispose_until(:killed(each_operation()))
     expect dispose_of("").exit_code == 0
 
     ids = ["X", "M-101", "N-201"]
@@ -703,7 +673,7 @@ test "nothing is disposed of while the register lacks the entry of a folder that
   with_office(() => {
     _ = dispose_of(destroy_one)
     write_sheet(transfer_one)
-    run_dispose_until(:killed(Operation(each(1..=max_operations))))
+    run_dispose_until(:killed(each_operation()))
 
     // The file is deleted, or replaced by an older copy.
     whole = register_text()
@@ -729,7 +699,7 @@ test "after any kill, a case is explained as disposed of only if its folder has 
   set_time_limit(120s)
   with_office(() => {
     write_sheet("{destroy_one}\n{transfer_one}")
-    run_dispose_until(:killed(Operation(each(1..=max_operations))))
+    run_dispose_until(:killed(each_operation()))
     for (id, past) in [("M-101", "destroyed"), ("N-201", "transferred")] {
       has_gone =
         is_gone(id) and not main_host().edit_disk(disk => disk.is_folder("office/staging/{id}"))

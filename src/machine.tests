@@ -1,5 +1,6 @@
 // Helpers for the tests that run the real main on a simulated machine, where the date is
 // 2027-03-01. The office is in the directory "office", and its approvals are in sheet.csv.
+import sim
 import server/scenarios { CommandResult, read_file, run_command, write_file }
 import ./cases { CaseId }
 import ./main
@@ -129,6 +130,39 @@ pub const dispose_command: Str = "dispose office sheet.csv"
 pub fn dispose_of(rows: Str) -> CommandResult {
   write_sheet(rows)
   run_command(dispose_command)
+}
+
+// Returns each command's result by its name. `explain` is given the case, and `dispose` the rows.
+pub fn run_every_command(case: Str, rows: Str = "") -> Map<Text, CommandResult> {
+  write_sheet(rows)
+  commands = [
+    "preview office",
+    "explain office {case}",
+    "blockers office",
+    "propose office",
+    "audit office",
+    copy dispose_command,
+  ]
+  Map.of(commands, command => (copy command.cut(' ').0, run_command(command)))
+}
+
+// More file operations than a run makes, so that some runs finish.
+const max_operations = 200
+
+pub type Operation = Int where 1 <= it <= max_operations
+
+pub fn each_operation() -> Operation { Operation(each(1..=max_operations)) }
+
+// Runs `dispose`, and passes its process to `meanwhile` just before one of its file operations.
+// Returns both results. The second is none if the run ended before that operation.
+pub fn dispose_with_pause<T>(
+  operation: Operation,
+  meanwhile: concurrent fn(Int) -> T,
+) -> (CommandResult, T?) {
+  (outcome, pause) =
+    sim.pause_at_file_operation(operation, 1m, () => run_command(dispose_command), meanwhile)
+  if operation == max_operations { expect pause is none }  // So no operation was left out.
+  (outcome, pause)
 }
 
 // The areas in which the case's document is.

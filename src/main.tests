@@ -1,7 +1,8 @@
 // These tests run the real main on a simulated machine, where the date is 2027-03-01.
 import server/scenarios { CommandResult, remove_file, run_command, start_command, write_file }
 import ./machine {
-  add_row, dispose_of, transfer_one, with_example, with_machine, with_office, write_records,
+  add_row, dispose_of, run_every_command, transfer_one, with_example, with_machine, with_office,
+  write_records,
 }
 
 test "the preview gives each case's decision and date, and says why" with scenarios {
@@ -412,15 +413,7 @@ test "each rule that applies to no case gets one warning, and changes nothing el
   with_office(() => {
     add_row("cases.csv", "X,moves; extra,")
     expect dispose_of(transfer_one).exit_code == 0
-    commands = [
-      ("preview office", true),
-      ("blockers office", true),
-      ("propose office", true),
-      ("dispose office sheet.csv", true),
-      ("explain office C-301", false),
-      ("audit office", false),
-    ]
-    before = commands.map(((command, _)) => run_command(command))
+    before = run_every_command("C-301", transfer_one)
 
     var warnings = ""
     for at, rule in added {
@@ -430,9 +423,9 @@ test "each rule that applies to no case gets one warning, and changes nothing el
       }
     }
 
-    for at, (command, warns) in commands {
-      expect run_command(command)
-        == CommandResult { ..before[at], stderr: if warns { warnings } else { "" } }
+    for command, outcome in run_every_command("C-301", transfer_one) {
+      stderr = if command is "explain" | "audit" { "" } else { warnings }
+      expect outcome == CommandResult { ..before[command], stderr }
     }
   })
 }

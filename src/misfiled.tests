@@ -1,10 +1,11 @@
 // Folders that have been dragged into another case's folder.
 import file_details
-import sim
 import system
 import server/scenarios { CommandResult, main_host, read_file, write_file }
-import ./disposal { max_operations }
-import ./machine { add_row, dispose_of, registered, text_of, with_machine, write_records }
+import ./machine {
+  add_row, dispose_of, dispose_with_pause, each_operation, registered, text_of, with_machine,
+  write_records, write_sheet,
+}
 import ./register { Register }
 import ./schedule { Action }
 
@@ -157,20 +158,13 @@ test "a folder that was misfiled in staging after a crash isn't lost by the next
 test "whenever in a run a folder is dragged into another, it isn't destroyed" with scenarios {
   set_time_limit(120s)
   with_machine(() => {
-    approval = write_office([:nothing; 3])
-    operation = each(1..=max_operations)
-    (_, pause) = sim.pause_at_file_operation(
-      operation,
-      1m,
-      () => dispose_of(approval),
-      _ => {
-        is_in_place = read_file("office/folders/F/doc.txt") is not none
-        if is_in_place { place(:directory, "office/folders/F/a") }
-        is_in_place
-      },
-    )
+    write_sheet(write_office([:nothing; 3]))
+    (_, pause) = dispose_with_pause(each_operation(), _ => {
+      is_in_place = read_file("office/folders/F/doc.txt") is not none
+      if is_in_place { place(:directory, "office/folders/F/a") }
+      is_in_place
+    })
 
-    if operation == max_operations { expect pause is none }  // So no operation was left out.
     if pause == true {
       expect ["folders", "staging"].any(area => read_file("office/{area}/F/a/doc.txt") is not none)
     }

@@ -1,8 +1,8 @@
 // The five files and the register together: cases that have an entry, and have left cases.csv.
 import server/scenarios { CommandResult, read_file, remove_file, run_command, write_file }
 import ./machine {
-  add_row, delete_rows, dispose_of, text_of, with_machine, with_office, write_records,
-  write_register,
+  add_row, delete_rows, dispose_of, run_every_command, text_of, with_machine, with_office,
+  write_records, write_register,
 }
 import ./schedule { Action }
 
@@ -131,11 +131,7 @@ test "an unknown case, or a leftover row that is invalid, stops every command" w
       stderr: "disposal: {slip.file}, line {slip.complaint}\n",
     }
 
-    for command in ["preview", "blockers", "propose", "audit"] {
-      expect run_command("{command} office") == refusal
-    }
-
-    expect run_command("explain office M-101") == refusal and dispose_of("") == refusal
+    for _, outcome in run_every_command("M-101") { expect outcome == refusal }
   })
 }
 
@@ -269,7 +265,7 @@ test "a damaged register is reported, and not the leftover rows that need it" wi
   with_removals(() => {
     damaged = each(old_entries.replace(",", ";").into_bytes(), concat([old_entries, [0xff]]))
     write_file("office/register.csv", damaged)
-    for outcome in [run_command("preview office"), run_command("audit office"), dispose_of("")] {
+    for _, outcome in run_every_command("M-102") {
       expect outcome.exit_code == 2 and outcome.stderr.contains("register.csv")
     }
   })
@@ -323,14 +319,7 @@ test "no command blames an unknown case without giving the loss that the count s
 
     lost = count - max(lines - 1, 0)
     loss = if lost > 0 { loss_of(lost.with_noun("entry", "entries")) } else { "" }
-    commands = [
-      "preview office",
-      "blockers office",
-      "propose office",
-      "explain office M-102",
-      "audit office",
-    ]
-    for outcome in commands.map(command => run_command(command)) + [dispose_of("")] {
+    for _, outcome in run_every_command("M-102") {
       (first, rest) = outcome.stderr.cut('\n')
       expect (outcome.exit_code == 2) == not first.is_empty()
       expect (if first.ends_with("isn't in cases.csv") { rest else "" } else { outcome.stderr })
@@ -558,10 +547,6 @@ test "a new case can't have a removed case's id in other capitals" with scenario
       stderr: "disposal: cases.csv, line 3: case n-201 differs only in capitals from N-201, which has been removed\n",
     }
 
-    for command in ["preview", "blockers", "propose", "audit"] {
-      expect run_command("{command} office") == refusal
-    }
-
-    expect run_command("explain office N-202") == refusal and dispose_of("") == refusal
+    for _, outcome in run_every_command("N-202") { expect outcome == refusal }
   })
 }

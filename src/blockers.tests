@@ -1,8 +1,8 @@
 import server/scenarios { CommandResult, run_command }
-import ./machine { add_row, dispose_command, with_office, write_office_with_entries }
+import ./machine { add_row, dispose_command, with_machine, write_office_with_entries }
 
 test "a folder that has an entry isn't blocked, and nor is one that isn't due" with scenarios {
-  with_office(() => {
+  with_machine(() => {
     write_office_with_entries()
     expect run_command(dispose_command).exit_code == 1
     expect run_command("blockers office --on 2027-01-07") == CommandResult {
@@ -28,7 +28,7 @@ test "a folder that has an entry isn't blocked, and nor is one that isn't due" w
 
 test "a blocker has the reason for which it is itself kept, even if it has an entry"
     with scenarios {
-  with_office(() => {
+  with_machine(() => {
     write_office_with_entries()
     add_row("events.csv", "N-201,reopened,2026-01-01")
     add_row("schedule.csv", "LATE-1,late,appeal_end,1 day,destroy_with_references")

@@ -5,8 +5,8 @@ import server/scenarios {
 }
 import ./machine {
   Operation, add_row, destroy_one, dispose_command, dispose_of, dispose_with_pause, each_operation,
-  places_of, registered, text_of, transfer_one, with_office, write_office_with_entries,
-  write_records, write_sheet,
+  places_of, registered, text_of, transfer_one, with_machine, with_office,
+  write_office_with_entries, write_records, write_sheet,
 }
 
 // Expects that the sheet's one case is refused for this reason, and that nothing has changed.
@@ -110,7 +110,7 @@ test "an approval lapses when a borrowed period changes its date or its action" 
 }
 
 test "cases that have been disposed of still lend, and pass on what is needed" with scenarios {
-  with_office(() => {
+  with_machine(() => {
     write_office_with_entries()
     expect run_command(dispose_command) == CommandResult {
       exit_code: 1,
@@ -130,7 +130,7 @@ test "cases that have been disposed of still lend, and pass on what is needed" w
 }
 
 test "a proposal gives a borrowed period's action, date and name" with scenarios {
-  with_office(() => {
+  with_machine(() => {
     write_office_with_entries()
     expect run_command("propose office").stdout.lines()[1..].join("\n") == """
       "M-103","About M-103","transfer","'2023-11-20","NAME-1 of N-201: 10 years from 2013-11-20, when it was closed","",""
@@ -709,8 +709,9 @@ test "after any kill, a case is explained as disposed of only if its folder has 
 }
 
 test "a cell of several lines passes through the sheet and the register" with scenarios {
-  with_office(() => {
+  with_machine(() => {
     write_records()
+    write_file("office/folders/M-101/decision.txt", "Decided.\n")
     sheet = run_command("propose office").stdout.replace("A move", "A\nmove")
     write_file("sheet.csv", sheet.replace(`"",""`, "yes,\"Ann\nBerg\""))
     expect run_command(dispose_command) == CommandResult { stdout: "M-101 destroyed, entry 1\n" }

@@ -203,7 +203,7 @@ test "a reader that goes away ends the program with 141" with scenarios {
 }
 
 test "two ditto marks don't swallow the hold between them" with scenarios {
-  with_office(() => {
+  with_machine(() => {
     write_records(cases: "M-101,moves,A move\nM-102,moves,Another move", holds: """
       H-1,M-102,2019-05-02,2021-08-31,"
       H-2,M-101,2020-01-01,,Court
@@ -262,7 +262,7 @@ test "a blank row of any width doesn't stop the command" with scenarios {
 }
 
 test "a note in an extra column doesn't swallow a reopening" with scenarios {
-  with_office(() => {
+  with_machine(() => {
     write_records()
     write_file(
       "office/events.csv",
@@ -281,7 +281,7 @@ test "a note in an extra column doesn't swallow a reopening" with scenarios {
 }
 
 test "an empty or placeholder date keeps its case, and the others are decided" with scenarios {
-  with_office(() => {
+  with_machine(() => {
     write_records(
       schedule: """
         MOVE-1,moves,year_end,5 years,destroy
@@ -324,7 +324,7 @@ test "an empty or placeholder date keeps its case, and the others are decided" w
 }
 
 test "an explanation shows which events have no date" with scenarios {
-  with_office(() => {
+  with_machine(() => {
     write_records(events: "M-101,closed,2015-03-04\nM-101,reopened,\nM-101,no_appeal,1900-01-01")
     expect run_command("explain office M-101") == CommandResult {
       stdout: """
@@ -344,7 +344,7 @@ test "an explanation shows which events have no date" with scenarios {
 }
 
 test "an appeal's period doesn't start before the case's first closure" with scenarios {
-  with_office(() => {
+  with_machine(() => {
     write_records(
       schedule: """
         CORR-2,corrections,appeal_end,3 years,destroy
@@ -377,7 +377,7 @@ test "an appeal's period doesn't start before the case's first closure" with sce
 }
 
 test "a rule with a mistyped series gets a warning" with scenarios {
-  with_office(() => {
+  with_machine(() => {
     write_records()
     add_row("schedule.csv", "MOVE-2,move,closure,50 years,transfer")
     expect run_command("preview office --on 2027-01-07") == CommandResult {
@@ -431,7 +431,7 @@ test "each rule that applies to no case gets one warning, and changes nothing el
 }
 
 test "an open case keeps each due folder that it reaches" with scenarios {
-  with_office(() => {
+  with_machine(() => {
     write_records(
       schedule: """
         MOVE-1,moves,year_end,5 years,destroy
@@ -517,7 +517,7 @@ test "an open case keeps each due folder that it reaches" with scenarios {
 }
 
 test "a borrowed period counts like the folder's own, and is named with its case" with scenarios {
-  with_office(() => {
+  with_machine(() => {
     write_records(
       schedule: """
         MOVE-1,moves,year_end,5 years,destroy
@@ -584,7 +584,7 @@ test "a borrowed period counts like the folder's own, and is named with its case
 }
 
 test "a borrowed period that hasn't started keeps the folder" with scenarios {
-  with_office(() => {
+  with_machine(() => {
     write_records(
       schedule: """
         MOVE-1,moves,year_end,5 years,destroy

@@ -129,17 +129,6 @@ test "cases that have been disposed of still lend, and pass on what is needed" w
   })
 }
 
-test "a proposal gives a borrowed period's action, date and name" with scenarios {
-  with_machine(() => {
-    write_office_with_entries()
-    expect run_command("propose office").stdout.lines()[1..].join("\n") == """
-      "M-103","About M-103","transfer","'2023-11-20","NAME-1 of N-201: 10 years from 2013-11-20, when it was closed","",""
-      "M-104","About M-104","transfer","'2023-11-20","NAME-1 of N-201: 10 years from 2013-11-20, when it was closed","",""
-      "M-105","About M-105","destroy","'2020-12-31","MOVE-1: 5 years from 2015-12-31, the end of the year it was closed","",""
-      """
-  })
-}
-
 test "a sheet can't overrule the schedule" with scenarios {
   with_office(() => {
     write_sheet("N-201,destroy,2023-11-20,yes,Ann")

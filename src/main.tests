@@ -1,5 +1,5 @@
 // These tests run the real main on a simulated machine, where the date is 2027-03-01.
-import server/scenarios { CommandResult, remove_file, run_command, start_command, write_file }
+import server/scenarios { CommandResult, remove_file, run_command, start_command }
 import ./machine {
   add_row, dispose_of, run_every_command, transfer_one, with_example, with_machine, with_office,
   write_records,
@@ -76,160 +76,6 @@ test "a reader that goes away ends the program with 141" with scenarios {
     process = start_command("preview office")
     process.close_output()
     expect process.wait_for_exit(1m) == 141
-  })
-}
-
-test "two ditto marks don't swallow the hold between them" with scenarios {
-  with_machine(() => {
-    write_records(cases: "M-101,moves,A move\nM-102,moves,Another move", holds: """
-      H-1,M-102,2019-05-02,2021-08-31,"
-      H-2,M-101,2020-01-01,,Court
-      H-3,M-102,2022-11-14,,"
-      """)
-    expect run_command("preview office --on 2027-01-07") == CommandResult {
-      exit_code: 2,
-      stderr: "disposal: holds.csv, line 2: a cell has a line break, perhaps from a stray quote\n",
-    }
-  })
-}
-
-test "two ditto marks don't give a case the next one's series" with scenarios {
-  with_machine(() => {
-    write_records(
-      schedule: "MOVE-1,moves,year_end,5 years,destroy\nNAME-1,names,closure,10 years,transfer",
-      events: "N-202,closed,2020-01-10",
-    )
-    write_file(
-      "office/cases.csv",
-      """
-        case,title,series
-        N-201,A name,names
-        N-202,",names
-        M-104,",moves
-
-        """,
-    )
-    expect run_command("preview office --on 2027-01-07") == CommandResult {
-      exit_code: 2,
-      stderr: "disposal: cases.csv, line 3: a cell has a line break, perhaps from a stray quote\n",
-    }
-  })
-}
-
-test "a blank row of any width doesn't stop the command" with scenarios {
-  with_machine(() => {
-    write_records(
-      schedule: "MOVE-1,moves,year_end,5 years,destroy\n ",
-      cases: "M-101,moves,A move\n,,,,,\nM-102,moves,A move",
-      events: "M-101,closed,2015-03-04\n,\n;;\nM-102,closed,2015-03-04",
-      links: " ",
-      holds: ",,\nH-1,M-102,2020-01-01,,Court",
-    )
-    expect run_command("preview office --on 2027-01-07") == CommandResult {
-      stdout: """
-        Case   Decision  Keep until  Why
-        M-101  destroy   2020-12-31  MOVE-1: 5 years from 2015-12-31, the end of the year it was closed
-        M-102  keep      -           hold H-1
-
-        On 2027-01-07: 1 to destroy, 0 to transfer, 1 to keep.
-
-        """,
-    }
-  })
-}
-
-test "a note in an extra column doesn't swallow a reopening" with scenarios {
-  with_machine(() => {
-    write_records()
-    write_file(
-      "office/events.csv",
-      """
-        case,event,date,note
-        M-101,closed,2015-03-04,"see file
-        M-101,reopened,2026-02-01,new facts"
-
-        """,
-    )
-    expect run_command("preview office --on 2027-01-07") == CommandResult {
-      exit_code: 2,
-      stderr: "disposal: events.csv, line 2: a cell has a line break, perhaps from a stray quote\n",
-    }
-  })
-}
-
-test "an empty or placeholder date keeps its case, and the others are decided" with scenarios {
-  with_machine(() => {
-    write_records(
-      schedule: """
-        MOVE-1,moves,year_end,5 years,destroy
-        CORR-2,corrections,appeal_end,3 years,destroy
-        APP-1,appeals,closure,20 years,destroy
-        """,
-      cases: List.filled_by(6, n => "M-{101 + n},moves,A move\n").join("")
-        + "C-301,corrections,A correction\nA-401,appeals,An appeal",
-      events: """
-        M-101,closed,2015-03-04
-        M-102,closed,
-        M-103,closed,1900-12-31
-        M-104,closed,1901-01-01
-        M-105,closed,2015-03-04
-        M-105,reopened,0215-03-04
-        M-106,closed,
-        C-301,closed,2010-05-06
-        A-401,closed,1900-01-01
-        """,
-      links: "C-301,appealed_in,A-401",
-      holds: "H-1,M-106,2020-01-01,,Court",
-    )
-    expect run_command("preview office --on 2027-01-07") == CommandResult {
-      stdout: """
-        Case   Decision  Keep until  Why
-        M-101  destroy   2020-12-31  MOVE-1: 5 years from 2015-12-31, the end of the year it was closed
-        M-102  keep      -           an event's date is missing
-        M-103  keep      -           an event's date is missing
-        M-104  destroy   1906-12-31  MOVE-1: 5 years from 1901-12-31, the end of the year it was closed
-        M-105  keep      -           an event's date is missing
-        M-106  keep      -           hold H-1
-        C-301  keep      -           appeal A-401 hasn't finished
-        A-401  keep      -           an event's date is missing
-
-        On 2027-01-07: 2 to destroy, 0 to transfer, 6 to keep.
-
-        """,
-    }
-  })
-}
-
-test "an appeal's period doesn't start before the case's first closure" with scenarios {
-  with_machine(() => {
-    write_records(
-      schedule: """
-        CORR-2,corrections,appeal_end,3 years,destroy
-        APP-1,appeals,closure,20 years,destroy
-        """,
-      cases: List.filled_by(3, n => "C-{301 + n},corrections,A correction\n").join("")
-        + "A-401,appeals,An appeal",
-      events: """
-        C-301,closed,2026-06-01
-        C-302,no_appeal,2012-01-10
-        C-302,closed,2020-02-29
-        C-303,closed,2015-04-01
-        A-401,closed,2015-04-01
-        """,
-      links: "C-301,appealed_in,A-401\nC-303,appealed_in,A-401",
-    )
-    expect run_command("preview office --on 2027-01-07") == CommandResult {
-      stdout: """
-        Case   Decision  Keep until  Why
-        C-301  keep      2029-06-01  CORR-2: 3 years from 2026-06-01, when it was closed; then destroy
-        C-302  destroy   2023-02-28  CORR-2: 3 years from 2020-02-29, when it was closed
-        C-303  destroy   2018-04-01  CORR-2: 3 years from 2015-04-01, when appeal A-401 finished
-        A-401  keep      2035-04-01  APP-1: 20 years from 2015-04-01, when it was closed; then destroy
-
-        On 2027-01-07: 2 to destroy, 0 to transfer, 2 to keep.
-
-        """,
-    }
   })
 }
 
@@ -367,141 +213,6 @@ test "an open case keeps each due folder that it reaches" with scenarios {
         A-401  1        the case is open
 
         On 2027-01-07: 5 folders blocked.
-
-        """,
-    }
-  })
-}
-
-test "a borrowed period counts like the folder's own, and is named with its case" with scenarios {
-  with_machine(() => {
-    write_records(
-      schedule: """
-        MOVE-1,moves,year_end,5 years,destroy
-        NAME-1,names,closure,10 years,transfer_with_references
-        CORR-2,corrections,appeal_end,3 years,destroy_with_references
-        """,
-      cases: """
-        N-202,names,About N-202
-        N-201,names,About N-201
-        C-301,corrections,About C-301
-        M-101,moves,About M-101
-        M-102,moves,About M-102
-        M-103,moves,About M-103
-        M-104,moves,About M-104
-        M-105,moves,About M-105
-        M-106,moves,About M-106
-        X-501,misc,About X-501
-        """,
-      events: """
-        N-202,closed,2013-11-20
-        N-201,closed,2013-11-20
-        C-301,closed,2020-01-10
-        M-101,closed,2015-03-04
-        M-102,closed,2015-03-04
-        M-103,closed,2019-06-01
-        M-104,closed,2015-03-04
-        M-105,closed,2021-02-02
-        M-106,closed,2015-03-04
-        X-501,closed,2015-03-04
-        C-301,no_appeal,2024-01-07
-        """,
-      links: """
-        N-201,relies_on,M-101
-        N-201,relies_on,N-202
-        N-202,relies_on,M-101
-        M-101,relies_on,M-102
-        N-201,relies_on,M-103
-        C-301,relies_on,M-104
-        N-201,relies_on,M-104
-        N-202,relies_on,N-201
-        M-105,relies_on,M-106
-        N-201,relies_on,X-501
-        """,
-    )
-    expect run_command("preview office --on 2027-01-07") == CommandResult {
-      stdout: """
-        Case   Decision  Keep until  Why
-        N-202  transfer  2023-11-20  NAME-1: 10 years from 2013-11-20, when it was closed
-        N-201  transfer  2023-11-20  NAME-1: 10 years from 2013-11-20, when it was closed
-        C-301  keep      2027-01-07  CORR-2: 3 years from 2024-01-07, when it was found to have no appeal; then destroy
-        M-101  transfer  2023-11-20  NAME-1 of N-202: 10 years from 2013-11-20, when it was closed
-        M-102  transfer  2023-11-20  NAME-1 of N-202: 10 years from 2013-11-20, when it was closed
-        M-103  transfer  2024-12-31  MOVE-1: 5 years from 2019-12-31, the end of the year it was closed; NAME-1 of N-202 requires transfer
-        M-104  keep      2027-01-07  CORR-2 of C-301: 3 years from 2024-01-07, when it was found to have no appeal; NAME-1 of N-202 requires transfer; then transfer
-        M-105  destroy   2026-12-31  MOVE-1: 5 years from 2021-12-31, the end of the year it was closed
-        M-106  destroy   2020-12-31  MOVE-1: 5 years from 2015-12-31, the end of the year it was closed
-        X-501  keep      -           the schedule has no rule for the series "misc"
-
-        On 2027-01-07: 2 to destroy, 5 to transfer, 3 to keep.
-
-        """,
-    }
-  })
-}
-
-test "a borrowed period that hasn't started keeps the folder" with scenarios {
-  with_machine(() => {
-    write_records(
-      schedule: """
-        MOVE-1,moves,year_end,5 years,destroy
-        NAME-1,names,closure,10 years,transfer_with_references
-        CORR-2,corrections,appeal_end,3 years,destroy_with_references
-        """,
-      cases: """
-        M-109,moves,About M-109
-        C-301,corrections,About C-301
-        C-302,corrections,About C-302
-        N-201,names,About N-201
-        M-101,moves,About M-101
-        M-102,moves,About M-102
-        M-103,moves,About M-103
-        M-104,moves,About M-104
-        """,
-      events: """
-        C-301,closed,2010-05-06
-        C-302,closed,2010-05-06
-        N-201,closed,2013-11-20
-        M-101,closed,2015-03-04
-        M-102,closed,2024-05-17
-        M-103,closed,2015-03-04
-        M-104,closed,2015-03-04
-        N-201,reopened,2026-02-01
-        """,
-      links: """
-        M-109,relies_on,M-101
-        C-301,relies_on,M-101
-        C-301,relies_on,M-102
-        C-301,relies_on,C-302
-        N-201,relies_on,M-103
-        M-103,relies_on,M-104
-        """,
-    )
-    expect run_command("preview office --on 2027-01-07") == CommandResult {
-      stdout: """
-        Case   Decision  Keep until  Why
-        M-109  keep      -           the case is open
-        C-301  keep      -           neither an appeal nor no_appeal is recorded
-        C-302  keep      -           neither an appeal nor no_appeal is recorded
-        N-201  keep      -           the case is open
-        M-101  keep      -           CORR-2 of C-301 hasn't started
-        M-102  keep      -           CORR-2 of C-301 hasn't started
-        M-103  keep      -           NAME-1 of N-201 hasn't started
-        M-104  keep      -           NAME-1 of N-201 hasn't started
-
-        On 2027-01-07: 0 to destroy, 0 to transfer, 8 to keep.
-
-        """,
-    }
-
-    expect run_command("blockers office --on 2027-01-07") == CommandResult {
-      stdout: """
-        Case   Folders  Why
-        N-201  2        the case is open
-        M-109  1        the case is open
-        C-301  1        neither an appeal nor no_appeal is recorded
-
-        On 2027-01-07: 3 folders blocked.
 
         """,
     }

@@ -1,3 +1,6 @@
+import server/scenarios { CommandResult, run_command, write_file }
+import ./machine { with_machine, write_records }
+
 data Row is csv.Csv { name: Text, count: Int }
 
 // The names in the text's rows, or the mistake that refuses it.
@@ -87,4 +90,82 @@ test "a line break is refused at the line where its row begins" {
   )
   expect reading_of(sample.replace("|", each("\n", "\r\n", "\r"))) is :refused(mistake)
     and mistake.line == line
+}
+
+test "two ditto marks don't swallow the hold between them" with scenarios {
+  with_machine(() => {
+    write_records(cases: "M-101,moves,A move\nM-102,moves,Another move", holds: """
+      H-1,M-102,2019-05-02,2021-08-31,"
+      H-2,M-101,2020-01-01,,Court
+      H-3,M-102,2022-11-14,,"
+      """)
+    expect run_command("preview office --on 2027-01-07") == CommandResult {
+      exit_code: 2,
+      stderr: "disposal: holds.csv, line 2: a cell has a line break, perhaps from a stray quote\n",
+    }
+  })
+}
+
+test "two ditto marks don't give a case the next one's series" with scenarios {
+  with_machine(() => {
+    write_records(
+      schedule: "MOVE-1,moves,year_end,5 years,destroy\nNAME-1,names,closure,10 years,transfer",
+      events: "N-202,closed,2020-01-10",
+    )
+    write_file(
+      "office/cases.csv",
+      """
+        case,title,series
+        N-201,A name,names
+        N-202,",names
+        M-104,",moves
+
+        """,
+    )
+    expect run_command("preview office --on 2027-01-07") == CommandResult {
+      exit_code: 2,
+      stderr: "disposal: cases.csv, line 3: a cell has a line break, perhaps from a stray quote\n",
+    }
+  })
+}
+
+test "a note in an extra column doesn't swallow a reopening" with scenarios {
+  with_machine(() => {
+    write_records()
+    write_file(
+      "office/events.csv",
+      """
+        case,event,date,note
+        M-101,closed,2015-03-04,"see file
+        M-101,reopened,2026-02-01,new facts"
+
+        """,
+    )
+    expect run_command("preview office --on 2027-01-07") == CommandResult {
+      exit_code: 2,
+      stderr: "disposal: events.csv, line 2: a cell has a line break, perhaps from a stray quote\n",
+    }
+  })
+}
+
+test "a blank row of any width doesn't stop the command" with scenarios {
+  with_machine(() => {
+    write_records(
+      schedule: "MOVE-1,moves,year_end,5 years,destroy\n ",
+      cases: "M-101,moves,A move\n,,,,,\nM-102,moves,A move",
+      events: "M-101,closed,2015-03-04\n,\n;;\nM-102,closed,2015-03-04",
+      links: " ",
+      holds: ",,\nH-1,M-102,2020-01-01,,Court",
+    )
+    expect run_command("preview office --on 2027-01-07") == CommandResult {
+      stdout: """
+        Case   Decision  Keep until  Why
+        M-101  destroy   2020-12-31  MOVE-1: 5 years from 2015-12-31, the end of the year it was closed
+        M-102  keep      -           hold H-1
+
+        On 2027-01-07: 1 to destroy, 0 to transfer, 1 to keep.
+
+        """,
+    }
+  })
 }

@@ -1,3 +1,5 @@
+import server/scenarios { CommandResult, run_command }
+import ./machine { with_machine, write_records }
 import ./samples { case_with, date, rule_of }
 
 fn term_from(day: Str, length: Str, action: Action = :destroy) -> Term {
@@ -87,4 +89,37 @@ test "there is no disposal unless every term has an end" {
   expect disposal_after([]) is none
   expect disposal_after([ended, Term { ..ended, start: :missing(:appeal) }]) is none
   expect disposal_after([ended, term_from("2010-01-01", "9999 years")]) is none
+}
+
+test "an appeal's period doesn't start before the case's first closure" with scenarios {
+  with_machine(() => {
+    write_records(
+      schedule: """
+        CORR-2,corrections,appeal_end,3 years,destroy
+        APP-1,appeals,closure,20 years,destroy
+        """,
+      cases: List.filled_by(3, n => "C-{301 + n},corrections,A correction\n").join("")
+        + "A-401,appeals,An appeal",
+      events: """
+        C-301,closed,2026-06-01
+        C-302,no_appeal,2012-01-10
+        C-302,closed,2020-02-29
+        C-303,closed,2015-04-01
+        A-401,closed,2015-04-01
+        """,
+      links: "C-301,appealed_in,A-401\nC-303,appealed_in,A-401",
+    )
+    expect run_command("preview office --on 2027-01-07") == CommandResult {
+      stdout: """
+        Case   Decision  Keep until  Why
+        C-301  keep      2029-06-01  CORR-2: 3 years from 2026-06-01, when it was closed; then destroy
+        C-302  destroy   2023-02-28  CORR-2: 3 years from 2020-02-29, when it was closed
+        C-303  destroy   2018-04-01  CORR-2: 3 years from 2015-04-01, when appeal A-401 finished
+        A-401  keep      2035-04-01  APP-1: 20 years from 2015-04-01, when it was closed; then destroy
+
+        On 2027-01-07: 2 to destroy, 0 to transfer, 2 to keep.
+
+        """,
+    }
+  })
 }

@@ -170,6 +170,10 @@ pub fn places_of(id: Str) -> List<Area> {
   Area.all.filter(area => read_file("office/{area.name}/{id}/decision.txt") is not none)
 }
 
+pub fn is_gone(id: Str) -> Bool { places_of(id).all(area => area == :transferred) }
+
+pub fn register_text() -> Text { read_file("office/register.csv") else "" }
+
 pub fn registered() -> List<CaseId> {
   Register.parse(read_file("office/register.csv") else return []).entries.keys()
 }

@@ -59,9 +59,45 @@ pub fn write_records(
   write_file("office/holds.csv", "hold,case,placed,released,reason\n{holds}\n")
 }
 
+pub const name_entry: Str = `1,N-201,Change of name,names,transfer,2023-11-20,2024-02-01,Ann Berg,"NAME-1: 10 years from 2013-11-20, when it was closed"`
+
 pub fn write_register(entries: Str) {
   write_file("office/register.csv", "{Register().text}{entries}\n")
   write_file("office/register.count", "{entries.lines().size}\n")
+}
+
+pub const old_entries: Str = """
+  entry,case,title,series,action,keep_until,disposed_on,approved_by,basis
+  1,M-101,Move to Harbour Street,moves,destroy,2020-12-31,2024-02-01,Ann Berg,"MOVE-1: 5 years from 2015-12-31, the end of the year it was closed"
+  2,M-105,Move that was refused,moves,destroy,2017-12-31,2024-02-01,Ann Berg,"MOVE-1: 5 years from 2012-12-31, the end of the year it was closed"
+  3,M-106,Appeal about a move,moves,destroy,2018-12-31,2024-02-01,Ann Berg,"MOVE-1: 5 years from 2013-12-31, the end of the year it was closed"
+
+  """
+
+// Runs a scene in an office that has removed M-101, M-105 and M-106, and left their other rows.
+pub fn with_removals(scene: fn()) {
+  with_machine(() => {
+    write_records(
+      cases: """
+        M-102,moves,Move abroad
+        M-103,moves,Move of a household
+        M-104,moves,Move to Mill Lane
+        """,
+      events: """
+        M-101,closed,2015-03-04
+        M-102,closed,2016-06-30
+        M-103,closed,2017-09-12
+        M-105,closed,2012-05-02
+        M-106,closed,2013-01-21
+        """,
+      links: "M-102,relies_on,M-101\nM-105,appealed_in,M-106\nM-104,relies_on,M-103",
+      holds: "H-1,M-101,2019-05-02,2021-08-31,Audit",
+    )
+    write_file("office/register.csv", old_entries)
+    write_file("office/register.count", "3\n")
+    for id in ["M-102", "M-103", "M-104"] { write_file("office/folders/{id}/doc.txt", id) }
+    scene()
+  })
 }
 
 // Two cases are in the register: M-101, which an open case relies on, and N-201, which lends.

@@ -1,44 +1,11 @@
-// The five files and the register together: cases that have an entry, and have left cases.csv.
-import server/scenarios { CommandResult, read_file, remove_file, run_command, write_file }
+// Cases that have a register entry, and have left cases.csv.
+import server/scenarios { CommandResult, read_file, run_command, write_file }
 import ./machine {
-  add_row, delete_rows, dispose_of, run_every_command, text_of, with_machine, with_office,
-  write_records, write_register,
+  add_row, delete_rows, dispose_of, name_entry, old_entries, run_every_command, text_of,
+  with_machine, with_office, with_removals, write_records, write_register,
 }
 import ./schedule { Action }
-
-const old_entries: Str = """
-  entry,case,title,series,action,keep_until,disposed_on,approved_by,basis
-  1,M-101,Move to Harbour Street,moves,destroy,2020-12-31,2024-02-01,Ann Berg,"MOVE-1: 5 years from 2015-12-31, the end of the year it was closed"
-  2,M-105,Move that was refused,moves,destroy,2017-12-31,2024-02-01,Ann Berg,"MOVE-1: 5 years from 2012-12-31, the end of the year it was closed"
-  3,M-106,Appeal about a move,moves,destroy,2018-12-31,2024-02-01,Ann Berg,"MOVE-1: 5 years from 2013-12-31, the end of the year it was closed"
-
-  """
-
-// Runs a scene in an office that has removed M-101, M-105 and M-106, and left their other rows.
-fn with_removals(scene: fn()) {
-  with_machine(() => {
-    write_records(
-      cases: """
-        M-102,moves,Move abroad
-        M-103,moves,Move of a household
-        M-104,moves,Move to Mill Lane
-        """,
-      events: """
-        M-101,closed,2015-03-04
-        M-102,closed,2016-06-30
-        M-103,closed,2017-09-12
-        M-105,closed,2012-05-02
-        M-106,closed,2013-01-21
-        """,
-      links: "M-102,relies_on,M-101\nM-105,appealed_in,M-106\nM-104,relies_on,M-103",
-      holds: "H-1,M-101,2019-05-02,2021-08-31,Audit",
-    )
-    write_file("office/register.csv", old_entries)
-    write_file("office/register.count", "3\n")
-    for id in ["M-102", "M-103", "M-104"] { write_file("office/folders/{id}/doc.txt", id) }
-    scene()
-  })
-}
+import ./storage { Area }
 
 // The case's row in the preview, without the padding.
 fn row_of(id: Str) -> Text {
@@ -260,87 +227,6 @@ test "a removed appeal sets its case's date, and keeps it once that date is dele
     expect not account.contains("open")
   })
 }
-
-test "a damaged register is reported, and not the leftover rows that need it" with scenarios {
-  with_removals(() => {
-    damaged = each(old_entries.replace(",", ";").into_bytes(), concat([old_entries, [0xff]]))
-    write_file("office/register.csv", damaged)
-    for _, outcome in run_every_command("M-102") {
-      expect outcome.exit_code == 2 and outcome.stderr.contains("register.csv")
-    }
-  })
-}
-
-test "a mistake in the five files is reported ahead of one in the register" with scenarios {
-  with_office(() => {
-    (file, text) =
-      each(("register.csv", old_entries[1..]), ("register.count", "1"), ("register.count", "one"))
-    (row, complaint) = each(
-      ("H-3,M-10,2026-01-01,,", "case M-10 isn't in cases.csv"),
-      ("H-3,M-101,2026-02-30,,", "placed: must be a date, such as 2026-01-02"),
-    )
-    write_file("office/{file}", text)
-    add_row("holds.csv", row)
-    loss = if text == "1" and complaint.starts_with("case") { loss_of("1 entry") } else { "" }
-    refusal = CommandResult {
-      exit_code: 2,
-      stderr: "disposal: holds.csv, line 4: {complaint}\n{loss}",
-    }
-
-    expect run_command("preview office") == refusal and dispose_of("") == refusal
-  })
-}
-
-fn loss_of(entries: Str) -> Text {
-  "disposal: register.csv has lost {entries}: restore it, or remove register.count to accept that\n"
-}
-
-test "a case whose entry has been lost is unknown, and the loss is reported too" with scenarios {
-  with_removals(() => {
-    remove_file("office/register.csv")
-    expect run_command("{each("preview", "audit")} office") == CommandResult {
-      exit_code: 2,
-      stderr: "disposal: events.csv, line 2: case M-101 isn't in cases.csv\n"
-        + loss_of("3 entries"),
-    }
-  })
-}
-
-test "no command blames an unknown case without giving the loss that the count shows"
-    with scenarios {
-  set_time_limit(120s)
-  with_removals(() => {
-    lines = each(0..=4)
-    write_file("office/register.csv", old_entries.lines()[..lines].join("\n"))
-    if lines == 0 { remove_file("office/register.csv") }
-    count = each(0, 2, 3)
-    write_file("office/register.count", "{count}\n")
-    if each(false, true) { add_row(Slip.hold.file, Slip.hold.row) }
-
-    lost = count - max(lines - 1, 0)
-    loss = if lost > 0 { loss_of(lost.with_noun("entry", "entries")) } else { "" }
-    for _, outcome in run_every_command("M-102") {
-      (first, rest) = outcome.stderr.cut('\n')
-      expect (outcome.exit_code == 2) == not first.is_empty()
-      expect (if first.ends_with("isn't in cases.csv") { rest else "" } else { outcome.stderr })
-        == loss
-    }
-  })
-}
-
-test "an audit names a deleted register as the cause of an unknown case" with scenarios {
-  with_machine(() => {
-    write_records(events: "M-101,closed,2015-03-04\nN-201,closed,2013-11-20")
-    write_file("office/register.count", "1\n")
-    write_file("office/folders/M-101/doc.txt", "Decided.\n")
-    expect run_command("audit office") == CommandResult {
-      exit_code: 2,
-      stderr: "disposal: events.csv, line 3: case N-201 isn't in cases.csv\n" + loss_of("1 entry"),
-    }
-  })
-}
-
-const name_entry: Str = `1,N-201,Change of name,names,transfer,2023-11-20,2024-02-01,Ann Berg,"NAME-1: 10 years from 2013-11-20, when it was closed"`
 
 // The series `names` has been renamed since N-201 was removed, and N-203 has it mistyped.
 fn write_renamed_series() {

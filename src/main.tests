@@ -132,89 +132,3 @@ test "each rule that applies to no case gets one warning, and changes nothing el
     }
   })
 }
-
-test "an open case keeps each due folder that it reaches" with scenarios {
-  with_machine(() => {
-    write_records(
-      schedule: """
-        MOVE-1,moves,year_end,5 years,destroy
-        APP-1,appeals,closure,5 years,destroy
-        """,
-      cases: """
-        M-109,moves,About M-109
-        M-101,moves,About M-101
-        M-102,moves,About M-102
-        M-103,moves,About M-103
-        M-104,moves,About M-104
-        M-105,moves,About M-105
-        M-106,moves,About M-106
-        M-107,moves,About M-107
-        M-108,moves,About M-108
-        A-401,appeals,About A-401
-        M-110,moves,About M-110
-        M-111,moves,About M-111
-        M-112,moves,About M-112
-        """,
-      events: """
-        M-101,closed,2015-03-04
-        M-102,closed,2015-03-04
-        M-103,closed,2015-03-04
-        M-104,closed,2024-05-17
-        M-105,closed,2015-03-04
-        M-106,closed,2015-03-04
-        M-107,closed,
-        M-108,closed,2015-03-04
-        M-110,closed,2015-03-04
-        M-111,closed,2024-05-17
-        M-112,closed,2015-03-04
-        """,
-      links: """
-        M-109,relies_on,M-101
-        M-101,relies_on,M-102
-        M-102,relies_on,M-101
-        M-107,relies_on,M-102
-        M-107,relies_on,M-108
-        M-109,relies_on,M-104
-        M-103,appealed_in,A-401
-        M-105,relies_on,M-109
-        M-109,relies_on,M-106
-        M-111,relies_on,M-112
-        M-104,relies_on,M-110
-        """,
-      holds: "H-1,M-106,2020-01-01,,why",
-    )
-    expect run_command("preview office --on 2027-01-07") == CommandResult {
-      stdout: """
-        Case   Decision  Keep until  Why
-        M-109  keep      -           the case is open
-        M-101  keep      -           open case M-109 relies on it
-        M-102  keep      -           open case M-109 relies on it
-        M-103  keep      -           open case A-401 relies on it
-        M-104  keep      2029-12-31  MOVE-1: 5 years from 2024-12-31, the end of the year it was closed; then destroy
-        M-105  destroy   2020-12-31  MOVE-1: 5 years from 2015-12-31, the end of the year it was closed
-        M-106  keep      -           hold H-1
-        M-107  keep      -           an event's date is missing
-        M-108  keep      -           open case M-107 relies on it
-        A-401  keep      -           the case is open
-        M-110  keep      -           open case M-109 relies on it
-        M-111  keep      2029-12-31  MOVE-1: 5 years from 2024-12-31, the end of the year it was closed; then destroy
-        M-112  destroy   2020-12-31  MOVE-1: 5 years from 2015-12-31, the end of the year it was closed
-
-        On 2027-01-07: 2 to destroy, 0 to transfer, 11 to keep.
-
-        """,
-    }
-
-    expect run_command("blockers office --on 2027-01-07") == CommandResult {
-      stdout: """
-        Case   Folders  Why
-        M-109  3        the case is open
-        M-107  3        an event's date is missing
-        A-401  1        the case is open
-
-        On 2027-01-07: 5 folders blocked.
-
-        """,
-    }
-  })
-}

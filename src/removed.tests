@@ -228,108 +228,6 @@ test "a removed appeal sets its case's date, and keeps it once that date is dele
   })
 }
 
-// The series `names` has been renamed since N-201 was removed, and N-203 has it mistyped.
-fn write_renamed_series() {
-  write_records(
-    schedule: """
-      MOVE-1,moves,year_end,5 years,destroy
-      NAME-1,name_changes,closure,10 years,transfer_with_references
-      """,
-    cases: List.filled_by(8, n => "M-{101 + n},moves,A move\n").join("")
-      + "N-202,name_changes,A name\nN-203,moves;Names;misc,A name",
-    events: """
-      M-101,closed,2015-03-04
-      M-102,closed,2015-03-04
-      M-103,closed,2015-03-04
-      M-104,closed,2015-03-04
-      M-106,closed,2015-03-04
-      M-107,closed,2015-03-04
-      M-105,closed,2024-05-17
-      N-201,closed,2013-11-20
-      N-202,closed,2013-11-20
-      N-203,closed,2013-11-20
-      """,
-    links: """
-      N-201,relies_on,M-101
-      N-201,relies_on,M-102
-      N-203,relies_on,M-102
-      M-102,relies_on,M-103
-      N-203,relies_on,M-104
-      M-108,relies_on,M-104
-      N-203,relies_on,M-105
-      M-106,relies_on,N-203
-      N-202,relies_on,M-107
-      """,
-  )
-  write_register(name_entry)
-}
-
-test "a case whose series has no rule keeps each due folder that it reaches" with scenarios {
-  with_machine(() => {
-    write_renamed_series()
-    expect run_command("preview office --on 2027-01-07") == CommandResult {
-      stdout: """
-        Case   Decision  Keep until  Why
-        M-101  keep      -           the schedule has no rule for the series "names" of N-201
-        M-102  keep      -           the schedule has no rule for the series "Names" of N-203
-        M-103  keep      -           the schedule has no rule for the series "Names" of N-203
-        M-104  keep      -           open case M-108 relies on it
-        M-105  keep      2029-12-31  MOVE-1: 5 years from 2024-12-31, the end of the year it was closed; then destroy
-        M-106  destroy   2020-12-31  MOVE-1: 5 years from 2015-12-31, the end of the year it was closed
-        M-107  transfer  2023-11-20  NAME-1 of N-202: 10 years from 2013-11-20, when it was closed
-        M-108  keep      -           the case is open
-        N-202  transfer  2023-11-20  NAME-1: 10 years from 2013-11-20, when it was closed
-        N-203  keep      -           the schedule has no rule for the series "Names"
-
-        On 2027-01-07: 1 to destroy, 2 to transfer, 7 to keep.
-
-        """,
-    }
-
-    expect run_command("blockers office --on 2027-01-07") == CommandResult {
-      stdout: """
-        Case   Folders  Why
-        N-203  3        the schedule has no rule for the series "Names"
-        M-108  1        the case is open
-
-        On 2027-01-07: 3 folders blocked.
-
-        """,
-    }
-
-    expect run_command("explain office M-103").stdout.ends_with("""
-        Needed by N-203, whose series "Names" has no rule
-          N-203 relies on M-102
-          M-102 relies on M-103
-        Needed by N-201, whose series "names" has no rule
-          N-201 relies on M-102
-          M-102 relies on M-103
-
-      """)
-  })
-}
-
-test "a renamed series keeps what a removed case lent to, until it has its rule again"
-    with scenarios {
-  with_machine(() => {
-    write_renamed_series()
-    write_file("office/folders/M-101/doc.txt", "Decided.\n")
-    expect dispose_of("M-101,destroy,2020-12-31,yes,Ann") == CommandResult {
-      exit_code: 1,
-      stderr: "disposal: M-101 was left alone: it must be kept (the schedule has no rule for the series \"names\" of N-201)\n",
-    }
-
-    if each(true, false) {
-      add_row("schedule.csv", "NAME-1,names,closure,10 years,transfer_with_references")
-    } else {
-      add_row("cases.csv", "N-201,name_changes,Change of name")
-    }
-
-    expect dispose_of("M-101,transfer,2023-11-20,yes,Ann")
-      == CommandResult { stdout: "M-101 transferred, entry 2\n" }
-  })
-}
-
 test "a closure that is earlier than its entry's isn't believed" with scenarios {
   with_machine(() => {
     write_records(

@@ -122,3 +122,74 @@ test "a title can't send escape codes to the terminal" with scenarios {
     expect run_command("explain office X").stdout.starts_with("X  a\u{fffd}[2Jb\n")
   })
 }
+
+test "a folder that is kept in every way is explained by them all, and isn't proposed"
+    with scenarios {
+  with_machine(() => {
+    write_records(
+      schedule: """
+        MOVE-1,moves,year_end,5 years,destroy
+        NAME-1,names,closure,10 years,transfer_with_references
+        """,
+      cases: """
+        M-101,moves,A move
+        N-201,names,A name
+        X-501,misc,An inquiry
+        M-102,moves,"Berg, Ann"
+        N-202,names,Another name
+        M-103,moves,A third move
+        """,
+      events: """
+        M-101,closed,2015-03-04
+        M-101,reopened,2014-06-01
+        M-101,closed,2012-01-10
+        N-201,closed,2013-11-20
+        M-102,closed,2015-03-04
+        N-202,closed,2013-11-20
+        M-103,closed,2015-03-04
+        """,
+      links: """
+        N-201,relies_on,M-101
+        X-501,relies_on,N-201
+        N-202,relies_on,M-103
+        """,
+      holds: "H-1,N-201,2022-11-14,2027-06-30,Lawsuit",
+    )
+    expect run_command("explain office M-101 --on 2027-01-07") == CommandResult {
+      stdout: """
+        M-101  A move
+          Decision on 2027-01-07
+            keep: hold H-1 on N-201, which relies on it
+          Events
+            2012-01-10 closed
+            2014-06-01 reopened
+            2015-03-04 closed
+          Periods
+            MOVE-1 (destroy): 5 years from 2015-12-31, the end of the year it was closed; ends 2020-12-31
+          Borrowed from N-201
+            NAME-1 of N-201 (transfer): 10 years from 2013-11-20, when it was closed; ends 2023-11-20, the latest
+            N-201 relies on M-101
+          Needed by open case X-501
+            X-501 relies on N-201
+            N-201 relies on M-101
+          Needed by X-501, whose series "misc" has no rule
+            X-501 relies on N-201
+            N-201 relies on M-101
+          Hold
+            H-1 on N-201, placed 2022-11-14, in force through 2027-06-30: Lawsuit
+            N-201 relies on M-101
+
+        """,
+    }
+
+    expect run_command("propose office") == CommandResult {
+      stdout: """
+        \u{feff}case,title,action,keep_until,why,approved,approved_by
+        "M-102","Berg, Ann","destroy","'2020-12-31","MOVE-1: 5 years from 2015-12-31, the end of the year it was closed","",""
+        "N-202","Another name","transfer","'2023-11-20","NAME-1: 10 years from 2013-11-20, when it was closed","",""
+        "M-103","A third move","transfer","'2023-11-20","NAME-1 of N-202: 10 years from 2013-11-20, when it was closed","",""
+
+        """,
+    }
+  })
+}

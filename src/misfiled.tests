@@ -1,10 +1,10 @@
 // Folders that have been dragged into another case's folder.
 import file_details
 import system
-import server/scenarios { CommandResult, main_host, read_file, write_file }
+import server/scenarios { CommandResult, main_host, read_file, run_command, write_file }
 import ./machine {
-  add_row, dispose_of, dispose_with_pause, each_operation, registered, text_of, with_machine,
-  write_records, write_sheet,
+  add_row, dispose_of, dispose_with_pause, each_operation, places_of, register_text, registered,
+  text_of, with_machine, write_records, write_register, write_sheet,
 }
 import ./register { Register }
 import ./schedule { Action }
@@ -181,5 +181,62 @@ test "a folder that can't be searched is left alone, and the others go" with sce
     expect outcome.exit_code == 1 and registered() == ["a"]
     expect outcome.stderr
       == "disposal: F was left alone: it can't be searched: \"locked\": access is denied\n"
+  })
+}
+
+test "a misfiled folder in staging doesn't stop the others from going, or going back"
+    with scenarios {
+  with_machine(() => {
+    write_records(
+      schedule: """
+        MOVE-1,moves,year_end,5 years,destroy
+        NAME-1,names,closure,10 years,transfer
+        """,
+      cases: """
+        M-101,moves,A move
+        M-102,moves,A move
+        M-103,moves,A move
+        N-201,names,A name
+        """,
+      events: """
+        M-101,closed,2015-03-04
+        M-102,closed,2015-03-04
+        N-201,closed,2013-11-20
+        """,
+    )
+    write_register("""
+      1,M-101,A move,moves,destroy,2020-12-31,2024-02-01,Ann Berg,"MOVE-1: 5 years from 2015-12-31, the end of the year it was closed"
+      2,N-201,A name,names,transfer,2023-11-20,2024-02-01,Ann Berg,"NAME-1: 10 years from 2013-11-20, when it was closed"
+      """)
+    for folder in [
+      "staging/M-101", "staging/M-102", "staging/N-201", "staging/N-201/scans/M-103", "folders/old",
+      "transferred/N-209",
+    ] {
+      write_file("office/{folder}/decision.txt", "Decided.\n")
+    }
+
+    expect run_command("audit office") == CommandResult {
+      exit_code: 1,
+      stdout: """
+        M-103 has neither a folder nor a register entry
+        folders/old belongs to no case
+        staging/M-101 is left from an unfinished disposal, so run dispose again
+        staging/M-102 is left from an unfinished disposal, so run dispose again
+        staging/N-201 is left from an unfinished disposal, so run dispose again
+        transferred/N-209 has no entry for a transfer
+
+        """,
+    }
+
+    entries = register_text()
+    expect dispose_of("") == CommandResult {
+      exit_code: 1,
+      stdout: "M-102 put back from staging, since it wasn't registered\nM-101 destroyed, entry 1\n",
+      stderr: "disposal: N-201 has entry 2, but stays in staging/N-201: it contains the folder of M-103\n",
+    }
+
+    expect register_text() == entries
+    expect places_of("M-101").is_empty() and places_of("M-102") == [:folders]
+    expect places_of("N-201") == [:staging] and places_of("N-201/scans/M-103") == [:staging]
   })
 }

@@ -1,8 +1,8 @@
 // Which mistake is reported, when the register and the five files both have one.
 import server/scenarios { CommandResult, remove_file, run_command, write_file }
 import ./machine {
-  add_row, dispose_of, old_entries, run_every_command, with_machine, with_office, with_removals,
-  write_records,
+  add_row, dispose_of, name_entry, old_entries, run_every_command, with_machine, with_office,
+  with_removals, write_records, write_register,
 }
 
 fn loss_of(entries: Str) -> Text {
@@ -80,6 +80,38 @@ test "an audit names a deleted register as the cause of an unknown case" with sc
     expect run_command("audit office") == CommandResult {
       exit_code: 2,
       stderr: "disposal: events.csv, line 3: case N-201 isn't in cases.csv\n" + loss_of("1 entry"),
+    }
+  })
+}
+
+test "a blank row in the register is reported, unless a row names a case that it lacks"
+    with scenarios {
+  with_machine(() => {
+    (case, complaint) = each(
+      ("M-101", "register.csv, line 3: a row has a different number of cells than the header"),
+      ("M-110", "events.csv, line 2: case M-110 isn't in cases.csv"),
+    )
+    write_records(cases: "M-102,moves,A move", events: "{case},closed,2015-03-04")
+    write_file("office/register.csv", old_entries.replace("\n2,", "\n,,\n2,"))
+    write_file("office/register.count", "3\n")
+    expect run_command("preview office")
+      == CommandResult { exit_code: 2, stderr: "disposal: {complaint}\n" }
+  })
+}
+
+test "only an audit reports a damaged register ahead of a mistake in the five files"
+    with scenarios {
+  with_machine(() => {
+    write_records(links: "M-101,relies_on,M-101")
+    write_register(name_entry.replace("1,N-201", "2,N-201"))
+    for command, outcome in run_every_command("M-101") {
+      complaint = if command == "audit" {
+        "register.csv, line 2: expected entry 1"
+      } else {
+        "links.csv, line 2: case M-101 is linked to itself"
+      }
+
+      expect outcome == CommandResult { exit_code: 2, stderr: "disposal: {complaint}\n" }
     }
   })
 }

@@ -334,3 +334,14 @@ test "a new case can't have a removed case's id in other capitals" with scenario
     for _, outcome in run_every_command("N-202") { expect outcome == refusal }
   })
 }
+
+test "a case that is listed twice is reported ahead of a removed case's twin" with scenarios {
+  with_machine(() => {
+    write_records(cases: "m-101,moves,A new move\nM-102,moves,A move\nm-102,moves,Another move")
+    write_file("office/register.csv", old_entries)
+    expect run_command("preview office") == CommandResult {
+      exit_code: 2,
+      stderr: "disposal: cases.csv, line 4: case m-102 is listed twice\n",
+    }
+  })
+}

@@ -1,3 +1,5 @@
+import server/scenarios { CommandResult, run_command, write_file }
+import ./machine { text_of, with_machine, write_records }
 import ./samples { case_with, date, hold_on, referring, review_of, rule_of }
 
 fn verdict_on(today: Str, rules: List<Rule>, case: Case, holds: List<Hold> = []) -> Verdict {
@@ -67,4 +69,55 @@ test "a case keeps what it reaches until the day of its closure, which starts no
   expect review_of(rules, cases, today: "2027-01-06").verdict(folder) == :keep(:needed("A"))
   expect review_of(rules, cases, today: "2027-01-07").verdict(folder)
     == :due(Disposal { action: :destroy, keep_until: date("2016-03-04") })
+}
+
+test "periods and holds include their last day, in files that a spreadsheet saved" with scenarios {
+  with_machine(() => {
+    write_records(
+      schedule: """
+        D-1,days,closure,30 days,destroy
+        M-1,months,closure,6 months,destroy
+        P-1,permanent,closure,9000 years,transfer
+        """,
+      cases: """
+        K-1,days,One
+        K-2,days,Two
+        K-3,months,Three
+        K-4,permanent,Four
+        K-5,days,Five
+        K-6,days,Six
+        """,
+      events: """
+        K-1,closed,2026-12-08
+        K-2,closed,2026-12-07
+        K-3,closed,2023-08-31
+        K-4,closed,2020-01-01
+        K-5,closed,2024-02-01
+        K-6,closed,2024-02-01
+        """,
+      holds: """
+        H-1,K-5,2025-01-01,2027-01-07,Audit
+        H-2,K-6,2025-01-01,2027-01-06,Audit
+        """,
+    )
+    for name in ["schedule", "cases", "events", "links", "holds"] {
+      path = "office/{name}.csv"
+      write_file(path, "\u{feff}" + text_of(path).replace(",", ";").replace("\n", "\r\n"))
+    }
+
+    expect run_command("preview office --on 2027-01-07") == CommandResult {
+      stdout: """
+        Case  Decision  Keep until  Why
+        K-1   keep      2027-01-07  D-1: 30 days from 2026-12-08, when it was closed; then destroy
+        K-2   destroy   2027-01-06  D-1: 30 days from 2026-12-07, when it was closed
+        K-3   destroy   2024-02-29  M-1: 6 months from 2023-08-31, when it was closed
+        K-4   keep      -           a period ends after the year 9999
+        K-5   keep      -           hold H-1
+        K-6   destroy   2024-03-02  D-1: 30 days from 2024-02-01, when it was closed
+
+        On 2027-01-07: 3 to destroy, 0 to transfer, 3 to keep.
+
+        """,
+    }
+  })
 }

@@ -63,7 +63,7 @@ pub fn parse(file: Str, text: Str) -> List<Approval> {
   }
 
   var approvals = List<Approval>(), listed = Set<CaseId>()
-  each_row<Row>(file, text, allow_line_breaks: true, row => {
+  each_row<Row>(file, :approvals, text, row => {
     if not listed.add(row.case) { fail BadRow { message: "case {row.case} is listed twice" } }
     if row.approved != true { return }
     if row.approved_by.is_blank() {

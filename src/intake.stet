@@ -158,11 +158,11 @@ spec fn has_no_early_release(holds: [Hold]) -> Bool {
 pub fn parse(files: Files, entered: Register = Register()) -> Office {
   // Each file is read to its end, and no row takes several lines.
   claim if succeeds {
-    each_row<RuleRow>(text: files.schedule, allow_line_breaks: false) returned _
-      and each_row<CaseRow>(text: files.cases, allow_line_breaks: false) returned _
-      and each_row<EventRow>(text: files.events, allow_line_breaks: false) returned _
-      and each_row<LinkRow>(text: files.links, allow_line_breaks: false) returned _
-      and each_row<HoldRow>(text: files.holds, allow_line_breaks: false) returned _
+    each_row<RuleRow>(text: files.schedule, kind: :records) returned _
+      and each_row<CaseRow>(text: files.cases, kind: :records) returned _
+      and each_row<EventRow>(text: files.events, kind: :records) returned _
+      and each_row<LinkRow>(text: files.links, kind: :records) returned _
+      and each_row<HoldRow>(text: files.holds, kind: :records) returned _
   }
 
   // Every row reaches the office.
@@ -217,7 +217,7 @@ fn parse_schedule(text: Str) -> List<Rule> {
   claim if succeeds { has_every_rule(result) }
 
   var rules = List<Rule>(), first_rows = Map<Text, RuleRow>()
-  each_row<RuleRow>("schedule.csv", text, row => {
+  each_row<RuleRow>("schedule.csv", :records, text, row => {
     check_spelling(edit first_rows, row)
     rules.push(Rule {
       id: row.rule,
@@ -255,7 +255,7 @@ fn parse_cases(text: Str) -> Cases {
   }
 
   var cases = Cases(), folder_names = Set<Text>()
-  each_row<CaseRow>("cases.csv", text, row => {
+  each_row<CaseRow>("cases.csv", :records, text, row => {
     invariant every id, _ in cases { folder_names.has(unicode.name_key(id)) }
 
     // Some disks would give "a-1" and "A-1" the same folder.
@@ -312,7 +312,7 @@ fn refuse_twins(listed: Cases, entered: Register, text: Str) {
 fn refuse_case(text: Str, id: CaseId, message: Str) {
   claim fails
 
-  each_row<CaseRow>("cases.csv", text, row => {
+  each_row<CaseRow>("cases.csv", :records, text, row => {
     if row.case == id { fail BadRow { message } }
   })
 
@@ -371,7 +371,7 @@ fn add_events(edit cases: Cases, text: Str) {
   claim is_same_filing(old cases, cases)
   claim every id: CaseId { cases.get(id)?.appeals == (old cases).get(id)?.appeals }
 
-  each_row<EventRow>("events.csv", text, row => {
+  each_row<EventRow>("events.csv", :records, text, row => {
     edit case = cases.get(row.case) else fail unknown_case(row.case)
     date = if row.date is some(day) and day.year >= first_year { row.date } else { none }
     case.events.push(Event { kind: row.event, date })
@@ -385,7 +385,7 @@ fn add_links(edit cases: Cases, text: Str) {
   claim is_same_filing(old cases, cases)
   claim every id: CaseId { cases.get(id)?.events == (old cases).get(id)?.events }
 
-  each_row<LinkRow>("links.csv", text, row => add_link(edit cases, row))
+  each_row<LinkRow>("links.csv", :records, text, row => add_link(edit cases, row))
 }
 
 fn add_link(edit cases: Cases, row: LinkRow) {
@@ -427,7 +427,7 @@ fn parse_holds(cases: Cases, text: Str) -> List<Hold> {
   }
 
   var holds = List<Hold>()
-  each_row<HoldRow>("holds.csv", text, row => {
+  each_row<HoldRow>("holds.csv", :records, text, row => {
     if not cases.has(row.case) { fail unknown_case(row.case) }
     if row.released is some(released) and released < row.placed {
       fail BadRow { message: "hold {row.hold} is released before it was placed" }

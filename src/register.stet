@@ -71,14 +71,7 @@ fn parse_entries(text: Str) -> Map<CaseId, Entry> {
   claim if succeeds { has_only_rows(result) }
 
   var entries = Map<CaseId, Entry>()
-  each_row<Entry>(
-    file_name,
-    text,
-    trim_cells: false,
-    allow_line_breaks: true,
-    check_blank_rows: true,
-    row => add_row(edit entries, row),
-  )
+  each_row<Entry>(file_name, :register, text, row => add_row(edit entries, row))
   entries
 }
 

@@ -14,21 +14,28 @@ pub Mistake is Shown {
 // How a handler of rows refuses one.
 pub data BadRow { message: Text, unknown: Text? = none }
 
-// Passes each row to `handle`. Columns are found by name, and blank rows are skipped. With
-// `check_blank_rows`, one that is below the header must still have as many cells as that.
-//
-// Two stray quotes make one cell of all the lines between them, so allow line breaks only in a file
-// from which a lost row can't cost a folder.
-pub fn each_row<T: csv.Csv + Owned>(
-  file: Str,
-  text: Str,
-  trim_cells: Bool = true,
-  allow_line_breaks: Bool = false,
-  check_blank_rows: Bool = false,
-  handle: fn(T) fails BadRow,
-) fails Mistake {
+// How each kind of file is read. `records` is any of the office's five files.
+// - People type the records and the approvals, so padding and blank rows of any width are forgiven.
+//   The program writes the register, whose cells have to read back exactly.
+// - Two stray quotes make one cell of all the lines between them, so a line break is allowed only
+//   where a lost row can't cost a folder.
+pub table Kind | trims_cells: Bool | empties_blank_rows: Bool | allows_line_breaks: Bool {
+  records      | true              | true                     | false
+  approvals    | true              | true                     | true
+  register     | false             | false                    | true
+}
+
+// A file that is being read. The CSV reader starts at its header, and counts lines from there.
+data Sheet { file: Str, kind: Kind, lines_above: Size }
+
+// Passes each row to `handle`. Columns are found by name, and blank rows are skipped.
+pub fn each_row<T: csv.Csv + Owned>(file: Str, kind: Kind, text: Str, handle: fn(T) fails BadRow)
+    fails Mistake {
   // It reads this text to its end, and decodes every row that isn't blank.
-  claim before csv.named_reader(source, _, _) { source == from_header(text, check_blank_rows).1 }
+  claim before csv.named_reader(source, _, _) {
+    source == text_for_reader(lines_of(text)[count_above_header(lines_of(text))..], kind)
+  }
+
   claim if succeeds { last csv.Reader.next returned false }
   claim before csv.Reader.next(current) {
     csv.Reader.next never called
@@ -38,57 +45,56 @@ pub fn each_row<T: csv.Csv + Owned>(
 
   // Neither the header nor any row, even a blank one, has swallowed a line.
   claim before csv.Reader.next(current) {
-    if not allow_line_breaks {
+    if kind == :records {
       is_on_one_line(current.row)
         and every csv.named_reader(_, _, _) returned header { is_on_one_line(header.names) }
     }
   }
 
-  (lines_above, body) = from_header(text, check_blank_rows)
-  {
-    var reader = read_header(file, body, csv.column_names<T>(), allow_line_breaks)
-    options = csv.RecordOptions { trim_cells, unescape_formulas: true }
-    while read_row(file, edit reader, allow_line_breaks) {
-      if reader.row.all(cell => cell.is_blank()) { continue }
-      row = reader.decode<T>(options) catch e {
-        hint = if e.hint.is_empty() { "" } else { " ({e.hint})" }
-        fail Mistake { file, line: reader.line, message: "{e.column}: {e.message}{hint}" }
-      }
-
-      handle(row) catch e {
-        fail Mistake { file, line: reader.line, message: e.message, unknown: e.unknown }
-      }
+  lines = lines_of(text)
+  sheet = Sheet { file, kind, lines_above: count_above_header(lines) }
+  body = text_for_reader(lines[sheet.lines_above..], kind)
+  var reader = sheet.read_header(body, csv.column_names<T>())
+  options = csv.RecordOptions { trim_cells: kind.trims_cells, unescape_formulas: true }
+  while sheet.read_row(edit reader) {
+    if reader.row.all(cell => cell.is_blank()) { continue }
+    row = reader.decode<T>(options) catch e {
+      hint = if e.hint.is_empty() { "" } else { " ({e.hint})" }
+      fail sheet.mistake(reader.line, "{e.column}: {e.message}{hint}")
     }
-  } catch mistake {
-    // The reader counts lines from the header.
-    fail Mistake { ..mistake, line: lines_above + mistake.line }
+
+    handle(row) catch e {
+      fail Mistake { ..sheet.mistake(reader.line, e.message), unknown: e.unknown }
+    }
   }
 }
 
-fn read_header(file: Str, body: Str, columns: [Text], allow_line_breaks: Bool) -> csv.Reader {
+fn Sheet.read_header(self, body: Str, columns: [Text]) -> csv.Reader {
   var reader = csv.named_reader(body, separator_of(body, columns)) catch e {
-    fail invalid_row(file, 1, allow_line_breaks, e)
+    fail @invalid_row(1, e)
   }
 
   // This comes before the names are trimmed, which would hide a break at either end of one.
-  if not allow_line_breaks and reader.names.any(has_line_break) { fail line_break(file, 1) }
-  reader.rename_columns(name => name.trim().lower_ascii()) catch e { fail invalid_csv(file, e) }
+  @refuse_line_breaks(1, reader.names)
+  reader.rename_columns(name => name.trim().lower_ascii()) catch e { fail @invalid_csv(e) }
 
   // An empty file is refused too, or a list of holds that was lost would protect nothing.
   for column in columns {
-    if not reader.names.has(column) {
-      fail Mistake { file, line: 1, message: "there is no column named {column}" }
-    }
+    if not reader.names.has(column) { fail @mistake(1, "there is no column named {column}") }
   }
 
   reader
 }
 
 // Returns false at the end of the text.
-fn read_row(file: Str, edit reader: csv.Reader, allow_line_breaks: Bool) -> Bool {
-  has_row = reader.next() catch e { fail invalid_row(file, reader.line, allow_line_breaks, e) }
-  if not allow_line_breaks and reader.row.any(has_line_break) { fail line_break(file, reader.line) }
+fn Sheet.read_row(self, edit reader: csv.Reader) -> Bool {
+  has_row = reader.next() catch e { fail @invalid_row(reader.line, e) }
+  @refuse_line_breaks(reader.line, reader.row)
   has_row
+}
+
+fn Sheet.refuse_line_breaks(self, line: Int, cells: [Text]) {
+  if not @kind.allows_line_breaks and cells.any(has_line_break) { fail @line_break(line) }
 }
 
 spec fn is_on_one_line(cells: [Text]) -> Bool {
@@ -99,19 +105,22 @@ fn has_line_break(text: Str) -> Bool { text.has('\n') or text.has('\r') }
 
 fn lines_of(text: Str) -> List<Str> { text.trim_prefix(byte_order_mark).split('\n').list() }
 
-// Returns how many lines are above the header, and the rest. A text with no header is left whole.
-fn from_header(text: Str, check_blank_rows: Bool) -> (Size, Text) {
-  claim every line in lines_of(text)[..result.0] { is_blank_row(line) }
-  claim if check_blank_rows {
-    result.1 == lines_of(text)[result.0..].join("\n")
+// The header is the first row that isn't blank. If there is none this returns 0, so that the
+// missing columns are reported at line 1.
+fn count_above_header(lines: [Str]) -> Size {
+  claim every line in lines[..result] { is_blank_row(line) }
+
+  lines.find_where(line => not is_blank_row(line)) else 0
+}
+
+fn text_for_reader(lines: [Str], kind: Kind) -> Text {
+  claim if kind == :register {
+    result == lines.join("\n")
   } else {
-    result.1 == with_blank_rows_emptied(lines_of(text)[result.0..]).join("\n")
+    result == with_blank_rows_emptied(lines).join("\n")
   }
 
-  lines = lines_of(text)
-  header = lines.find_where(line => not is_blank_row(line)) else 0
-  if check_blank_rows { return (header, lines[header..].join("\n")) }
-  (header, with_blank_rows_emptied(lines[header..]).join("\n"))
+  if kind.empties_blank_rows { with_blank_rows_emptied(lines).join("\n") } else { lines.join("\n") }
 }
 
 // The reader refuses a row of the wrong width, but passes over an empty line, and counts it.
@@ -124,6 +133,9 @@ fn with_blank_rows_emptied(lines: [Str]) -> List<Str> {
   var emptied = List<Str>(), is_in_quotes = false
   for line in lines {
     emptied.push(if not is_in_quotes and is_blank_row(line) { "" } else { line })
+
+    // A blank line inside a quoted cell is part of that cell, and has to stay. A quote in a cell is
+    // written twice, so only an odd number of them opens or closes a cell of several lines.
     if line.count("\"") % 2 == 1 { is_in_quotes = not is_in_quotes }
   }
 
@@ -152,16 +164,21 @@ fn count_found(columns: [Text], header: Str, separator: csv.Separator) -> Int {
   columns.count(column => headings.has(column))
 }
 
-fn invalid_csv(file: Str, error: csv.ParseError) -> Mistake {
-  Mistake { file, line: error.line, message: "{error.kind.message()}" }
+// The line is as the reader counts it.
+fn Sheet.mistake(self, line: Int, take message: Text) -> Mistake {
+  Mistake { file: @file, line: @lines_above + line, message }
+}
+
+fn Sheet.invalid_csv(self, error: csv.ParseError) -> Mistake {
+  @mistake(error.line, "{error.kind.message()}")
 }
 
 // If a row goes wrong below the line where it begins, its line break is the first mistake.
-fn invalid_row(file: Str, line: Int, allow_line_breaks: Bool, error: csv.ParseError) -> Mistake {
-  if not allow_line_breaks and error.line > line { return line_break(file, line) }
-  invalid_csv(file, error)
+fn Sheet.invalid_row(self, line: Int, error: csv.ParseError) -> Mistake {
+  if not @kind.allows_line_breaks and error.line > line { return @line_break(line) }
+  @invalid_csv(error)
 }
 
-fn line_break(file: Str, line: Int) -> Mistake {
-  Mistake { file, line, message: "a cell has a line break, perhaps from a stray quote" }
+fn Sheet.line_break(self, line: Int) -> Mistake {
+  @mistake(line, "a cell has a line break, perhaps from a stray quote")
 }

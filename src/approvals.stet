@@ -5,7 +5,7 @@ import ./cases { CaseId }
 import ./register { Register }
 import ./review { Review }
 import ./schedule { Action }
-import ./sheets { BadRow, each_row }
+import ./sheets { each_row }
 import ./terms { Disposal }
 import ./wording
 
@@ -63,12 +63,10 @@ pub fn parse(file: Str, text: Str) -> List<Approval> {
   }
 
   var approvals = List<Approval>(), listed = Set<CaseId>()
-  each_row<Row>(file, :approvals, text, row => {
-    if not listed.add(row.case) { fail BadRow { message: "case {row.case} is listed twice" } }
+  each_row<Row>(file, :approvals, text, (row, place) => {
+    if not listed.add(row.case) { fail place.mistake("case {row.case} is listed twice") }
     if row.approved != true { return }
-    if row.approved_by.is_blank() {
-      fail BadRow { message: "approved_by: must name the approver" }
-    }
+    if row.approved_by.is_blank() { fail place.mistake("approved_by: must name the approver") }
 
     disposal = Disposal { action: row.action, keep_until: row.keep_until }
     approvals.push(Approval { case: row.case, disposal, by: row.approved_by })

@@ -9,10 +9,21 @@ import ./holds { Hold, relies_on }
 import ./register { Entry, Register }
 import ./review { Office }
 import ./schedule { Action, Period, Rule, Trigger }
-import ./sheets { BadRow, each_row }
+import ./sheets { Mistake, Place, each_row }
 
 // The text of each file.
 pub data Files { schedule: Text, cases: Text, events: Text, links: Text, holds: Text }
+
+// The mistake of a row that names a case which is in neither cases.csv nor the register.
+pub data UnknownCase { id: CaseId, mistake: Mistake }
+
+pub UnknownCase is Shown {
+  fn text(self) -> Text { "{@mistake}" }
+}
+
+fn unknown_case(id: CaseId, place: Place) -> UnknownCase {
+  UnknownCase { id, mistake: place.mistake("case {id} isn't in cases.csv") }
+}
 
 type Name = Text where not it.is_empty(), "can't be blank"
 
@@ -206,10 +217,10 @@ fn spelling_key(name: Str) -> Text {
 
 // With two spellings, a case would be disposed of by the rules that have its own, and miss the
 // rest.
-fn check_spelling(edit first_rows: Map<Text, RuleRow>, row: RuleRow) {
+fn check_spelling(edit first_rows: Map<Text, RuleRow>, row: RuleRow, place: Place) {
   first = first_rows.get_or_insert(spelling_key(row.series), row)
   if first.series != row.series {
-    fail BadRow { message: "series: must be spelled exactly as in rule {first.rule}" }
+    fail place.mistake("series: must be spelled exactly as in rule {first.rule}")
   }
 }
 
@@ -217,8 +228,8 @@ fn parse_schedule(text: Str) -> List<Rule> {
   claim if succeeds { has_every_rule(result) }
 
   var rules = List<Rule>(), first_rows = Map<Text, RuleRow>()
-  each_row<RuleRow>("schedule.csv", :records, text, row => {
-    check_spelling(edit first_rows, row)
+  each_row<RuleRow>("schedule.csv", :records, text, (row, place) => {
+    check_spelling(edit first_rows, row, place)
     rules.push(Rule {
       id: row.rule,
       series: row.series,
@@ -255,12 +266,12 @@ fn parse_cases(text: Str) -> Cases {
   }
 
   var cases = Cases(), folder_names = Set<Text>()
-  each_row<CaseRow>("cases.csv", :records, text, row => {
+  each_row<CaseRow>("cases.csv", :records, text, (row, place) => {
     invariant every id, _ in cases { folder_names.has(unicode.name_key(id)) }
 
     // Some disks would give "a-1" and "A-1" the same folder.
     if not folder_names.add(unicode.name_key(row.case)) {
-      fail BadRow { message: "case {row.case} is listed twice" }
+      fail place.mistake("case {row.case} is listed twice")
     }
 
     prove not cases.has(row.case)
@@ -312,8 +323,8 @@ fn refuse_twins(listed: Cases, entered: Register, text: Str) {
 fn refuse_case(text: Str, id: CaseId, message: Str) {
   claim fails
 
-  each_row<CaseRow>("cases.csv", :records, text, row => {
-    if row.case == id { fail BadRow { message } }
+  each_row<CaseRow>("cases.csv", :records, text, (row, place) => {
+    if row.case == id { fail place.mistake(message) }
   })
 
   panic("a listed case has a row")
@@ -351,10 +362,6 @@ fn removed_case(id: CaseId, entry: Entry, earliest_closure: Date?) -> Case {
   }
 }
 
-fn unknown_case(id: CaseId) -> BadRow {
-  BadRow { message: "case {id} isn't in cases.csv", unknown: id }
-}
-
 // Whether both have the same cases, filed in the same series, and have removed the same ones.
 spec fn is_same_filing(was: Cases, now: Cases) -> Bool {
   every id: CaseId {
@@ -371,8 +378,8 @@ fn add_events(edit cases: Cases, text: Str) {
   claim is_same_filing(old cases, cases)
   claim every id: CaseId { cases.get(id)?.appeals == (old cases).get(id)?.appeals }
 
-  each_row<EventRow>("events.csv", :records, text, row => {
-    edit case = cases.get(row.case) else fail unknown_case(row.case)
+  each_row<EventRow>("events.csv", :records, text, (row, place) => {
+    edit case = cases.get(row.case) else fail unknown_case(row.case, place)
     date = if row.date is some(day) and day.year >= first_year { row.date } else { none }
     case.events.push(Event { kind: row.event, date })
   })
@@ -385,10 +392,10 @@ fn add_links(edit cases: Cases, text: Str) {
   claim is_same_filing(old cases, cases)
   claim every id: CaseId { cases.get(id)?.events == (old cases).get(id)?.events }
 
-  each_row<LinkRow>("links.csv", :records, text, row => add_link(edit cases, row))
+  each_row<LinkRow>("links.csv", :records, text, (row, place) => add_link(edit cases, row, place))
 }
 
-fn add_link(edit cases: Cases, row: LinkRow) {
+fn add_link(edit cases: Cases, row: LinkRow, place: Place) {
   claim if succeeds { has_link(cases, row) }
   claim every other: LinkRow {
     if has_link(old cases, other) { has_link(cases, other) }
@@ -401,11 +408,9 @@ fn add_link(edit cases: Cases, row: LinkRow) {
     }
   }
 
-  if not cases.has(row.case) { fail unknown_case(row.case) }
-  if not cases.has(row.other) { fail unknown_case(row.other) }
-  if row.case == row.other {
-    fail BadRow { message: "case {row.case} is linked to itself" }
-  }
+  if not cases.has(row.case) { fail unknown_case(row.case, place) }
+  if not cases.has(row.other) { fail unknown_case(row.other, place) }
+  if row.case == row.other { fail place.mistake("case {row.case} is linked to itself") }
 
   match row.link {
     :relies_on => {
@@ -427,14 +432,14 @@ fn parse_holds(cases: Cases, text: Str) -> List<Hold> {
   }
 
   var holds = List<Hold>()
-  each_row<HoldRow>("holds.csv", :records, text, row => {
-    if not cases.has(row.case) { fail unknown_case(row.case) }
+  each_row<HoldRow>("holds.csv", :records, text, (row, place) => {
+    if not cases.has(row.case) { fail unknown_case(row.case, place) }
     if row.released is some(released) and released < row.placed {
-      fail BadRow { message: "hold {row.hold} is released before it was placed" }
+      fail place.mistake("hold {row.hold} is released before it was placed")
     }
 
     if row.released is some(released) and released.year < first_year {
-      fail BadRow { message: "hold {row.hold} is released before {first_year}" }
+      fail place.mistake("hold {row.hold} is released before {first_year}")
     }
 
     holds.push(Hold {

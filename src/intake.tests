@@ -154,7 +154,7 @@ test "however a series is typed, a rule to transfer it stops its destruction" (w
   files.schedule += rules.join("")
   files.cases += "C,{each(name, typed)},\n"
   files.events += "C,closed,2015-03-04\n"
-  office = parse(files) catch mistake {
+  office = parse(files) catch Mistake(mistake) {
     expect typed != name and mistake.file == "schedule.csv" and mistake.line == 4
     return
   }
@@ -235,19 +235,19 @@ test "a case's title can't have several lines" {
     == "cases.csv, line 4: a cell has a line break, perhaps from a stray quote"
 }
 
-type Place = nowhere | listed | removed | listed_with_entry
+type Standing = nowhere | listed | removed | listed_with_entry
 
 test "an id is refused just if it is listed twice, or has no entry and a removed twin" {
   ids = each(["ä-1", "Ä-1", "c"], ["Ab", "aB", "AB"])
-  places = ids.map(_ => each(Place.all))
+  standings = ids.map(_ => each(Standing.all))
   var cases = copy valid().cases, entries = copy Register().text, expected = "none", line = 3
   var listed = Set<Text>(), first_twin: Text? = none
   for at, id in ids {
-    if places[at] is :removed | :listed_with_entry {
+    if standings[at] is :removed | :listed_with_entry {
       entries += "{entries.count("\n")},{id},,s,destroy,2020-12-31,2024-02-01,Ann,R\n"
     }
 
-    if places[at] is :nowhere | :removed { continue }
+    if standings[at] is :nowhere | :removed { continue }
     cases += "{id},s,\n"
     line += 1
     start = "cases.csv, line {line}: case {id}"
@@ -256,8 +256,8 @@ test "an id is refused just if it is listed twice, or has no entry and a removed
     }
 
     for other_at, other in ids {
-      is_twin = places[other_at] == :removed and unicode.lower(other) == unicode.lower(id)
-      if is_twin and places[at] == :listed and first_twin is none {
+      is_twin = standings[other_at] == :removed and unicode.lower(other) == unicode.lower(id)
+      if is_twin and standings[at] == :listed and first_twin is none {
         first_twin = "{start} differs only in capitals from {other}, which has been removed"
       }
     }

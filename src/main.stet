@@ -11,10 +11,10 @@ import ./blockers
 import ./cases { CaseId }
 import ./disposal
 import ./explanation
+import ./intake { UnknownCase }
 import ./preview
 import ./register { Register }
 import ./review { Review }
-import ./sheets { Mistake }
 import ./storage { Storage, UnknownAfterLoss }
 import ./wording
 
@@ -126,7 +126,10 @@ fn dispose(office: Path, approved: [approvals.Approval]) -> u8 {
 fn run_audit(office: Path) -> u8 {
   storage = Storage.open_to_read(office)
   register = storage.read_register_as_found()
-  records = storage.read_office(register) catch Mistake(mistake) { storage.refuse(mistake) }
+  records = storage.read_office(register) catch UnknownCase(unknown) {
+    storage.refuse(unknown.mistake)
+  }
+
   findings = audit.findings(storage, records.cases, register)
   if not findings.is_empty() {
     print_lines(findings)

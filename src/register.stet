@@ -3,7 +3,7 @@ import csv { Csv }
 import time { Date }
 import ./cases { CaseId }
 import ./schedule { Action }
-import ./sheets { BadRow, Mistake, each_row }
+import ./sheets { Mistake, Place, each_row }
 import ./terms { Disposal }
 
 pub const file_name: Str = "register.csv"
@@ -71,19 +71,19 @@ fn parse_entries(text: Str) -> Map<CaseId, Entry> {
   claim if succeeds { has_only_rows(result) }
 
   var entries = Map<CaseId, Entry>()
-  each_row<Entry>(file_name, :register, text, row => add_row(edit entries, row))
+  each_row<Entry>(file_name, :register, text, (row, place) => add_row(edit entries, row, place))
   entries
 }
 
-fn add_row(edit entries: Map<CaseId, Entry>, row: Entry) {
+fn add_row(edit entries: Map<CaseId, Entry>, row: Entry, place: Place) {
   claim if succeeds { has_row(entries, row) }
   claim every other: Entry {
     if has_row(old entries, other) { has_row(entries, other) }
   }
 
-  if row.number != entries.size + 1 { fail BadRow { message: "expected entry {entries.size + 1}" } }
+  if row.number != entries.size + 1 { fail place.mistake("expected entry {entries.size + 1}") }
 
-  if entries.has(row.case) { fail BadRow { message: "case {row.case} is entered twice" } }
+  if entries.has(row.case) { fail place.mistake("case {row.case} is entered twice") }
   entries[row.case] = row
 }
 

@@ -4,15 +4,18 @@ import csv
 // Without this at the start of a file, Excel garbles letters that aren't ASCII.
 pub const byte_order_mark: Str = "\u{feff}"
 
-// A mistake in one of the files. If it is that a row names an unknown case, `unknown` is the name.
-pub data Mistake { file: Text, line: Int, message: Text, unknown: Text? = none }
+pub data Mistake { file: Text, line: Int, message: Text }
 
 pub Mistake is Shown {
   fn text(self) -> Text { "{@file}, line {@line}: {@message}" }
 }
 
-// How a handler of rows refuses one.
-pub data BadRow { message: Text, unknown: Text? = none }
+// Where a row begins.
+pub data Place { file: Str, line: Int }
+
+pub fn Place.mistake(self, take message: Text) -> Mistake {
+  Mistake { file: @file, line: @line, message }
+}
 
 // How each kind of file is read. `records` is any of the office's five files.
 // - People type the records and the approvals, so padding and blank rows of any width are forgiven.
@@ -28,9 +31,13 @@ pub table Kind | trims_cells: Bool | empties_blank_rows: Bool | allows_line_brea
 // A file that is being read. The CSV reader starts at its header, and counts lines from there.
 data Sheet { file: Str, kind: Kind, lines_above: Size }
 
-// Passes each row to `handle`. Columns are found by name, and blank rows are skipped.
-pub fn each_row<T: csv.Csv + Owned>(file: Str, kind: Kind, text: Str, handle: fn(T) fails BadRow)
-    fails Mistake {
+// Passes each row and its place to `handle`. Columns are found by name, and blank rows are skipped.
+pub fn each_row<T: csv.Csv + Owned, E>(
+  file: Str,
+  kind: Kind,
+  text: Str,
+  handle: fn(T, Place) fails Mistake | E,
+) fails Mistake | E {
   // It reads this text to its end, and decodes every row that isn't blank.
   claim before csv.named_reader(source, _, _) {
     source == text_for_reader(lines_of(text)[count_above_header(lines_of(text))..], kind)
@@ -58,14 +65,13 @@ pub fn each_row<T: csv.Csv + Owned>(file: Str, kind: Kind, text: Str, handle: fn
   options = csv.RecordOptions { trim_cells: kind.trims_cells, unescape_formulas: true }
   while sheet.read_row(edit reader) {
     if reader.row.all(cell => cell.is_blank()) { continue }
+    place = sheet.place(reader.line)
     row = reader.decode<T>(options) catch e {
       hint = if e.hint.is_empty() { "" } else { " ({e.hint})" }
-      fail sheet.mistake(reader.line, "{e.column}: {e.message}{hint}")
+      fail place.mistake("{e.column}: {e.message}{hint}")
     }
 
-    handle(row) catch e {
-      fail Mistake { ..sheet.mistake(reader.line, e.message), unknown: e.unknown }
-    }
+    handle(row, place)
   }
 }
 
@@ -80,7 +86,7 @@ fn Sheet.read_header(self, body: Str, columns: [Text]) -> csv.Reader {
 
   // An empty file is refused too, or a list of holds that was lost would protect nothing.
   for column in columns {
-    if not reader.names.has(column) { fail @mistake(1, "there is no column named {column}") }
+    if not reader.names.has(column) { fail @place(1).mistake("there is no column named {column}") }
   }
 
   reader
@@ -165,12 +171,10 @@ fn count_found(columns: [Text], header: Str, separator: csv.Separator) -> Int {
 }
 
 // The line is as the reader counts it.
-fn Sheet.mistake(self, line: Int, take message: Text) -> Mistake {
-  Mistake { file: @file, line: @lines_above + line, message }
-}
+fn Sheet.place(self, line: Int) -> Place { Place { file: @file, line: @lines_above + line } }
 
 fn Sheet.invalid_csv(self, error: csv.ParseError) -> Mistake {
-  @mistake(error.line, "{error.kind.message()}")
+  @place(error.line).mistake("{error.kind.message()}")
 }
 
 // If a row goes wrong below the line where it begins, its line break is the first mistake.
@@ -180,5 +184,5 @@ fn Sheet.invalid_row(self, line: Int, error: csv.ParseError) -> Mistake {
 }
 
 fn Sheet.line_break(self, line: Int) -> Mistake {
-  @mistake(line, "a cell has a line break, perhaps from a stray quote")
+  @place(line).mistake("a cell has a line break, perhaps from a stray quote")
 }

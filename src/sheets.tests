@@ -8,7 +8,10 @@ type Reading = names(List<Text>) | refused(Mistake)
 
 fn reading_of(text: Str) -> Reading {
   var names = List<Text>()
-  each_row<Row>("sheet", :records, text, row => names.push(row.name)) catch e { return :refused(e) }
+  each_row<Row>("sheet", :records, text, (row, _) => names.push(row.name)) catch e {
+    return :refused(e)
+  }
+
   :names(names)
 }
 

@@ -107,16 +107,14 @@ pub fn Storage.read_records(self) -> (Office, Register) {
 
 // Without the register, a removed case looks unknown, and its leftover row would get the blame.
 fn Storage.check_office_alone(self) {
-  _ = @read_office(Register()) catch Mistake(mistake) {
-    if mistake.unknown is some(id) and @register_mentions(id) { return }
-    @refuse(mistake)
+  _ = @read_office(Register()) catch intake.UnknownCase(unknown) {
+    if @register_mentions(unknown.id) { return }
+    @refuse(unknown.mistake)
   }
 }
 
 // Fails with the mistake, and with any loss of entries that could be its cause.
 pub fn Storage.refuse(self, take mistake: Mistake) -> never {
-  if mistake.unknown is none { fail mistake }
-
   // A register or a count that can't be read shows no loss, and the mistake comes ahead of theirs.
   loss = @loss_from(@read_register_as_found()) catch _ { none }
   fail UnknownAfterLoss { loss: loss else fail mistake, mistake }

@@ -11,6 +11,7 @@ import time { Date }
 import ./approvals { Approval }
 import ./cases { CaseId, Cases, linked_case }
 import ./misfiled
+import ./records
 import ./register { Entry, Register }
 import ./review { Review }
 import ./schedule { Action }
@@ -87,7 +88,7 @@ pub fn dispose(storage: Storage, approvals: [Approval], today: Date) -> Report {
     }
   }
 
-  (office, register) = storage.read_records()
+  (office, register) = records.load(storage)
   review = Review(office, today)
   cases = review.office.cases
   storage.make_areas()

@@ -11,11 +11,11 @@ import ./blockers
 import ./cases { CaseId }
 import ./disposal
 import ./explanation
-import ./intake { UnknownCase }
 import ./preview
+import ./records
 import ./register { Register }
 import ./review { Review }
-import ./storage { Storage, UnknownAfterLoss }
+import ./storage { Storage }
 import ./wording
 
 // The claims in disposal.stet cover the only ways to move or destroy a folder, or to write the
@@ -73,28 +73,28 @@ Forecast is cli.Cli { on as "--on DATE" }
 fn today() -> Date { zone.local(system.time_zone()).to_local(Clock.now()).date }
 
 // The last part is the cases in staging/, whose disposal is unfinished even if it has an entry.
-fn read_records(office: Path, day: Date) -> (Review, Register, Set<CaseId>) {
-  storage = Storage.open_to_read(office)
-  (records, register) = storage.read_records()
-  (Review(records, day), register, Set.of(storage.list(:staging)))
+fn review_office(path: Path, day: Date) -> (Review, Register, Set<CaseId>) {
+  storage = Storage.open_to_read(path)
+  (office, register) = records.load(storage)
+  (Review(office, day), register, Set.of(storage.list(:staging)))
 }
 
 fn print_preview(office: Path, day: Date) -> u8 {
-  (review, register, _) = read_records(office, day)
+  (review, register, _) = review_office(office, day)
   warn(wording.schedule_warnings(review.office))
   print(preview.table_of(review, register))
   0
 }
 
 fn print_blockers(office: Path, day: Date) -> u8 {
-  (review, register, _) = read_records(office, day)
+  (review, register, _) = review_office(office, day)
   warn(wording.schedule_warnings(review.office))
   print(blockers.table_of(review, register))
   0
 }
 
 fn explain(office: Path, ids: [CaseId], day: Date) -> u8 {
-  (review, register, staged) = read_records(office, day)
+  (review, register, staged) = review_office(office, day)
   var accounts = List<Text>()
   for id in ids {
     case = review.office.cases.get(id) else return complain(2, "case {id} isn't in cases.csv")
@@ -106,7 +106,7 @@ fn explain(office: Path, ids: [CaseId], day: Date) -> u8 {
 }
 
 fn propose(office: Path) -> u8 {
-  (review, register, _) = read_records(office, today())
+  (review, register, _) = review_office(office, today())
   warn(wording.schedule_warnings(review.office))
   print(approvals.blank_sheet(review, register))
   0
@@ -123,14 +123,10 @@ fn dispose(office: Path, approved: [approvals.Approval]) -> u8 {
   if report.problems.is_empty() { 0 } else { 1 }
 }
 
-fn run_audit(office: Path) -> u8 {
-  storage = Storage.open_to_read(office)
-  register = storage.read_register_as_found()
-  records = storage.read_office(register) catch UnknownCase(unknown) {
-    storage.refuse(unknown.mistake)
-  }
-
-  findings = audit.findings(storage, records.cases, register)
+fn run_audit(path: Path) -> u8 {
+  storage = Storage.open_to_read(path)
+  (office, register) = records.load_for_audit(storage)
+  findings = audit.findings(storage, office.cases, register)
   if not findings.is_empty() {
     print_lines(findings)
     return 1
@@ -187,12 +183,8 @@ fn main() -> u8 {
 
   command = cli.read<Command>("disposal") catch e { return cli.report(e) }
   run(command) catch e {
-    match e {
-      UnknownAfterLoss(both) => {
-        _ = complain(2, "{both.mistake}")
-        complain(2, "{both.loss}")
-      }
-      else => complain(2, "{e}")
-    }
+    // Each line of a failure is a message of its own.
+    for message in "{e}".lines() { _ = complain(2, message) }
+    2
   }
 }

@@ -1,5 +1,5 @@
 // These tests run the real main on a simulated machine, where the date is 2027-03-01.
-import server/scenarios { CommandResult, remove_file, run_command, start_command }
+import server/scenarios { CommandResult, remove_file, run_command, start_command, write_file }
 import ./machine {
   add_row, dispose_of, run_every_command, transfer_one, with_example, with_machine, with_office,
   write_records,
@@ -130,5 +130,15 @@ test "each rule that applies to no case gets one warning, and changes nothing el
       stderr = if command is "explain" | "audit" { "" } else { warnings }
       expect outcome == CommandResult { ..before[command], stderr }
     }
+  })
+}
+
+test "a line break in a file's name doesn't split its message" with scenarios {
+  with_office(() => {
+    expect run_command("dispose office 'a\nb'").stderr
+      == "disposal: \"a\\x0ab\": no such file or folder\n"
+    write_file("a\nb", "")
+    expect run_command("dispose office 'a\nb'").stderr
+      == "disposal: a\\x0ab, line 1: there is no column named case\n"
   })
 }

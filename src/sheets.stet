@@ -1,5 +1,6 @@
 // Reads the CSV files that people keep in spreadsheets.
 import csv
+import system
 
 // Without this at the start of a file, Excel garbles letters that aren't ASCII.
 pub const byte_order_mark: Str = "\u{feff}"
@@ -7,7 +8,8 @@ pub const byte_order_mark: Str = "\u{feff}"
 pub data Mistake { file: Text, line: Int, message: Text }
 
 pub Mistake is Shown {
-  fn text(self) -> Text { "{@file}, line {@line}: {@message}" }
+  // This is one line, even if the name of the approval sheet has a line break.
+  fn text(self) -> LogLine { system.unquoted_line("{@file}, line {@line}: {@message}") }
 }
 
 // Where a row begins.

@@ -20,9 +20,6 @@ pub LostEntries is Shown {
   }
 }
 
-// A row names an unknown case, which may be one whose entry has been lost.
-pub data UnknownAfterLoss { mistake: Mistake, loss: LostEntries }
-
 // The directories in which a case's folder can be.
 pub type Area = folders | staging | transferred
 
@@ -87,47 +84,6 @@ pub fn Storage.read_office(self, entered: Register) -> Office {
   intake.parse(files, entered)
 }
 
-// A mistake in the five files is reported ahead of one in the register.
-pub fn Storage.read_records(self) -> (Office, Register) {
-  claim if succeeds {
-    last Storage.read_register returned saved
-      and identical(saved, result.1)
-      and last Storage.read_office returned office
-      and identical(office, result.0)
-      and every Storage.read_office(_, given) returned _ { identical(given, saved) }
-  }
-
-  entered = @read_register() catch refusal {
-    @check_office_alone()
-    fail refusal
-  }
-
-  (@read_office(entered), entered)
-}
-
-// Without the register, a removed case looks unknown, and its leftover row would get the blame.
-fn Storage.check_office_alone(self) {
-  _ = @read_office(Register()) catch intake.UnknownCase(unknown) {
-    if @register_mentions(unknown.id) { return }
-    @refuse(unknown.mistake)
-  }
-}
-
-// Fails with the mistake, and with any loss of entries that could be its cause.
-pub fn Storage.refuse(self, take mistake: Mistake) -> never {
-  // A register or a count that can't be read shows no loss, and the mistake comes ahead of theirs.
-  loss = @loss_from(@read_register_as_found()) catch _ { none }
-  fail UnknownAfterLoss { loss: loss else fail mistake, mistake }
-}
-
-const cell_edges = ascii_set(",;\"'")
-
-// Looks for a cell in a register that may be damaged, as it is once a spreadsheet has saved it.
-fn Storage.register_mentions(self, id: Str) -> Bool {
-  contents = @root.read(register.file_name) catch io.Error { reason: :missing, .. } { return false }
-  contents.utf8_lossy().split_in(cell_edges).has(id)
-}
-
 // The size, time and identity of each file that `read_office` reads. It is much quicker than that.
 pub fn Storage.stamp_office(self) -> List<system.Stat?> {
   ["schedule.csv", "cases.csv", "events.csv", "links.csv", "holds.csv"].map(
@@ -183,6 +139,11 @@ pub fn Storage.read_register_as_found(self) -> Register {
   }
 
   Register.parse(text)
+}
+
+// Returns what is in the register's file, however damaged it is.
+pub fn Storage.read_register_bytes(self) -> List<u8> {
+  @root.read(register.file_name) catch io.Error { reason: :missing, .. } { [] }
 }
 
 // Replaces the file in one step, so a crash leaves all of a batch's entries or none.

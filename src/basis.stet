@@ -35,8 +35,7 @@ fn is_borrowed(name: Str, schedule: [Rule], is_case: fn(Str) -> Bool) -> Bool {
   parts = name.split_text(" of ").list()
   for at in 1..parts.size {
     lent = parts[..at].join(" of ")
-    if is_case(parts[at..].join(" of "))
-        or schedule.any(rule => rule.covers_references and rule.id == lent) {
+    if is_case(parts[at..].join(" of ")) or schedule.any(rule => rule.is_lent and rule.id == lent) {
       return not schedule.any(rule => rule.id == name)
     }
   }

@@ -36,7 +36,7 @@ const first_year = 1901
 type LinkKind = relies_on | appealed_in
 
 // Only the schedule has the longer names. Sheets and the register have just an Action.
-table RuleAction           | action: Action | covers_references: Bool {
+table RuleAction           | action: Action | is_lent: Bool {
   destroy                  | :destroy       | false
   transfer                 | :transfer      | false
   destroy_with_references  | :destroy       | true
@@ -65,7 +65,7 @@ spec fn has_every_rule(schedule: [Rule]) -> Bool {
         and rule.trigger == row.starts
         and rule.period == row.period
         and (rule.action == :transfer) == (row.action is :transfer | :transfer_with_references)
-        and rule.covers_references == (row.action is not :destroy | :transfer)
+        and rule.is_lent == (row.action is not :destroy | :transfer)
     }
   }
 }
@@ -236,7 +236,7 @@ fn parse_schedule(text: Str) -> List<Rule> {
       trigger: row.starts,
       period: row.period,
       action: row.action.action,
-      covers_references: row.action.covers_references,
+      is_lent: row.action.is_lent,
     })
   })
 

@@ -33,11 +33,11 @@ test "the files are read into an office" {
   ]
 }
 
-test "a rule may cover references" {
+test "a rule whose action ends in _with_references is lent" {
   action = each(Action.all)
   schedule = valid().schedule.replace("transfer", "{action.name}_with_references")
   expect parse(Files { ..valid(), schedule }).schedule
-    == [Rule { ..rule_of(:year_end, "10 years", action), covers_references: true }]
+    == [Rule { ..rule_of(:year_end, "10 years", action), is_lent: true }]
 }
 
 test "a spreadsheet's habits are accepted" {

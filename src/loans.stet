@@ -1,4 +1,4 @@
-// A case lends the terms of its rules that cover references to every case that it reaches.
+// A case lends the terms of its `_with_references` rules to every case that it reaches.
 //
 // Thousands of terms may be lent to one folder, but only two can matter to it: the one that keeps
 // it longest, and the first that requires a transfer.

@@ -150,7 +150,7 @@ pub fn Office.terms(self, case: Case) -> List<Term> {
 
 // Returns the terms that the case lends to those that it reaches.
 pub fn Office.lent_terms(self, case: Case) -> List<Term> {
-  @terms(case).filter(term => term.rule.covers_references)
+  @terms(case).filter(term => term.rule.is_lent)
 }
 
 // They are in the order of cases.csv, and then of the schedule.
@@ -161,7 +161,7 @@ fn Office.all_lent_terms(self) -> List<Term> {
     }
   }
 
-  lending = @schedule.filter(rule => rule.covers_references)
+  lending = @schedule.filter(rule => rule.is_lent)
   var lent = List<Term>()
   for _, case in @cases {
     if lending.any(rule => case.series.has(rule.series)) and case.reaches_any() {
@@ -190,7 +190,7 @@ pub fn Office.unused_rules(self) -> List<Rule> {
   }
 
   @schedule.filter(rule => {
-    not (used.has(rule.series) or (rule.covers_references and lending.has(rule.series)))
+    not (used.has(rule.series) or (rule.is_lent and lending.has(rule.series)))
   })
 }
 
@@ -375,7 +375,7 @@ pub proof fn unscheduled_cases_reach_any_distance(
   }
 }
 
-// Follow any chain of reliance from a case with a rule that covers references. The case at its end
+// Follow any chain of reliance from a case with a rule that it lends. The case at its end
 // goes only after that rule's period has ended, and isn't destroyed if the rule says to transfer.
 pub proof fn loans_reach_any_distance(
   review: Review,
@@ -386,7 +386,7 @@ pub proof fn loans_reach_any_distance(
   disposal: Disposal,
 ) {
   require review.office.cases.get(lender.id) == lender
-  require review.office.terms(lender).has(lent) and lent.rule.covers_references
+  require review.office.terms(lender).has(lent) and lent.rule.is_lent
   require is_chain(review.office.cases, chain, lender.id, id)
   claim if review.is_due(id, disposal) returns true {
     lent.last_day() is some(day)

@@ -33,7 +33,7 @@ pub fn rule_of(
 }
 
 pub fn lending(id: Str, trigger: Trigger, length: Str, action: Action, series: Str) -> Rule {
-  Rule { ..rule_of(trigger, length, action, series), id, covers_references: true }
+  Rule { ..rule_of(trigger, length, action, series), id, is_lent: true }
 }
 
 pub fn by_id(cases: [Case]) -> Cases { Map.of(cases, case => (case.id, case)) }

@@ -43,7 +43,7 @@ pub data Rule {
   trigger: Trigger,
   period: Period,
   action: Action,
-  covers_references: Bool = false,  // whether a case lends this period to those that it reaches
+  is_lent: Bool = false,  // whether a case lends this period to those that it reaches
 }
 
 spec fn month_number(date: Date) -> Int { date.year * 12 + date.month }

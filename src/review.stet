@@ -17,6 +17,7 @@ pub type Office {
 }
   // A hold reaches a case by its key, and a verdict looks for it by the case's id.
   claim every id, case in @cases { case.id == id }
+  claim every rule in @schedule { @scheduled.has(rule.series) }
   claim every series in @scheduled {
     any rule in @schedule { rule.series == series }
   }
@@ -28,8 +29,16 @@ pub fn Office.new(take schedule: List<Rule>, take cases: Cases, take holds: List
   Office { schedule, cases, holds, scheduled }
 }
 
+pub spec fn Office.has_rule_for_every_series(self, case: Case) -> Bool {
+  every series in case.series {
+    any rule in @schedule { rule.series == series }
+  }
+}
+
 // Returns the first of the case's series that has no rule.
 pub fn Office.unscheduled_series(self, case: Case) -> read Text? {
+  claim (result is none) == @has_rule_for_every_series(case)
+
   case.series.first_where(series => not @scheduled.has(series))
 }
 
@@ -84,9 +93,7 @@ spec fn has_every_open_case(ids: [CaseId], cases: Cases, today: Date) -> Bool {
 }
 
 spec fn has_every_unscheduled_case(ids: [CaseId], office: Office) -> Bool {
-  every id, case in office.cases {
-    ids.has(id) or every series in case.series { office.scheduled.has(series) }
-  }
+  every id, case in office.cases { ids.has(id) or office.has_rule_for_every_series(case) }
 }
 
 pub fn Review.new(take office: Office, today: Date) -> Review {
@@ -283,12 +290,9 @@ fn Review.verdict_by(self, case: Case, borrowed: [Term]) -> Verdict {
   if @protected.get(case.id) is some(hold) { return :keep(:held(hold)) }
   if case.has_undated_event() { return :keep(:undated) }
   if case.is_open(@today) { return :keep(:open) }
+  if @office.unscheduled_series(case) is some(series) { return :keep(:unscheduled(series)) }
 
   own = @office.terms(case)
-  for series in case.series {
-    if not own.any(term => term.rule.series == series) { return :keep(:unscheduled(series)) }
-  }
-
   prove every series in case.series {
     any term in own { term.rule.series == series }
   }

@@ -4,8 +4,9 @@ import time { Date }
 import ./appeals
 import ./cases { Case, CaseId, Cases, linked_case, position_of }
 import ./holds { Hold }
+import ./office { Office }
 import ./register { Entry, Register }
-import ./review { Office, Review }
+import ./review { Review }
 import ./storage { Area }
 import ./terms { Term, disposal_after }
 import ./wording

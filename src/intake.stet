@@ -6,8 +6,8 @@ import unicode
 import ./basis
 import ./cases { Case, CaseId, Cases, Event, EventKind, Series }
 import ./holds { Hold, relies_on }
+import ./office { Office }
 import ./register { Entry, Register }
-import ./review { Office }
 import ./schedule { Action, Period, Rule, Trigger }
 import ./sheets { Mistake, Place, each_row }
 

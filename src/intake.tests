@@ -1,3 +1,4 @@
+import ./office { Office }
 import ./review { Review }
 import ./samples { date, rule_of }
 

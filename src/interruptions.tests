@@ -1,9 +1,9 @@
 // A disposal that meets a failing disk, another run, an edit to the records, a kill or a power cut.
-import sim
 import server/scenarios {
   check_all_or_nothing, check_concurrent, main_host, power_loss, remove_file, run_command,
   write_file,
 }
+import sim
 import ./machine {
   Operation, add_row, destroy_one, dispose_command, dispose_of, dispose_with_pause, each_operation,
   is_gone, places_of, register_text, registered, text_of, transfer_one, with_office, write_sheet,

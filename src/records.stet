@@ -5,8 +5,8 @@
 // - If a register that was refused mentions the case, the register's mistake is reported instead.
 // - If the register has lost entries, that is reported after the unknown case.
 import ./intake { UnknownCase }
+import ./office { Office }
 import ./register { Register }
-import ./review { Office }
 import ./storage { LostEntries, Storage }
 
 pub fn load(storage: Storage) -> (Office, Register) {

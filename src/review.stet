@@ -1,46 +1,12 @@
 // Decides, for one day, which folders are kept and which are due.
 import time { Date }
-import ./appeals { Outcome }
 import ./cases { Case, CaseId, Cases, linked_case }
 import ./holds { Hold, Protected }
 import ./loans { Loans }
+import ./office { Office, has_every_date }
 import ./reach { Firsts, first_to_reach, is_chain }
 import ./schedule { Rule }
-import ./terms { Disposal, Missing, Term, disposal_after, start_of }
-
-// All that the office supplies, and the cases that it has removed.
-pub type Office {
-  pub readonly schedule: List<Rule>,
-  pub readonly cases: Cases,
-  pub readonly holds: List<Hold>,
-  scheduled: Set<Text>,  // the series that have a rule
-}
-  // A hold reaches a case by its key, and a verdict looks for it by the case's id.
-  claim every id, case in @cases { case.id == id }
-  claim every rule in @schedule { @scheduled.has(rule.series) }
-  claim every series in @scheduled {
-    any rule in @schedule { rule.series == series }
-  }
-
-pub fn Office.new(take schedule: List<Rule>, take cases: Cases, take holds: List<Hold>) -> Office {
-  proved require every id, case in cases { case.id == id }
-
-  scheduled = Set.of(schedule.map(rule => rule.series))
-  Office { schedule, cases, holds, scheduled }
-}
-
-pub spec fn Office.has_rule_for_every_series(self, case: Case) -> Bool {
-  every series in case.series {
-    any rule in @schedule { rule.series == series }
-  }
-}
-
-// Returns the first of the case's series that has no rule.
-pub fn Office.unscheduled_series(self, case: Case) -> read Text? {
-  claim (result is none) == @has_rule_for_every_series(case)
-
-  case.series.first_where(series => not @scheduled.has(series))
-}
+import ./terms { Disposal, Missing, Term, disposal_after }
 
 pub type Reason =
   | removed
@@ -92,7 +58,7 @@ spec fn has_every_open_case(ids: [CaseId], cases: Cases, today: Date) -> Bool {
   every id, case in cases { ids.has(id) or case.is_closed_on(today) }
 }
 
-spec fn has_every_unscheduled_case(ids: [CaseId], office: Office) -> Bool {
+pub spec fn has_every_unscheduled_case(ids: [CaseId], office: Office) -> Bool {
   every id, case in office.cases { ids.has(id) or office.has_rule_for_every_series(case) }
 }
 
@@ -117,99 +83,9 @@ fn open_cases_of(cases: Cases, today: Date) -> List<CaseId> {
   open_cases
 }
 
-// Nobody can tell what such a case would lend, so it keeps all that it reaches.
-fn Office.unscheduled_cases(self) -> List<CaseId> {
-  claim has_every_unscheduled_case(result, self)
-
-  var unscheduled = List<CaseId>()
-  for id, case in @cases {
-    if @unscheduled_series(case) is not none { unscheduled.push(id) }
-  }
-
-  unscheduled
-}
-
-// Returns a term for each rule of each of the case's series.
-pub fn Office.terms(self, case: Case) -> List<Term> {
-  claim every rule in @schedule {
-    if case.series.has(rule.series) {
-      any term in result { term.rule == rule }
-    }
-  }
-
-  claim every term in result {
-    term.case == case.id
-      and @schedule.has(term.rule)
-      and case.series.has(term.rule.series)
-      and term.start == start_of(term.rule.trigger, case, @appeal_of(case))
-  }
-
-  // Following a long chain of appeals is slow, so it is done only for a rule that waits for them.
-  rules = @schedule.filter(rule => case.series.has(rule.series))
-  appeal = if rules.any(rule => rule.trigger == :appeal_end) {
-    @appeal_of(case)
-  } else {
-    Outcome.not_appealed
-  }
-
-  rules.map(rule => Term { case: case.id, rule, start: start_of(rule.trigger, case, appeal) })
-}
-
-// Returns the terms that the case lends to those that it reaches.
-pub fn Office.lent_terms(self, case: Case) -> List<Term> {
-  @terms(case).filter(term => term.rule.is_lent)
-}
-
-// They are in the order of cases.csv, and then of the schedule.
-fn Office.all_lent_terms(self) -> List<Term> {
-  claim every _, case in @cases {
-    if case.reaches_any() {
-      every term in @lent_terms(case) { result.has(term) }
-    }
-  }
-
-  lending = @schedule.filter(rule => rule.is_lent)
-  var lent = List<Term>()
-  for _, case in @cases {
-    if lending.any(rule => case.series.has(rule.series)) and case.reaches_any() {
-      lent.append(@lent_terms(case))
-    }
-  }
-
-  lent
-}
-
 // Returns the case's own terms, and then the borrowed ones that can matter.
 pub fn Review.terms(self, case: Case) -> List<Term> {
   @office.terms(case) + @loans.borrowed_by(case.id)
-}
-
-// Returns the rules whose series no case has, in the schedule's order. A removed case counts only
-// for the rules that it lends.
-pub fn Office.unused_rules(self) -> List<Rule> {
-  var used = Set<Text>(), lending = Set<Text>()
-  for _, case in @cases {
-    if not case.is_removed() {
-      used.extend(case.series)
-    } else if case.reaches_any() {
-      lending.extend(case.series)
-    }
-  }
-
-  @schedule.filter(rule => {
-    not (used.has(rule.series) or (rule.is_lent and lending.has(rule.series)))
-  })
-}
-
-fn Office.appeal_of(self, case: Case) -> Outcome {
-  claim (result is :not_appealed) == case.appeals.is_empty()
-  claim if result is :finished(_, end) {
-    every id in appeals.all_appeals(@cases, case) {
-      appeals.closure_of(@cases, id) is some(closed) and closed <= end
-    }
-  }
-
-  appeals.outcome_of(@cases, appeals.all_appeals(@cases, case))
 }
 
 // Whether nothing is left that keeps the case's folder, unless a keeper reaches it.
@@ -221,20 +97,6 @@ spec fn Review.is_free(self, case: Case, own: [Term], borrowed: [Term]) -> Bool 
       any term in own { term.rule.series == series }
     })
     and (every term in own + borrowed { term.last_day() is some(day) and day < @today })
-}
-
-spec fn has_every_date(case: Case) -> Bool {
-  every event in case.events { event.date is not none }
-}
-
-spec fn Office.has_appeal_period(self, case: Case) -> Bool {
-  any rule in @schedule { case.series.has(rule.series) and rule.trigger == :appeal_end }
-}
-
-spec fn Office.has_dated_appeals(self, case: Case) -> Bool {
-  every id in appeals.all_appeals(@cases, case) {
-    @cases.get(id) is some(appeal) and has_every_date(appeal)
-  }
 }
 
 pub fn Review.verdict(self, case: Case) -> Verdict {

@@ -2,7 +2,8 @@
 import time { Date }
 import ./cases { Case, CaseId, Cases, Event, EventKind }
 import ./holds { Hold }
-import ./review { Office, Review }
+import ./office { Office }
+import ./review { Review }
 import ./schedule { Action, Period, Rule, Trigger }
 
 pub fn date(text: Str) -> Date { Date.parse(text) else panic("a test's date is valid") }

@@ -4,8 +4,8 @@ import io
 import system
 import ./cases { CaseId, Cases }
 import ./intake
+import ./office { Office }
 import ./register { Register }
-import ./review { Office }
 import ./sheets { Mistake }
 
 // How many entries the register has had. Its own text can't show that its last rows are gone.

@@ -1,6 +1,7 @@
 // Puts dates and verdicts into words.
 import ./cases { Case, CaseId }
-import ./review { Office, Reason, Review, Verdict }
+import ./office { Office }
+import ./review { Review, Verdict }
 import ./terms { Disposal, Missing, Origin, Term }
 
 const not_listed: Str = "it isn't in cases.csv"

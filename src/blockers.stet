@@ -1,6 +1,7 @@
 // The table of the cases that staff should chase, since they keep other folders with no date.
 import unicode
 import ./cases { Case, linked_case }
+import ./keepers { needs_of }
 import ./reach
 import ./register { Register }
 import ./review { Review }
@@ -27,7 +28,6 @@ pub fn table_of(review: Review, register: Register) -> Text {
 
 fn can_block(review: Review, case: Case) -> Bool {
   if case.is_removed() or not case.reaches_any() { return false }
-  case.is_open(review.today)
-    or review.office.unscheduled_series(case) is not none
+  not needs_of(review.office, case, review.today).is_empty()
     or review.office.lent_terms(case).any(term => term.start is :missing(_))
 }

@@ -4,6 +4,7 @@ import time { Date }
 import ./appeals
 import ./cases { Case, CaseId, Cases, linked_case, position_of }
 import ./holds { Hold }
+import ./keepers { Need, needs_of }
 import ./office { Office }
 import ./register { Entry, Register }
 import ./review { Review }
@@ -30,13 +31,8 @@ pub fn of_case(review: Review, register: Register, staged: Set<CaseId>, case: Ca
   reaching = ways.keys()[1..].sorted_by(id => position_of(cases, id))
   text += period_sections(review.office, case, reaching, ways)
   for id in reaching {
-    other = linked_case(cases, id)
-    if other.is_open(review.today) {
-      text += section("Needed by open case {id}", link_lines(id, ways))
-    }
-
-    if review.office.unscheduled_series(other) is some(series) {
-      text += section("Needed by {id}, whose series \"{series}\" has no rule", link_lines(id, ways))
+    for need in needs_of(review.office, linked_case(cases, id), review.today) {
+      text += section(need_heading(id, need), link_lines(id, ways))
     }
   }
 
@@ -55,6 +51,13 @@ fn line(text: Str) -> Text { "{printf.replace_control_chars(text)}\n" }
 fn section(heading: Str, items: [Text]) -> Text {
   if items.is_empty() { return "" }
   line("  {heading}") + items.map(item => line("    {item}")).join("")
+}
+
+fn need_heading(keeper: CaseId, need: Need) -> Text {
+  match need {
+    :open => "Needed by open case {keeper}"
+    :unscheduled(series) => "Needed by {keeper}, whose series \"{series}\" has no rule"
+  }
 }
 
 fn entry_section(entry: Entry, is_staged: Bool) -> Text {

@@ -1,8 +1,7 @@
 // The office's records, and what its schedule says of each case on any day.
 import ./appeals { Outcome }
-import ./cases { Case, CaseId, Cases }
+import ./cases { Case, Cases }
 import ./holds { Hold }
-import ./review
 import ./schedule { Rule }
 import ./terms { Term, start_of }
 
@@ -38,18 +37,6 @@ pub fn Office.unscheduled_series(self, case: Case) -> read Text? {
   claim (result is none) == @has_rule_for_every_series(case)
 
   case.series.first_where(series => not @scheduled.has(series))
-}
-
-// Nobody can tell what such a case would lend, so it keeps all that it reaches.
-pub fn Office.unscheduled_cases(self) -> List<CaseId> {
-  claim review.has_every_unscheduled_case(result, self)
-
-  var unscheduled = List<CaseId>()
-  for id, case in @cases {
-    if @unscheduled_series(case) is not none { unscheduled.push(id) }
-  }
-
-  unscheduled
 }
 
 // Returns a term for each rule of each of the case's series.

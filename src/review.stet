@@ -1,10 +1,11 @@
 // Decides, for one day, which folders are kept and which are due.
 import time { Date }
-import ./cases { Case, CaseId, Cases, linked_case }
+import ./cases { Case, CaseId }
 import ./holds { Hold, Protected }
+import ./keepers { Keeper, Keepers }
 import ./loans { Loans }
 import ./office { Office, has_every_date }
-import ./reach { Firsts, first_to_reach, is_chain }
+import ./reach { is_chain }
 import ./schedule { Rule }
 import ./terms { Disposal, Missing, Term, disposal_after }
 
@@ -18,8 +19,7 @@ pub type Reason =
   | waiting_for_lender(Term)
   | running(Disposal)
   | endless
-  | needed(by: CaseId)
-  | needed_by_unscheduled(by: CaseId, series: Text)
+  | needed(Keeper)
 
 pub type Verdict = keep(Reason) | due(Disposal)
 
@@ -39,14 +39,11 @@ pub type Review {
   pub readonly today: Date,
   pub readonly protected: Protected,
   pub readonly loans: Loans,
-  keepers: List<CaseId>,  // the open cases, and then those with a series that has no rule
-  needed: Firsts,         // what the keepers reach
+  keepers: Keepers,
 }
   claim holds.covers_holds(@protected, @office.holds, @today)
   claim holds.covers_reliance(@protected, @office.cases)
-  claim has_every_open_case(@keepers, @office.cases, @today)
-  claim has_every_unscheduled_case(@keepers, @office)
-  claim reach.covers(@needed, @office.cases, @keepers)
+  claim @keepers.covers(@office, @today)
   claim @loans.covers(@office.cases)
   claim every _, case in @office.cases {
     if case.reaches_any() {
@@ -54,33 +51,13 @@ pub type Review {
     }
   }
 
-spec fn has_every_open_case(ids: [CaseId], cases: Cases, today: Date) -> Bool {
-  every id, case in cases { ids.has(id) or case.is_closed_on(today) }
-}
-
-pub spec fn has_every_unscheduled_case(ids: [CaseId], office: Office) -> Bool {
-  every id, case in office.cases { ids.has(id) or office.has_rule_for_every_series(case) }
-}
-
 pub fn Review.new(take office: Office, today: Date) -> Review {
   claim identical(result.office, old office) and result.today == today
 
   protected = holds.protected_cases(office.cases, office.holds, today)
   loans = Loans(office.cases, office.all_lent_terms())
-  keepers = open_cases_of(office.cases, today) + office.unscheduled_cases()
-  needed = first_to_reach(office.cases, keepers)
-  Review { office, today, protected, loans, keepers, needed }
-}
-
-fn open_cases_of(cases: Cases, today: Date) -> List<CaseId> {
-  claim has_every_open_case(result, cases, today)
-
-  var open_cases = List<CaseId>()
-  for id, case in cases {
-    if case.is_open(today) { open_cases.push(id) }
-  }
-
-  open_cases
+  keepers = Keepers(office, today)
+  Review { office, today, protected, loans, keepers }
 }
 
 // Returns the case's own terms, and then the borrowed ones that can matter.
@@ -102,7 +79,7 @@ spec fn Review.is_free(self, case: Case, own: [Term], borrowed: [Term]) -> Bool 
 pub fn Review.verdict(self, case: Case) -> Verdict {
   claim (result is :due(_))
     == (@is_free(case, @office.terms(case), @loans.borrowed_by(case.id))
-      and not @needed.has(case.id))
+      and not @keepers.reaches(case.id))
   claim if result is :due(disposal) { disposal_after(@terms(case)) == disposal }
 
   // Nothing that a folder borrows makes it due sooner than its own periods allow.
@@ -124,20 +101,11 @@ pub fn Review.verdict(self, case: Case) -> Verdict {
   claim if result is :due(_) and @office.has_appeal_period(case) { @office.has_dated_appeals(case) }
 
   verdict = @verdict_by(case, @loans.borrowed_by(case.id))
-  if verdict is :due(_) and @needed.get(case.id) is some(first) {
-    return :keep(@need_of(@keepers[first]))
+  if verdict is :due(_) and @keepers.first_for(case.id) is some(keeper) {
+    return :keep(:needed(keeper))
   }
 
   verdict
-}
-
-fn Review.need_of(self, keeper: CaseId) -> Reason {
-  case = linked_case(@office.cases, keeper)
-  if not case.is_open(@today) and @office.unscheduled_series(case) is some(series) {
-    return :needed_by_unscheduled(keeper, series)
-  }
-
-  :needed(keeper)
 }
 
 // Whether the case would be due if it borrowed nothing, and no other case needed it.
@@ -216,9 +184,7 @@ pub proof fn open_cases_reach_any_distance(
     if review.is_due(case.id, disposal) returns is_due { not is_due }
   }
 
-  if review.keepers.find(open.id) is some(at) {
-    reach.covers_any_chain(review.needed, review.office.cases, review.keepers, at, chain, case.id)
-  }
+  keepers.no_keeper_is_lost(review.keepers, review.office, review.today, open, chain, case.id)
 }
 
 // Follow any chain of reliance from a case, listed or removed, with a series that has no rule.
@@ -236,9 +202,7 @@ pub proof fn unscheduled_cases_reach_any_distance(
   require is_chain(review.office.cases, chain, source.id, id)
   claim if review.is_due(id, disposal) returns is_due { not is_due }
 
-  if review.keepers.find(source.id) is some(at) {
-    reach.covers_any_chain(review.needed, review.office.cases, review.keepers, at, chain, id)
-  }
+  keepers.no_keeper_is_lost(review.keepers, review.office, review.today, source, chain, id)
 }
 
 // Follow any chain of reliance from a case with a rule that it lends. The case at its end

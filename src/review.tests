@@ -66,7 +66,8 @@ test "a case keeps what it reaches until the day of its closure, which starts no
   rules: List<Rule> = [rule_of(:closure, "1 year")]
   folder = case_with(["closed 2015-03-04"], "B")
   cases = [referring("A", ["B"], ["closed 2027-01-07"]), folder]
-  expect review_of(rules, cases, today: "2027-01-06").verdict(folder) == :keep(:needed("A"))
+  expect review_of(rules, cases, today: "2027-01-06").verdict(folder)
+    == :keep(:needed(Keeper { case: "A", need: :open }))
   expect review_of(rules, cases, today: "2027-01-07").verdict(folder)
     == :due(Disposal { action: :destroy, keep_until: date("2016-03-04") })
 }

@@ -1,5 +1,6 @@
 // Puts dates and verdicts into words.
 import ./cases { Case, CaseId }
+import ./keepers { Keeper }
 import ./office { Office }
 import ./review { Review, Verdict }
 import ./terms { Disposal, Missing, Origin, Term }
@@ -19,8 +20,9 @@ pub fn why(review: Review, case: Case, verdict: Verdict) -> Text {
     :keep(:waiting(event)) => awaited(event)
     :keep(:waiting_for_lender(term)) => "{name_of(term, case)} hasn't started"
     :keep(:endless) => "a period ends after the year 9999"
-    :keep(:needed(id)) => "open case {id} relies on it"
-    :keep(:needed_by_unscheduled(id, series)) => "{no_rule_for(series)} of {id}"
+    :keep(:needed(Keeper { case: id, need: :open })) => "open case {id} relies on it"
+    :keep(:needed(Keeper { case: id, need: :unscheduled(series) })) =>
+      "{no_rule_for(series)} of {id}"
   }
 }
 

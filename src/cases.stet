@@ -22,6 +22,13 @@ pub data Event { kind: EventKind, date: Date? }
 // The series of the schedule under which a case is filed.
 pub type Series = List<Text> where it.size > 0
 
+// Reads a cell such as "names; moves".
+pub fn series_in(cell: Str) -> Series {
+  claim every name in cell.split(';').list() { result.has(name.trim()) }
+
+  cell.split(';').map(name => copy name.trim())
+}
+
 // A case is removed if it has a register entry and is no longer in cases.csv. The dates are its
 // entry's, which may show that the case's last closure was no earlier than some day.
 pub type Listing = listed | removed(keep_until: Date, earliest_closure: Date?)

@@ -3,11 +3,11 @@
 import csv { Csv, Reader }
 import time { Date }
 import unicode
-import ./basis
-import ./cases { Case, CaseId, Cases, Event, EventKind, Series }
+import ./cases { Case, CaseId, Cases, Event, EventKind, series_in }
 import ./holds { Hold, relies_on }
 import ./office { Office }
-import ./register { Entry, Register }
+import ./register { Register }
+import ./removed { add_removed, is_as_entered }
 import ./schedule { Action, Period, Rule, Trigger }
 import ./sheets { Mistake, Place, each_row }
 
@@ -80,13 +80,6 @@ spec fn has_every_case(cases: Cases) -> Bool {
 
 spec fn is_listed(id: CaseId) -> Bool {
   any Reader.decode<CaseRow>(_, _) returned row { row.case == id }
-}
-
-spec fn is_as_entered(case: Case, entered: Register) -> Bool {
-  entered.entries.get(case.id) is some(entry)
-    and case.series == series_in(entry.series)
-    and case.listing is :removed(keep_until, _)
-    and keep_until == entry.keep_until
 }
 
 // Each event, link and hold is of one of these, so a row that names any other case is refused.
@@ -243,12 +236,6 @@ fn parse_schedule(text: Str) -> List<Rule> {
   rules
 }
 
-fn series_in(cell: Str) -> Series {
-  claim every name in cell.split(';').list() { result.has(name.trim()) }
-
-  cell.split(';').map(name => copy name.trim())
-}
-
 fn parse_cases(text: Str) -> Cases {
   claim if succeeds { has_every_case(result) }
   claim if succeeds {
@@ -328,38 +315,6 @@ fn refuse_case(text: Str, id: CaseId, message: Str) {
   })
 
   panic("a listed case has a row")
-}
-
-// A removed case stays in the office, since its leftover rows may be what keeps another folder.
-fn add_removed(edit cases: Cases, entered: Register, schedule: [Rule]) {
-  claim every id, case in old cases { cases.get(id) == case }
-  claim every id, _ in entered.entries { cases.has(id) }
-  claim every id, case in cases {
-    (old cases).has(id)
-      or (case.id == id
-        and is_as_entered(case, entered)
-        and case.events.is_empty()
-        and case.appeals.is_empty())
-  }
-
-  for id, entry in entered.entries {
-    if cases.has(id) { continue }
-    closed = basis.earliest_closure(
-      entry.basis,
-      schedule,
-      name => cases.has(name) or entered.entries.has(name),
-    )
-    cases[id] = removed_case(id, entry, closed)
-  }
-}
-
-fn removed_case(id: CaseId, entry: Entry, earliest_closure: Date?) -> Case {
-  Case {
-    id,
-    title: entry.title,
-    series: series_in(entry.series),
-    listing: :removed(entry.keep_until, earliest_closure),
-  }
 }
 
 // Whether both have the same cases, filed in the same series, and have removed the same ones.

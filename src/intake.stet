@@ -10,6 +10,7 @@ import ./register { Register }
 import ./removed { add_removed, is_as_entered }
 import ./schedule { Action, Period, Rule, Trigger }
 import ./sheets { Mistake, Place, each_row }
+import ./twins { TwinCheck, are_twins }
 
 // The text of each file.
 pub data Files { schedule: Text, cases: Text, events: Text, links: Text, holds: Text }
@@ -189,8 +190,7 @@ pub fn parse(files: Files, entered: Register = Register()) -> Office {
   }
 
   schedule = parse_schedule(files.schedule)
-  var cases = parse_cases(files.cases)
-  refuse_twins(cases, entered, files.cases)
+  var cases = parse_cases(files.cases, entered)
   add_removed(edit cases, entered, schedule)
   add_events(edit cases, files.events)
   add_links(edit cases, files.links)
@@ -236,7 +236,7 @@ fn parse_schedule(text: Str) -> List<Rule> {
   rules
 }
 
-fn parse_cases(text: Str) -> Cases {
+fn parse_cases(text: Str, entered: Register) -> Cases {
   claim if succeeds { has_every_case(result) }
   claim if succeeds {
     every id, case in result {
@@ -246,75 +246,24 @@ fn parse_cases(text: Str) -> Cases {
 
   claim if succeeds {
     every id: CaseId, other: CaseId {
-      if result.has(id) and result.has(other) and other != id {
-        unicode.name_key(id) != unicode.name_key(other)
+      if result.has(id) and are_twins(id, other) {
+        not result.has(other) and (entered.entries.has(id) or not entered.entries.has(other))
       }
     }
   }
 
-  var cases = Cases(), folder_names = Set<Text>()
+  var cases = Cases(), twin_check = TwinCheck(entered)
   each_row<CaseRow>("cases.csv", :records, text, (row, place) => {
-    invariant every id, _ in cases { folder_names.has(unicode.name_key(id)) }
+    invariant twin_check.knows(entered)
+    invariant every id, _ in cases { twin_check.has_checked(id, entered) }
 
-    // Some disks would give "a-1" and "A-1" the same folder.
-    if not folder_names.add(unicode.name_key(row.case)) {
-      fail place.mistake("case {row.case} is listed twice")
-    }
-
+    twin_check.add(row.case, place, entered)
     prove not cases.has(row.case)
     cases[row.case] = Case { id: row.case, title: row.title, series: series_in(row.series) }
   })
 
+  twin_check.finish()
   cases
-}
-
-// A hold for a new case, if it was typed in other capitals, would go to the removed one.
-fn refuse_twins(listed: Cases, entered: Register, text: Str) {
-  claim if succeeds {
-    every id: CaseId, other: CaseId {
-      if listed.has(id)
-          and not entered.entries.has(id)
-          and entered.entries.has(other)
-          and not listed.has(other) {
-        unicode.name_key(id) != unicode.name_key(other)
-      }
-    }
-  }
-
-  var removed = Map<Text, CaseId>()
-  for id, _ in entered.entries {
-    invariant every done, _ in entered.entries {
-      _rest.has(done) or listed.has(done) or removed.has(unicode.name_key(done))
-    }
-
-    if not listed.has(id) { _ = removed.get_or_insert(unicode.name_key(id), id) }
-  }
-
-  if removed.is_empty() { return }
-  for id, _ in listed {
-    invariant every done, _ in listed {
-      _rest.has(done) or entered.entries.has(done) or not removed.has(unicode.name_key(done))
-    }
-
-    if not entered.entries.has(id) and removed.get(unicode.name_key(id)) is some(twin) {
-      refuse_case(
-        text,
-        id,
-        "case {id} differs only in capitals from {twin}, which has been removed",
-      )
-    }
-  }
-}
-
-// Which cases are removed is known only after the last row, so this reads again to find the line.
-fn refuse_case(text: Str, id: CaseId, message: Str) {
-  claim fails
-
-  each_row<CaseRow>("cases.csv", :records, text, (row, place) => {
-    if row.case == id { fail place.mistake(message) }
-  })
-
-  panic("a listed case has a row")
 }
 
 // Whether both have the same cases, filed in the same series, and have removed the same ones.

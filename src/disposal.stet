@@ -50,7 +50,7 @@ spec fn is_read_since_saving() -> Bool {
 
 // Whether the last search of this folder for a missing case's folder found none.
 spec fn has_nothing_misfiled(area: Area, id: CaseId) -> Bool {
-  last misfiled.problem_in(area: area, id: id) returned none
+  last misfiled.search(area: area, id: id) returned none
 }
 
 pub spec fn has_changed_nothing() -> Bool {
@@ -264,11 +264,7 @@ fn obstacle(
     }
   }
 
-  // What can't be searched may have another case's folder in it, but it is no fault of the disk.
-  misfiled.problem_in(storage, :folders, id, cases, register) catch e {
-    if e.reason != :denied { fail e }
-    return "it can't be searched: {e}"
-  }
+  misfiled.problem_in(storage, :folders, id, cases, register)
 }
 
 spec fn is_stamped_afresh() -> Bool {
@@ -318,11 +314,7 @@ fn finish(storage: Storage, staged: [CaseId], today: Date, edit report: Report) 
     }
 
     // Another case's folder may have been put in it since its entry was made.
-    problem = misfiled.problem_in(storage, :staging, id, review.office.cases, register) catch e {
-      some("it can't be searched: {e}")
-    }
-
-    if problem is some(reason) {
+    if misfiled.problem_in(storage, :staging, id, review.office.cases, register) is some(reason) {
       report.problems.push("{unfinished}: {reason}")
       continue
     }

@@ -3,7 +3,7 @@ import ./cases { CaseId, Cases, position_of }
 import ./register { Register }
 import ./storage { Area, Storage }
 
-// Says which missing case's folder is in this one. Of several, it names the first in cases.csv.
+// Says why this case's folder can't go, if it has a missing case's folder in it or might have one.
 pub fn problem_in(
   storage: Storage,
   area: Area,
@@ -11,10 +11,22 @@ pub fn problem_in(
   cases: Cases,
   register: Register,
 ) -> Text? {
-  other = try storage.directory_names_in(area, id)
+  found = search(storage, area, id, cases, register) catch e {
+    // A folder in folders/ has no entry yet, so a failing disk can still stop the whole batch. A
+    // lack of permission is no fault of the disk, and once the entries are saved, each folder
+    // stands alone.
+    if area == :folders and e.reason != :denied { fail e }
+    return "it can't be searched: {e}"
+  }
+
+  "it contains the folder of {try found}"
+}
+
+// Returns the missing case whose folder is in this one. Of several, it is the first in cases.csv.
+fn search(storage: Storage, area: Area, id: CaseId, cases: Cases, register: Register) -> CaseId? {
+  storage.directory_names_in(area, id)
     .filter(name => is_missing(storage, name, cases, register))
     .min_by(name => position_of(cases, name))
-  "it contains the folder of {other}"
 }
 
 // A case that has no entry is a listed one.

@@ -240,3 +240,16 @@ test "a misfiled folder in staging doesn't stop the others from going, or going 
     expect places_of("N-201") == [:staging] and places_of("N-201/scans/M-103") == [:staging]
   })
 }
+
+test "a staged folder that can't be searched stays there" with scenarios {
+  with_machine(() => {
+    _ = write_office([:nothing; 3])
+    add_row("register.csv", "1,F,,moves,destroy,2020-12-31,2027-02-01,Ann,R")
+    place(:directory, "office/staging/F/locked/b")
+    main_host().edit_disk(disk => disk.denied = ["office/staging/F/locked"])
+    expect dispose_of("") == CommandResult {
+      exit_code: 1,
+      stderr: "disposal: F has entry 1, but stays in staging/F: it can't be searched: \"locked\": access is denied\n",
+    }
+  })
+}

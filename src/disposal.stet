@@ -15,7 +15,7 @@ import ./records
 import ./register { Entry, Register }
 import ./review { Review }
 import ./schedule { Action }
-import ./storage { Area, Storage }
+import ./storage { Area, Stamp, Storage }
 import ./terms { Disposal }
 import ./wording
 
@@ -296,42 +296,61 @@ fn finish(storage: Storage, staged: [CaseId], today: Date, edit report: Report) 
 
   if staged.is_empty() { return }
 
+  reading = read_afresh(storage, today)
+  for id in staged {
+    // The loop goes on only while every stamp matches the first.
+    invariant every Storage.stamp_office(_) returned earlier { earlier == reading.stamp }
+
+    entry = reading.register.entries.get(id) else continue
+    outcome = finish_one(storage, reading, id, entry.disposal())
+    report.add_outcome(entry, outcome)
+    if outcome is :records_changed { return }
+  }
+}
+
+// The register and the records, and the stamp that the five files had just before they were read.
+data Reading { register: Register, review: Review, stamp: Stamp }
+
+fn read_afresh(storage: Storage, today: Date) -> Reading {
   // A run that was killed while saving can leave entries that a power cut would still undo.
   storage.sync_register()
   register = storage.read_register()
   storage.save_count(register)
   stamp = storage.stamp_office()
   review = Review(storage.read_office(register), today)
-  for id in staged {
-    // The loop goes on only while every stamp matches the first.
-    invariant every Storage.stamp_office(_) returned earlier { earlier == stamp }
+  Reading { register, review, stamp }
+}
 
-    entry = register.entries.get(id) else continue
-    unfinished = "{id} has entry {entry.number}, but stays in {Area.staging.path(id)}"
-    if not review.is_due(id, entry.disposal()) {
-      report.problems.push("{unfinished}: {wording.why_not_due(review, id)}")
-      continue
-    }
+type Outcome = gone | stays(reason: Text) | records_changed
 
-    // Another case's folder may have been put in it since its entry was made.
-    if misfiled.problem_in(storage, :staging, id, review.office.cases, register) is some(reason) {
-      report.problems.push("{unfinished}: {reason}")
-      continue
-    }
+fn finish_one(storage: Storage, reading: Reading, id: CaseId, disposal: Disposal) -> Outcome {
+  if reason_to_stay(storage, reading, id, disposal) is some(reason) { return :stays(reason) }
 
-    // It stops, rather than read a file that somebody may be in the middle of writing.
-    if storage.stamp_office() != stamp {
-      return report.problems.push(
-        "the records changed during the run, so folders are left in staging: run dispose again"
-      )
-    }
+  // It stops, rather than read a file that somebody may be in the middle of writing.
+  if storage.stamp_office() != reading.stamp { return :records_changed }
 
-    carry_out(storage, id, entry.action) catch e {
-      report.problems.push("{unfinished}: {e}")
-      continue
-    }
+  carry_out(storage, id, disposal.action) catch e { return :stays("{e}") }
+  :gone
+}
 
-    report.done.push("{id} {entry.action.past}, entry {entry.number}")
+fn reason_to_stay(storage: Storage, reading: Reading, id: CaseId, disposal: Disposal) -> Text? {
+  review = reading.review
+  if not review.is_due(id, disposal) { return wording.why_not_due(review, id) }
+
+  // Another case's folder may have been put in it since its entry was made.
+  misfiled.problem_in(storage, :staging, id, review.office.cases, reading.register)
+}
+
+fn Report.add_outcome(edit self, entry: Entry, outcome: Outcome) {
+  id = entry.case
+  match outcome {
+    :gone => @done.push("{id} {entry.action.past}, entry {entry.number}")
+    :stays(reason) => @problems.push(
+      "{id} has entry {entry.number}, but stays in {Area.staging.path(id)}: {reason}"
+    )
+    :records_changed => @problems.push(
+      "the records changed during the run, so folders are left in staging: run dispose again"
+    )
   }
 }
 

@@ -84,8 +84,11 @@ pub fn Storage.read_office(self, entered: Register) -> Office {
   intake.parse(files, entered)
 }
 
-// The size, time and identity of each file that `read_office` reads. It is much quicker than that.
-pub fn Storage.stamp_office(self) -> List<system.Stat?> {
+// The size, time and identity of each of the five files.
+pub type Stamp = List<system.Stat?>
+
+// This is much quicker than `read_office`.
+pub fn Storage.stamp_office(self) -> Stamp {
   ["schedule.csv", "cases.csv", "events.csv", "links.csv", "holds.csv"].map(
     name => @root.stat(name)
   )

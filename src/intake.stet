@@ -10,7 +10,7 @@ import ./register { Register }
 import ./removed { add_removed, is_as_entered }
 import ./schedule { Action, Period, Rule, Trigger }
 import ./sheets { Mistake, Place, each_row }
-import ./twins { TwinCheck, are_twins }
+import ./twins { TwinCheck }
 
 // The text of each file.
 pub data Files { schedule: Text, cases: Text, events: Text, links: Text, holds: Text }
@@ -244,25 +244,20 @@ fn parse_cases(text: Str, entered: Register) -> Cases {
     }
   }
 
-  claim if succeeds {
-    every id: CaseId, other: CaseId {
-      if result.has(id) and are_twins(id, other) {
-        not result.has(other) and (entered.entries.has(id) or not entered.entries.has(other))
-      }
-    }
-  }
+  claim if succeeds { twins.has_no_listed_twins(result) }
+  claim if succeeds { twins.has_no_removed_twins(result, entered) }
 
-  var cases = Cases(), twin_check = TwinCheck(entered)
+  var cases = Cases(), twin_check = TwinCheck()
   each_row<CaseRow>("cases.csv", :records, text, (row, place) => {
-    invariant twin_check.knows(entered)
-    invariant every id, _ in cases { twin_check.has_checked(id, entered) }
+    invariant every id, _ in cases { twin_check.has(id) }
 
-    twin_check.add(row.case, place, entered)
+    twin_check.add(row.case, place)
     prove not cases.has(row.case)
     cases[row.case] = Case { id: row.case, title: row.title, series: series_in(row.series) }
   })
 
-  twin_check.finish()
+  proof twins.rows_are_no_twins(twin_check, cases)
+  twin_check.finish(cases, entered)
   cases
 }
 

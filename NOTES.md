@@ -102,10 +102,10 @@ README.md says what it means for a case to reach another, and to be removed or m
 - The search for missing cases' folders includes hidden directories, and names the first case in
   cases.csv. A symbolic link is no directory, either there or as a case's own. A folder with a
   directory that the user may not read is refused, since it can't be searched.
-- If a hold or another change arrives before `dispose` reads the records afresh, the folder stays in
-  staging/ and is reported by each run, until it is due again as its entry says, or somebody moves
-  it. The entry stands, and its `disposed_on` is the day on which it was entered, whatever delays
-  the folder.
+- `dispose` reads the records again once it has saved the entries. A folder that is no longer due
+  stays in staging/ and is reported by each run, until it is due again as its entry says, or somebody
+  moves it. The entry stands, and its `disposed_on` is the day on which it was entered, whatever
+  delays the folder.
 - If one of the five files changes after that reading, `dispose` finishes the folder in progress and
   stops. The rest wait in staging/ for the next run.
 - `dispose` silently leaves alone a plain file in staging/, such as Thumbs.db, whose name is in
